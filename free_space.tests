@@ -1,0 +1,66 @@
+import random
+
+fn all_free(line_count: Size) -> FreeSpace {
+  var space = FreeSpace.new(line_count)
+  space.release(Extent { first: 1, lines: line_count - 1 })
+  space
+}
+
+fn allocated(edit space: FreeSpace, lines: Size) -> Extent {
+  space.allocate(lines) else panic("the test has left room")
+}
+
+test "runs merge with both of their neighbors" {
+  var space = all_free(10)
+  thirds = List.filled_by(3, _ => allocated(edit space, 3))
+  space.release(thirds[0])
+  space.release(thirds[2])
+  expect space.lines == 6 and space.allocate(4) is none
+
+  space.release(thirds[1])
+  expect space.allocate(9) == Extent { first: 1, lines: 9 }
+}
+
+test "a run that fits is found behind a shorter one of its class" {
+  var space = FreeSpace.new(300)
+  space.release(Extent { first: 1, lines: 70 })
+  space.release(Extent { first: 100, lines: 65 })
+  expect class_of(65) == class_of(70)
+  expect space.allocate(71) is none and space.allocate(70) == Extent { first: 1, lines: 70 }
+}
+
+test "the largest request is refused" { expect all_free(10).allocate(1 << 56) is none }
+
+fn longest_run(is_free: [Bool]) -> Int {
+  var longest = 0, run = 0
+  for free in is_free {
+    run = if free { run + 1 } else { 0 }
+    longest = max(longest, run)
+  }
+
+  longest
+}
+
+test "it agrees with a flag for each line" (seed: u32) {
+  var rng = random.new(seed), space = all_free(3000), held = List<Extent>()
+  var is_free = List.filled_by(3000, line => line > 0)
+  for _ in 0..200 {
+    if rng.below(5) < 2 and not held.is_empty() {
+      extent = held.swap_remove(rng.below(held.size))
+      space.release(extent)
+      is_free[extent.first..extent.end()].fill(true)
+      continue
+    }
+
+    lines = 1 + rng.below(1 << rng.below(12))
+    if space.allocate(lines) is some(extent) {
+      expect extent.lines == lines and is_free[extent.first..extent.end()].all(free => free)
+      is_free[extent.first..extent.end()].fill(false)
+      held.push(extent)
+    } else {
+      expect longest_run(is_free) < lines
+    }
+  }
+
+  expect space.lines == is_free.count(free => free)
+}
