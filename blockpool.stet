@@ -2,8 +2,13 @@
 
 pub module
 
+import ./layout
 import ./region
 
 pub type Region = region.Region
 pub type Crash = region.Crash
 pub type PowerLost = region.PowerLost
+pub type Schema = layout.Schema
+pub type FormatError = layout.FormatError
+pub type NotFormatted = layout.NotFormatted
+pub type Damaged = layout.Damaged
