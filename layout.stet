@@ -56,6 +56,11 @@ pub data Layout {
   line_count: Size,
 }
 
+// Whether there's at least one of these lines, and they're all in the area for blocks.
+pub fn Layout.has_block_lines(self, first: Int, lines: Int) -> Bool {
+  @first_block_line <= first < @line_count and 1 <= lines <= @line_count - first
+}
+
 fn lay_out(take schema: Schema, schema_size: Size, region_size: Size) -> Layout? {
   claim if result is some(layout) {
     schema_at + schema_size <= layout.roots_at

@@ -1,0 +1,115 @@
+// The redo records, which make a link and the bitmap change together.
+//
+// A change happens at the moment when its record becomes durable. It's then applied and flushed,
+// but nothing waits for those flushes: the next change's fence does that. So the last two records
+// are kept, in two lines that take turns, and recovery applies both. Records are never erased, and
+// applying one only writes fixed values, so doing that again is harmless.
+//
+// The older record may write a link in a block that the newer one freed. That's harmless too, since
+// publishing those lines again takes a third record, which overwrites the older one.
+import xxh
+
+import ./bitmap
+import ./free_space { Extent }
+import ./layout { Damaged, Layout, first_record_line }
+import ./region { PowerLost, Region, line_size, word_size }
+
+// A record's line has seven words, and then a checksum that shows whether it was written whole.
+const checksum_at = 7 * word_size
+
+// Stands for no block, in a link or a record. Line 0 is the header.
+pub const no_block = Extent { first: 0, lines: 0 }
+
+pub data Record {
+  sequence: Size,  // Counts the changes since the region was formatted, from 1.
+  link_at: Int,
+  target: Int,  // The first line of the block that the link will lead to.
+  allocated: Extent = no_block,
+  freed: Extent = no_block,
+}
+
+// Makes the change. If this returns, it will survive any crash. The record has to have the next
+// number in the sequence, and a block that it allocates has to be durable already.
+pub fn commit(edit region: Region, layout: Layout, record: Record) fails PowerLost {
+  line = line_for(record.sequence)
+  region.store(line * line_size, encode(record))
+  region.flush(line)
+  region.fence()
+  apply(edit region, layout, record)
+}
+
+// Finishes the changes whose records are whole, and returns the last one's number, or 0.
+pub fn replay(edit region: Region, layout: Layout) -> Size fails Damaged | PowerLost {
+  var records = List<Record>(), torn_lines = List<Int>()
+  for line in first_record_line..first_record_line + 2 {
+    bytes = region.bytes[line * line_size..(line + 1) * line_size]
+    if bytes.load_le64(checksum_at) == checksum(bytes) {
+      record = decode(bytes) else fail Damaged.record
+      if line_for(record.sequence) != line or not record.fits(layout) { fail Damaged.record }
+      records.push(record)
+    } else if bytes.load_le64(checksum_at) != 0 {
+      torn_lines.push(line)
+    }
+  }
+
+  records.sort_by(record => record.sequence)
+  if records is [older, newer] and older.sequence + 1 != newer.sequence { fail Damaged.record }
+  for record in records { apply(edit region, layout, record) }
+
+  // The next record will go where the torn one is, with the same number. If a crash tore that one
+  // too, its words could complete the first, whose block may have been overwritten by then.
+  for line in torn_lines {
+    region.store_word(line * line_size + checksum_at, 0)
+    region.flush(line)
+  }
+
+  region.fence()
+  records.last()?.sequence else 0
+}
+
+fn apply(edit region: Region, layout: Layout, record: Record) {
+  region.store_word(record.link_at, u64(record.target))
+  region.flush(record.link_at / line_size)
+  if record.allocated != no_block { bitmap.mark(edit region, layout, record.allocated, true) }
+  if record.freed != no_block { bitmap.mark(edit region, layout, record.freed, false) }
+}
+
+fn line_for(sequence: Size) -> Int { first_record_line + sequence % 2 }
+
+// It's never 0, so a line that's blank or has been voided is never taken for a record.
+fn checksum(bytes: [u8]) -> u64 { xxh.xxh64(bytes[..checksum_at]) | 1 }
+
+fn encode(record: Record) -> [u8; line_size] {
+  var bytes = [u8(0); line_size]
+  bytes.store_le64(0, u64(record.sequence))
+  bytes.store_le64(8, u64(record.link_at))
+  bytes.store_le64(16, u64(record.target))
+  bytes.store_le64(24, u64(record.allocated.first))
+  bytes.store_le64(32, u64(record.allocated.lines))
+  bytes.store_le64(40, u64(record.freed.first))
+  bytes.store_le64(48, u64(record.freed.lines))
+  bytes.store_le64(checksum_at, checksum(bytes))
+  bytes
+}
+
+fn decode(bytes: [u8]) -> Record? {
+  Record {
+    sequence: try size_at(bytes, 0),
+    link_at: try size_at(bytes, 8),
+    target: try size_at(bytes, 16),
+    allocated: Extent { first: try size_at(bytes, 24), lines: try size_at(bytes, 32) },
+    freed: Extent { first: try size_at(bytes, 40), lines: try size_at(bytes, 48) },
+  }
+}
+
+fn size_at(bytes: [u8], at: Int) -> Size? { Size.of(try bytes.le_i64(at)) }
+
+// Whether the record would write only where a link or a block's bits can be.
+fn Record.fits(self, layout: Layout) -> Bool {
+  is_root = 0 <= @link_at - layout.roots_at < layout.schema.roots.size * word_size
+  @link_at % word_size == 0
+    and (is_root or layout.has_block_lines(@link_at / line_size, 1))
+    and [@allocated, @freed].all(
+      extent => extent == no_block or layout.has_block_lines(extent.first, extent.lines)
+    )
+}

@@ -1,0 +1,90 @@
+import ./layout { Schema, format }
+
+const block = Extent { first: 10, lines: 3 }
+
+fn empty_pool() -> (Region, Layout) {
+  var region = Region.new(4096)
+  format(edit region, Schema { roots: ["notes"], fields: [] })
+  (region, Layout.read(region.bytes))
+}
+
+fn publication(layout: Layout, extent: Extent) -> Record {
+  Record { sequence: 1, link_at: layout.roots_at, target: extent.first, allocated: extent }
+}
+
+// Whether the root leads to the block, and whether the block is allocated.
+fn state(region: Region, layout: Layout) -> (Bool, Bool) {
+  is_allocated = bitmap.is_block(bitmap.bitmap_of(region.bytes, layout), block)
+  (region.word(layout.roots_at) == u64(block.first), is_allocated)
+}
+
+test "a record reads back" (sequence: Size, link_at: Size, target: Size, sizes: [Size; 4]) {
+  record = Record {
+    sequence,
+    link_at,
+    target,
+    allocated: Extent { first: sizes[0], lines: sizes[1] },
+    freed: Extent { first: sizes[2], lines: sizes[3] },
+  }
+
+  expect decode(encode(record)) == record
+}
+
+test "a commit is replayed if its link and bits were lost" {
+  (empty, layout) = empty_pool()
+  var region = copy empty
+  commit(edit region, layout, publication(layout, block))
+  region = region.after_crash(:lose_all)
+  expect state(region, layout) == (false, false)
+  expect replay(edit region, layout) == 1
+  expect state(region.after_crash(:lose_all), layout) == (true, true)
+}
+
+test "two records are replayed in order, even if only the newer one's line survived" {
+  (empty, layout) = empty_pool()
+  var region = copy empty
+  commit(edit region, layout, publication(layout, block))
+  region.cut_power_after(1)
+  freeing = Record { sequence: 2, link_at: layout.roots_at, target: 0, freed: block }
+  expect commit(edit region, layout, freeing) fails PowerLost {}
+
+  region = region.after_crash(:keep_lines(Set.of([line_for(2)])))
+  expect replay(edit region, layout) == 2 and state(region, layout) == (false, false)
+}
+
+test "a second torn record can't complete the first" {
+  (empty, layout) = empty_pool()
+  var region = copy empty
+  at = line_for(1) * line_size
+
+  // Everything but the sequence number survives the first crash, and only that survives the second.
+  region.store(at + word_size, encode(publication(layout, block))[word_size..])
+  region = region.after_crash(:keep_all)
+  expect replay(edit region, layout) == 0
+
+  region = region.after_crash(:lose_all)
+  region.store_word(at, 1)
+  region = region.after_crash(:keep_all)
+  expect replay(edit region, layout) == 0 and state(region, layout) == (false, false)
+}
+
+test "a whole record that makes no sense is refused before anything is written" {
+  (empty, layout) = empty_pool()
+  good = publication(layout, block)
+  bad = each(
+    Record { ..good, link_at: 0 },
+    Record { ..good, link_at: 4096 },
+    Record { ..good, link_at: 4092 },
+    Record { ..good, allocated: Extent { first: 63, lines: 2 } },
+    Record { ..good, freed: Extent { first: 1, lines: 1 } },
+    Record { ..good, sequence: 2 },
+    Record { ..good, sequence: 5 },
+  )
+
+  var region = copy empty
+  region.store(line_for(2) * line_size, encode(Record { ..good, sequence: 2 }))
+  region.store(line_for(1) * line_size, encode(bad))
+  before = copy region.bytes
+  expect replay(edit region, layout) fails Damaged.record
+  expect region.bytes == before
+}
