@@ -1,9 +1,15 @@
 // A persistent allocator that allocates a block and links it from its owner in one crash-safe step.
+//
+// Reserve a block, fill it, and publish it into a named link. Each block is owned by exactly one
+// link, which is either one of the pool's roots or a field of another block.
 
 pub module
 
-import ./layout
-import ./region
+import ./bitmap
+import ./free_space { Extent, FreeSpace }
+import ./layout { Layout }
+import ./redo { Record }
+import ./region { line_size, word_size }
 
 pub type Region = region.Region
 pub type Crash = region.Crash
@@ -12,3 +18,226 @@ pub type Schema = layout.Schema
 pub type FormatError = layout.FormatError
 pub type NotFormatted = layout.NotFormatted
 pub type Damaged = layout.Damaged
+
+// A block begins with the size of its data and the number of the change that published it. Then
+// comes a word for each link field, and then the data.
+const size_offset = 0
+const sequence_offset = word_size
+const fields_offset = 2 * word_size
+
+// Refers to a published block. It stays good across crashes, and once the block is freed it's
+// refused, even if another block has taken its place. Use it only with the pool that it came from.
+pub type Block { first: Size, sequence: u64, pub readonly size: Size }
+
+pub Block is Equal
+
+// A place that can own a block, by its name in the schema.
+pub type Link = root(Str) | field(Block, Str)
+
+// Space that's set aside but not yet durable. It has to be published or canceled, in the pool that
+// it came from. A crash frees it.
+pub unique type Reservation { first: Int } must finish
+
+// Why a call was refused. A refused call changes no block and no link.
+pub type Refusal = out_of_space | unknown_name(Text) | freed_block | not_filled | occupied_link
+
+pub Refusal is Shown {
+  fn text(self) -> Text {
+    match self {
+      :out_of_space => "the pool has no free run that's long enough"
+      :unknown_name(name) => "the schema has no such link as {name}"
+      :freed_block => "the block has been freed"
+      :not_filled => "the reservation hasn't been filled to its end"
+      :occupied_link => "the link already leads to a block"
+    }
+  }
+}
+
+// What the pool knows of an open reservation.
+type Draft { extent: Extent, size: Size, filled: Size = 0 }
+
+pub type Pool {
+  pub readonly region: Region,
+  layout: Layout,
+  space: FreeSpace,
+  drafts: Map<Int, Draft> = Map(),  // By their first lines.
+  last_sequence: Size,
+  pub readonly block_count: Int,
+}
+
+// Makes the region an empty pool, whatever it held before.
+pub fn format(edit region: Region, schema: Schema) fails FormatError | PowerLost {
+  layout.format(edit region, schema)
+}
+
+// Finishes what a crash interrupted. `Pool.open` does this too, so it's only needed in order to
+// watch a recovery, or to cut the power during one.
+pub fn recover(edit region: Region) fails NotFormatted | Damaged | PowerLost {
+  _ = redo.replay(edit region, Layout.read(region.bytes))
+}
+
+// Recovers a formatted region, and rebuilds its free lists from the bitmap.
+pub fn Pool.open(take region: Region) -> Pool fails NotFormatted | Damaged | PowerLost {
+  found = Layout.read(region.bytes)
+  last_sequence = redo.replay(edit region, found)
+  (space, block_count) = bitmap.scan(bitmap.bitmap_of(region.bytes, found), found)
+  Pool { region, layout: found, space, last_sequence, block_count }
+}
+
+pub fn Pool.schema(self) -> read Schema { @layout.schema }
+
+// The bytes that are neither in a block nor reserved. They may be in several runs.
+pub fn Pool.free_bytes(self) -> Int { @space.lines * line_size }
+
+// Lets `steps` more stores, flushes and fences happen, and then cuts the region's power. The call
+// that fails with PowerLost may or may not have made its change, but it never makes part of it.
+pub fn Pool.cut_power_after(edit self, steps: Size) { @region.cut_power_after(steps) }
+
+// Sets aside a block for `size` bytes of data. This writes nothing to the region.
+pub fn Pool.reserve(edit self, size: Size) -> Reservation fails Refusal | PowerLost {
+  @check_power()
+  extent = @space.allocate(@lines_for(size)) else fail Refusal.out_of_space
+  @drafts[extent.first] = Draft { extent, size }
+  Reservation { first: extent.first }
+}
+
+// How many more bytes the reservation needs before it can be published.
+pub fn Pool.unfilled(self, reservation: Reservation) -> Int {
+  draft = @drafts.get(reservation.first) else panic("the reservation is from another pool")
+  draft.size - draft.filled
+}
+
+// Writes the next bytes of a reservation's data. There mustn't be more than `unfilled` of them.
+pub fn Pool.fill(edit self, reservation: Reservation, bytes: [u8]) {
+  data_at = reservation.first * line_size + @data_offset()
+  edit draft = @drafts.get(reservation.first) else panic("the reservation is from another pool")
+  if bytes.size > draft.size - draft.filled { panic("the bytes don't fit in the reservation") }
+  @region.store(data_at + draft.filled, bytes)
+  draft.filled += bytes.size
+}
+
+// Returns a reservation to free space.
+pub fn Pool.cancel(edit self, take reservation: Reservation) {
+  @space.release(@close(take reservation).extent)
+}
+
+// Allocates a filled reservation and makes an empty link lead to it, in one step. If this returns,
+// the block survives every later crash. If it's refused, the reservation is canceled.
+pub fn Pool.publish(edit self, take reservation: Reservation, link: Link) -> Block
+    fails Refusal | PowerLost {
+  draft = @close(take reservation)
+  record = @plan_publication(draft, link) catch e {
+    @space.release(draft.extent)
+    fail e
+  }
+
+  @save_block(draft, record)
+  @commit(record)
+  Block { first: draft.extent.first, sequence: u64(record.sequence), size: draft.size }
+}
+
+// Returns the block that a link leads to, or none if it's empty.
+pub fn Pool.follow(self, link: Link) -> Block? fails Refusal | Damaged | PowerLost {
+  @target_of(@locate(link))
+}
+
+// Returns a block's data, straight from the region.
+pub fn Pool.read(self, block: Block) -> [u8] fails Refusal | PowerLost {
+  @check_power()
+  @check_is_live(block)
+  at = block.first * line_size + @data_offset()
+  @region.bytes[at..at + block.size]
+}
+
+// Makes every check, and changes nothing.
+fn Pool.plan_publication(self, draft: Draft, link: Link) -> Record {
+  link_at = @locate(link)
+  if draft.filled < draft.size { fail Refusal.not_filled }
+  if @region.word(link_at) != 0 { fail Refusal.occupied_link }
+  Record {
+    sequence: @last_sequence + 1,
+    link_at,
+    target: draft.extent.first,
+    allocated: draft.extent,
+  }
+}
+
+// Completes a new block and makes it durable, which has to happen before its record is written.
+fn Pool.save_block(edit self, draft: Draft, record: Record) {
+  at = draft.extent.first * line_size
+  @region.store_word(at + size_offset, u64(draft.size))
+  @region.store_word(at + sequence_offset, u64(record.sequence))
+  for field in 0..@layout.schema.fields.size {
+    @region.store_word(field_at(draft.extent.first, field), 0)
+  }
+
+  @region.flush(draft.extent.first, draft.extent.lines)
+  @region.fence()
+}
+
+fn Pool.commit(edit self, record: Record) {
+  redo.commit(edit @region, @layout, record)
+  @last_sequence = record.sequence
+  @block_count += 1
+}
+
+fn Pool.close(edit self, take reservation: Reservation) -> Draft {
+  Reservation { first } = take reservation
+  @drafts.swap_remove(first) else panic("the reservation is from another pool")
+}
+
+// Returns the offset of a link's word in the region.
+fn Pool.locate(self, link: Link) -> Int {
+  @check_power()
+  match link {
+    :root(name) => @layout.roots_at + position_of(@layout.schema.roots, name) * word_size
+    :field(owner, name) => {
+      @check_is_live(owner)
+      field_at(owner.first, position_of(@layout.schema.fields, name))
+    }
+  }
+}
+
+fn position_of(names: [Text], name: Str) -> Int {
+  names.find_where(known => known == name) else fail Refusal.unknown_name(name)
+}
+
+fn field_at(first_line: Int, field: Int) -> Int {
+  first_line * line_size + fields_offset + field * word_size
+}
+
+fn Pool.target_of(self, link_at: Int) -> Block? {
+  target = @region.word(link_at)
+  if target == 0 { return none }
+  @block_at(Size.of(target) else fail Damaged.block) else fail Damaged.block
+}
+
+// Returns the block that starts at a line, if there is one and its header is plausible.
+fn Pool.block_at(self, first: Size) -> Block? {
+  if not @layout.has_block_lines(first, 1) or not bitmap.starts_block(@bitmap(), first) {
+    return none
+  }
+
+  size = try Size.of(@region.word(first * line_size + size_offset))
+  if not @layout.has_block_lines(first, @lines_for(size)) { return none }
+  Block { first, sequence: @region.word(first * line_size + sequence_offset), size }
+}
+
+fn Pool.check_is_live(self, block: Block) {
+  if @block_at(block.first) != block { fail Refusal.freed_block }
+}
+
+// Once the power is off, a change may be only half applied, so nothing more can be read either.
+fn Pool.check_power(self) {
+  if not @region.has_power { fail PowerLost {} }
+}
+
+fn Pool.bitmap(self) -> [u8] { bitmap.bitmap_of(@region.bytes, @layout) }
+
+fn Pool.data_offset(self) -> Int { fields_offset + @layout.schema.fields.size * word_size }
+
+fn Pool.lines_for(self, size: Size) -> Size {
+  claim (result - 1) * line_size < @data_offset() + size <= result * line_size
+
+  (@data_offset() + size).ceil_div(line_size)
+}

@@ -1,0 +1,99 @@
+const notes = Link.root("notes")
+
+fn new_pool(size: Size = 4096) -> Pool {
+  var region = Region.new(size)
+  format(edit region, Schema { roots: ["notes", "drafts"], fields: ["next", "remarks"] })
+  Pool.open(region)
+}
+
+fn Pool.filled(edit self, text: Str) -> Reservation {
+  reservation = @reserve(text.size)
+  @fill(reservation, text)
+  reservation
+}
+
+fn Pool.add(edit self, link: Link, text: Str) -> Block { @publish(@filled(text), link) }
+
+fn Pool.reserve_and_cancel(edit self, size: Size) { @cancel(@reserve(size)) }
+
+fn Pool.text_at(self, link: Link) -> Text? { @read(try @follow(link)).utf8_lossy() }
+
+fn Pool.restarted(self) -> Pool { Pool.open(@region.after_crash(:lose_all)) }
+
+test "published notes survive a crash, and so do their handles" {
+  var pool = new_pool()
+  first = pool.add(notes, "Boil the sample")
+  _ = pool.add(:field(first, "remarks"), "Too hot")
+
+  reopened = pool.restarted()
+  expect reopened.follow(notes) == first and reopened.read(first) == "Boil the sample".bytes
+  expect reopened.text_at(:field(first, "remarks")) == "Too hot"
+  expect reopened.follow(:field(first, "next")) is none and reopened.follow(:root("drafts")) is none
+  expect reopened.block_count == 2 and reopened.free_bytes() == pool.free_bytes()
+  expect reopened.schema().fields == ["next", "remarks"]
+}
+
+test "a block can be filled in pieces" {
+  var pool = new_pool()
+  reservation = pool.reserve(5)
+  pool.fill(reservation, "he")
+  left = pool.unfilled(reservation)
+  pool.fill(reservation, "llo")
+  _ = pool.publish(take reservation, notes)
+  expect left == 3 and pool.text_at(notes) == "hello"
+}
+
+test "a block can have no data, or take all of the space" {
+  var pool = new_pool()
+  all = pool.free_bytes() - pool.data_offset()
+  expect pool.add(notes, "x".repeat(all + 1)) fails :out_of_space
+  expect pool.reserve_and_cancel(1 << 56) fails :out_of_space
+
+  text = "x".repeat(each(0, all))
+  _ = pool.add(notes, text)
+  expect pool.restarted().text_at(notes) == text
+}
+
+test "a reservation returns to free space if it's canceled, or at a crash" {
+  var pool = new_pool()
+  all = pool.free_bytes()
+  reservation = pool.filled("Never published")
+  held = pool.free_bytes()
+  crashed = pool.region.after_crash(each(Crash.lose_all, Crash.keep_all))
+  pool.cancel(take reservation)
+  expect held == all - 64 and pool.free_bytes() == all and Pool.open(crashed).free_bytes() == all
+}
+
+test "a refused publication cancels its reservation" {
+  var pool = new_pool()
+  first = pool.add(notes, "First")
+  before = pool.free_bytes()
+  expect pool.add(notes, "Second") fails :occupied_link
+  expect pool.add(:root("next"), "Second") fails :unknown_name("next")
+  expect pool.add(:field(first, "notes"), "Second") fails :unknown_name("notes")
+  expect pool.publish(pool.reserve(1), :root("drafts")) fails :not_filled
+  expect pool.free_bytes() == before and pool.restarted().block_count == 1
+}
+
+test "every call fails once the power is off" {
+  var pool = new_pool()
+  first = pool.add(notes, "First")
+  pool.cut_power_after(0)
+  expect pool.add(:root("drafts"), "Second") fails PowerLost {}
+  expect pool.follow(notes) fails PowerLost {}
+  expect pool.read(first) fails PowerLost {}
+  expect pool.reserve_and_cancel(1) fails PowerLost {}
+  expect Pool.open(pool.region) fails PowerLost {}
+}
+
+test "opening doesn't look at the notes" {
+  var pool = new_pool()
+  first = pool.add(notes, "First")
+  _ = pool.add(:field(first, "next"), "Second".repeat(40))
+
+  var image = copy pool.region.bytes
+  image[pool.layout.first_block_line * line_size..].fill(0xff)
+  reopened = Pool.open(Region.from_bytes(image))
+  expect reopened.block_count == 2 and reopened.free_bytes() == pool.free_bytes()
+  expect reopened.follow(notes) fails Damaged.block
+}
