@@ -8,7 +8,7 @@ pub module
 import ./bitmap
 import ./free_space { Extent, FreeSpace }
 import ./layout { Layout }
-import ./redo { Record }
+import ./redo { Record, no_block }
 import ./region { line_size, word_size }
 
 pub type Region = region.Region
@@ -39,7 +39,14 @@ pub type Link = root(Str) | field(Block, Str)
 pub unique type Reservation { first: Int } must finish
 
 // Why a call was refused. A refused call changes no block and no link.
-pub type Refusal = out_of_space | unknown_name(Text) | freed_block | not_filled | occupied_link
+pub type Refusal =
+  | out_of_space
+  | unknown_name(Text)
+  | freed_block
+  | not_filled
+  | occupied_link
+  | empty_link
+  | owns_blocks
 
 pub Refusal is Shown {
   fn text(self) -> Text {
@@ -49,6 +56,8 @@ pub Refusal is Shown {
       :freed_block => "the block has been freed"
       :not_filled => "the reservation hasn't been filled to its end"
       :occupied_link => "the link already leads to a block"
+      :empty_link => "the link doesn't lead to a block"
+      :owns_blocks => "the block still owns others, which would be left with no link"
     }
   }
 }
@@ -136,6 +145,13 @@ pub fn Pool.publish(edit self, take reservation: Reservation, link: Link) -> Blo
   Block { first: draft.extent.first, sequence: u64(record.sequence), size: draft.size }
 }
 
+// Frees the block that a link leads to and unlinks it, in one step. If `keeping` names one of its
+// fields, the link takes over what that field leads to, as when a note leaves the middle of a list.
+// Its other fields have to be empty.
+pub fn Pool.free(edit self, link: Link, keeping: Str? = none) fails Refusal | Damaged | PowerLost {
+  @commit(@plan_free(link, keeping))
+}
+
 // Returns the block that a link leads to, or none if it's empty.
 pub fn Pool.follow(self, link: Link) -> Block? fails Refusal | Damaged | PowerLost {
   @target_of(@locate(link))
@@ -162,6 +178,28 @@ fn Pool.plan_publication(self, draft: Draft, link: Link) -> Record {
   }
 }
 
+fn Pool.plan_free(self, link: Link, keeping: Str?) -> Record {
+  link_at = @locate(link)
+  kept_field = keeping.map(name => position_of(@layout.schema.fields, name))
+  freed = @extent_to_free(link_at)
+  var heir = 0
+  for field in 0..@layout.schema.fields.size {
+    owned = @target_of(field_at(freed.first, field)) else continue
+    if kept_field != field { fail Refusal.owns_blocks }
+    heir = owned.first
+  }
+
+  Record { sequence: @last_sequence + 1, link_at, target: heir, freed }
+}
+
+// A block's own size is checked against the bitmap, so that a damaged one can't free its neighbors.
+fn Pool.extent_to_free(self, link_at: Int) -> Extent {
+  block = @target_of(link_at) else fail Refusal.empty_link
+  extent = Extent { first: block.first, lines: @lines_for(block.size) }
+  if not bitmap.is_block(@bitmap(), extent) { fail Damaged.block }
+  extent
+}
+
 // Completes a new block and makes it durable, which has to happen before its record is written.
 fn Pool.save_block(edit self, draft: Draft, record: Record) {
   at = draft.extent.first * line_size
@@ -178,7 +216,11 @@ fn Pool.save_block(edit self, draft: Draft, record: Record) {
 fn Pool.commit(edit self, record: Record) {
   redo.commit(edit @region, @layout, record)
   @last_sequence = record.sequence
-  @block_count += 1
+  if record.allocated != no_block { @block_count += 1 }
+  if record.freed != no_block {
+    @block_count -= 1
+    @space.release(record.freed)
+  }
 }
 
 fn Pool.close(edit self, take reservation: Reservation) -> Draft {

@@ -82,6 +82,7 @@ test "every call fails once the power is off" {
   expect pool.add(:root("drafts"), "Second") fails PowerLost {}
   expect pool.follow(notes) fails PowerLost {}
   expect pool.read(first) fails PowerLost {}
+  expect pool.free(notes) fails PowerLost {}
   expect pool.reserve_and_cancel(1) fails PowerLost {}
   expect Pool.open(pool.region) fails PowerLost {}
 }
@@ -96,4 +97,65 @@ test "opening doesn't look at the notes" {
   reopened = Pool.open(Region.from_bytes(image))
   expect reopened.block_count == 2 and reopened.free_bytes() == pool.free_bytes()
   expect reopened.follow(notes) fails Damaged.block
+}
+
+test "a free survives a crash, and its space can be used again" {
+  var pool = new_pool()
+  all = pool.free_bytes()
+  _ = pool.add(notes, "x".repeat(all - pool.data_offset()))
+  pool.free(notes)
+  expect pool.free(notes) fails :empty_link
+
+  pool = each(copy pool, pool.restarted())
+  expect pool.follow(notes) is none and pool.free_bytes() == all and pool.block_count == 0
+  expect pool.add(notes, "y".repeat(all - pool.data_offset())) succeeds
+}
+
+test "a block that owns others is freed only if they keep a link" {
+  var pool = new_pool()
+  first = pool.add(notes, "First")
+  second = pool.add(:field(first, "next"), "Second")
+  _ = pool.add(:field(first, "remarks"), "Remark")
+  expect pool.free(notes) fails :owns_blocks
+  expect pool.free(notes, keeping: "next") fails :owns_blocks
+  expect pool.free(notes, keeping: "nxt") fails :unknown_name("nxt")
+
+  pool.free(:field(first, "remarks"), keeping: "next")
+  pool.free(notes, keeping: "next")
+  expect pool.restarted().follow(notes) == second and pool.block_count == 1
+}
+
+test "a freed block isn't mistaken for the one that takes its place" {
+  var pool = new_pool()
+  freed = pool.add(notes, "Old")
+  pool.free(notes)
+  expect pool.read(freed) fails :freed_block
+  expect pool.add(:field(freed, "next"), "Orphan") fails :freed_block
+
+  pool = each(copy pool, pool.restarted())
+  expect pool.add(notes, "New").first == freed.first
+  expect pool.read(freed) fails :freed_block
+  expect pool.follow(:field(freed, "next")) fails :freed_block
+}
+
+test "an old record's link can't spoil a block that has reused its lines" {
+  var pool = new_pool()
+  _ = pool.add(:root("drafts"), "Takes the first line")
+  owner = pool.add(notes, "Owner")
+  _ = pool.add(:field(owner, "next"), "Owned")
+  pool.free(:root("drafts"))
+  pool.free(:field(owner, "next"))
+  pool.free(notes)
+
+  text = "x".repeat(150)
+  expect pool.add(notes, text).first == owner.first - 1
+  expect pool.restarted().text_at(notes) == text
+}
+
+test "a block with a damaged size doesn't free its neighbor" {
+  var pool = new_pool()
+  first = pool.add(notes, "First")
+  _ = pool.add(:root("drafts"), "Neighbor")
+  pool.region.store_word(first.first * line_size + size_offset, 64)
+  expect pool.free(notes) fails Damaged.block
 }
