@@ -34,6 +34,12 @@ pub Block is Equal
 // A place that can own a block, by its name in the schema.
 pub type Link = root(Str) | field(Block, Str)
 
+// What a publication does about a block that the link already leads to.
+pub type Placement =
+  | into_empty   // There mustn't be one.
+  | before(Str)  // It moves, if there is one, to this field of the new block, as in a list.
+  | replacing    // There has to be one. It's freed, and the new block takes over its fields.
+
 // Space that's set aside but not yet durable. It has to be published or canceled, in the pool that
 // it came from. A crash frees it.
 pub unique type Reservation { first: Int } must finish
@@ -64,6 +70,12 @@ pub Refusal is Shown {
 
 // What the pool knows of an open reservation.
 type Draft { extent: Extent, size: Size, filled: Size = 0 }
+
+// A publication that has passed its checks.
+type Publication {
+  record: Record,
+  pushed_to: Int? = none,  // The field of the new block that gets the link's old target.
+}
 
 pub type Pool {
   pub readonly region: Region,
@@ -130,19 +142,23 @@ pub fn Pool.cancel(edit self, take reservation: Reservation) {
   @space.release(@close(take reservation).extent)
 }
 
-// Allocates a filled reservation and makes an empty link lead to it, in one step. If this returns,
-// the block survives every later crash. If it's refused, the reservation is canceled.
-pub fn Pool.publish(edit self, take reservation: Reservation, link: Link) -> Block
-    fails Refusal | PowerLost {
+// Allocates a filled reservation and makes the link lead to it, in one step. If this returns, the
+// block survives every later crash. If it's refused, the reservation is canceled.
+pub fn Pool.publish(
+  edit self,
+  take reservation: Reservation,
+  link: Link,
+  placement: Placement = :into_empty,
+) -> Block fails Refusal | Damaged | PowerLost {
   draft = @close(take reservation)
-  record = @plan_publication(draft, link) catch e {
+  plan = @plan_publication(draft, link, placement) catch e {
     @space.release(draft.extent)
     fail e
   }
 
-  @save_block(draft, record)
-  @commit(record)
-  Block { first: draft.extent.first, sequence: u64(record.sequence), size: draft.size }
+  @save_block(draft, plan)
+  @commit(plan.record)
+  Block { first: draft.extent.first, sequence: u64(plan.record.sequence), size: draft.size }
 }
 
 // Frees the block that a link leads to and unlinks it, in one step. If `keeping` names one of its
@@ -166,15 +182,23 @@ pub fn Pool.read(self, block: Block) -> [u8] fails Refusal | PowerLost {
 }
 
 // Makes every check, and changes nothing.
-fn Pool.plan_publication(self, draft: Draft, link: Link) -> Record {
+fn Pool.plan_publication(self, draft: Draft, link: Link, placement: Placement) -> Publication {
   link_at = @locate(link)
   if draft.filled < draft.size { fail Refusal.not_filled }
-  if @region.word(link_at) != 0 { fail Refusal.occupied_link }
-  Record {
+  record = Record {
     sequence: @last_sequence + 1,
     link_at,
     target: draft.extent.first,
     allocated: draft.extent,
+  }
+
+  match placement {
+    :into_empty => {
+      if @region.word(link_at) != 0 { fail Refusal.occupied_link }
+      Publication { record }
+    }
+    :before(name) => Publication { record, pushed_to: position_of(@layout.schema.fields, name) }
+    :replacing => Publication { record: Record { ..record, freed: @extent_to_free(link_at) } }
   }
 }
 
@@ -201,16 +225,25 @@ fn Pool.extent_to_free(self, link_at: Int) -> Extent {
 }
 
 // Completes a new block and makes it durable, which has to happen before its record is written.
-fn Pool.save_block(edit self, draft: Draft, record: Record) {
+fn Pool.save_block(edit self, draft: Draft, plan: Publication) {
   at = draft.extent.first * line_size
   @region.store_word(at + size_offset, u64(draft.size))
-  @region.store_word(at + sequence_offset, u64(record.sequence))
+  @region.store_word(at + sequence_offset, u64(plan.record.sequence))
   for field in 0..@layout.schema.fields.size {
-    @region.store_word(field_at(draft.extent.first, field), 0)
+    @region.store_word(field_at(draft.extent.first, field), @inherited_link(plan, field))
   }
 
   @region.flush(draft.extent.first, draft.extent.lines)
   @region.fence()
+}
+
+// Returns what a field of a new block starts with.
+fn Pool.inherited_link(self, plan: Publication, field: Int) -> u64 {
+  if plan.record.freed != no_block {
+    return @region.word(field_at(plan.record.freed.first, field))
+  }
+
+  if plan.pushed_to == field { @region.word(plan.record.link_at) } else { 0 }
 }
 
 fn Pool.commit(edit self, record: Record) {

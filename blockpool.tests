@@ -159,3 +159,29 @@ test "a block with a damaged size doesn't free its neighbor" {
   pool.region.store_word(first.first * line_size + size_offset, 64)
   expect pool.free(notes) fails Damaged.block
 }
+
+test "a block can be published at the head of a list, or in its middle" {
+  var pool = new_pool()
+  _ = pool.publish(pool.filled("C"), notes, :before("next"))
+  a = pool.publish(pool.filled("A"), notes, :before("next"))
+  b = pool.publish(pool.filled("B"), :field(a, "next"), :before("next"))
+  expect pool.publish(pool.filled("D"), notes, :before("nxt")) fails :unknown_name("nxt")
+
+  reopened = pool.restarted()
+  expect reopened.text_at(notes) == "A" and reopened.text_at(:field(a, "next")) == "B"
+  expect reopened.text_at(:field(b, "next")) == "C" and reopened.block_count == 3
+  expect reopened.follow(:field(b, "remarks")) is none
+}
+
+test "a replacement frees the old block, and takes over what it owned" {
+  var pool = new_pool()
+  expect pool.publish(pool.filled("Nothing there"), notes, :replacing) fails :empty_link
+  draft = pool.add(notes, "Draft".repeat(50))
+  remark = pool.add(:field(draft, "remarks"), "Too long")
+  final = pool.publish(pool.filled("Final"), notes, :replacing)
+
+  pool = each(copy pool, pool.restarted())
+  expect pool.text_at(notes) == "Final" and pool.follow(:field(final, "remarks")) == remark
+  expect pool.read(draft) fails :freed_block
+  expect pool.block_count == 2 and pool.free_bytes() == new_pool().free_bytes() - 2 * 64
+}
