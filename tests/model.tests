@@ -1,0 +1,134 @@
+// A plain model of a pool, and the means to compare a real one with it. It uses only what a user
+// of the package can.
+import random { Rng }
+
+import blockpool { Block, Link, Pool, Region, Schema }
+
+const roots: List<Text> = ["notes", "drafts"]
+const fields: List<Text> = ["next", "remarks"]
+
+// Each note's text, by the links that lead to it, as in "notes/next/remarks".
+pub type Notes = Map<Text, Text>
+
+pub type Action = publish | push(Text) | replace | free | splice(Text)
+pub data Step { action: Action, path: Text, text: Text = "" }
+
+pub fn new_pool(size: Size) -> Pool {
+  var region = Region.new(size)
+  blockpool.format(edit region, Schema { roots, fields })
+  Pool.open(region)
+}
+
+fn is_under(path: Str, top: Str) -> Bool { path == top or path.starts_with("{top}/") }
+
+fn moved(notes: Notes, from: Str, to: Str) -> Notes {
+  Map.of_pairs(notes.map((path, text) => {
+    (if is_under(path, from) { to + path[from.size..] } else { copy path }, copy text)
+  }))
+}
+
+// Returns the notes after a step, or none if the step has to be refused.
+pub fn after(notes: Notes, step: Step) -> Notes? {
+  path = step.path
+  var next = copy notes
+  match step.action {
+    :publish => if notes.has(path) { return none }
+    :replace => if not notes.has(path) { return none }
+    :push(field) => next = moved(notes, path, "{path}/{field}")
+    :free => {
+      _ = try next.swap_remove(path)
+      return if next.any((other, _) => is_under(other, path)) { none } else { next }
+    }
+    :splice(field) => {
+      _ = try next.swap_remove(path)
+      kept = "{path}/{field}"
+      if next.any((other, _) => is_under(other, path) and not is_under(other, kept)) { return none }
+      return moved(next, kept, path)
+    }
+  }
+
+  next[path] = step.text
+  next
+}
+
+// Picks a step on a link that exists. It may be one that has to be refused.
+pub fn random_step(edit rng: Rng, notes: Notes, max_size: Size) -> Step {
+  links = roots + notes.keys().flat_map(path => fields.map(field => "{path}/{field}"))
+  paths = if rng.chance(0.5) and not notes.is_empty() { notes.keys() } else { links }
+  field = fields[rng.below(fields.size)]
+  actions: List<Action> = [:publish, :push(field), :replace, :free, :splice(field)]
+  letter = Char(u8(rng.between('a', 'z')))
+  text = "{letter}".repeat(rng.below(max_size + 1))
+  Step { action: actions[rng.below(actions.size)], path: paths[rng.below(paths.size)], text }
+}
+
+fn link_at(pool: Pool, path: Str) -> Link {
+  from path
+
+  (owner_path, name) = path.cut_last('/')
+  field = name else return :root(path)
+  owner = pool.follow(link_at(pool, owner_path)) else panic("no note is at {owner_path}")
+  :field(owner, field)
+}
+
+pub fn perform(edit pool: Pool, step: Step) {
+  link = link_at(pool, step.path)
+  placement: blockpool.Placement = match step.action {
+    :free => return pool.free(link)
+    :splice(field) => return pool.free(link, keeping: field)
+    :publish => :into_empty
+    :push(field) => :before(field)
+    :replace => :replacing
+  }
+
+  reservation = pool.reserve(step.text.size)
+  pool.fill(reservation, step.text)
+  _ = pool.publish(take reservation, link, placement)
+}
+
+// Returns what the links lead to. It also checks that this is exactly what's allocated: that no
+// block is linked twice, and that all the other space is free.
+pub fn linked_notes(pool: Pool, capacity: Int) -> Notes {
+  var notes = Notes(), seen = List<Block>(), paths = copy roots
+  while paths.pop() is some(path) {
+    block = pool.follow(link_at(pool, path)) else continue
+    expect not seen.has(block)
+    seen.push(block)
+    notes[path] = pool.read(block).utf8_lossy()
+    for field in fields { paths.push("{path}/{field}") }
+  }
+
+  expect pool.block_count == notes.size
+  expect pool.free_bytes() == capacity - notes.values().sum(text => footprint(text))
+  notes
+}
+
+// A block has 16 bytes of header and 8 for each field, and takes whole lines.
+pub fn footprint(text: Str) -> Int { (16 + 8 * fields.size + text.size).round_up(64) }
+
+test "a pool agrees with the model, and flushes little" (seed: u32) {
+  var rng = random.new(seed), pool = new_pool(1 << 17), notes = Notes()
+  capacity = pool.free_bytes()
+  for _ in 0..40 {
+    step = random_step(edit rng, notes, 3000)
+    flushes = pool.region.flushes
+    fences = pool.region.fences
+    if after(notes, step) is some(next) {
+      perform(edit pool, step)
+      notes = next
+      (most_flushes, wanted_fences) = match step.action {
+        :free | :splice(_) => (4, 1)
+        :publish | :push(_) => (footprint(step.text) / 64 + 4, 2)
+        :replace => (footprint(step.text) / 64 + 6, 2)
+      }
+
+      expect pool.region.flushes - flushes <= most_flushes
+      expect pool.region.fences - fences == wanted_fences
+    } else {
+      expect perform(edit pool, step) fails blockpool.Refusal(_)
+      expect pool.region.flushes == flushes
+    }
+
+    expect linked_notes(pool, capacity) == notes
+  }
+}
