@@ -1,0 +1,191 @@
+// Cuts the power at every step of an operation, and checks what a restart finds.
+import random
+
+import blockpool { Crash, Pool, PowerLost, Refusal, Region }
+
+import ./model { Notes, Step, after, linked_notes, new_pool, perform, random_step }
+
+// Every choice of which lines survive, and some crashes that tear lines.
+fn all_crashes(region: Region) -> List<Crash> {
+  lines = region.lines_at_risk()
+  var choices: List<List<Int>> = [[]]
+  for line in lines { choices.append(choices.map(kept => kept + [line])) }
+  var crashes: List<Crash> = choices.map(kept => Crash.keep_lines(Set.of(kept)))
+  if not lines.is_empty() { crashes.append(List.filled_by(4, seed => Crash.tear(seed))) }
+  crashes
+}
+
+// Opens a crashed region, and checks that a second recovery would change nothing.
+fn reopened(crashed: Region) -> Pool {
+  pool = Pool.open(crashed)
+  expect pool.region.lines_at_risk().is_empty()
+
+  var again = pool.region.after_crash(:lose_all)
+  blockpool.recover(edit again)
+  expect again.bytes == pool.region.bytes
+  pool
+}
+
+fn completes(edit pool: Pool, step: Step) -> Bool {
+  perform(edit pool, step) catch PowerLost(_) { return false }
+  true
+}
+
+fn recovers(edit region: Region) -> Bool {
+  blockpool.recover(edit region) catch PowerLost(_) { return false }
+  true
+}
+
+fn check_every_crash(pool: Pool, step: Step, capacity: Int) {
+  before = linked_notes(pool, capacity)
+  wanted = after(before, step) else panic("the step should be allowed")
+  for steps in 0..100 {
+    var trial = copy pool
+    trial.cut_power_after(steps)
+    has_returned = completes(edit trial, step)
+    for crash in all_crashes(trial.region) {
+      found = linked_notes(reopened(trial.region.after_crash(crash)), capacity)
+      expect found == wanted or (found == before and not has_returned)
+    }
+
+    if trial.region.has_power { return }
+  }
+
+  panic("the step never finished")
+}
+
+// One of each kind of step, with a block that has others on both sides of it.
+const kinds: List<Step> = [
+  Step { action: :publish, path: "drafts", text: "a draft that's long enough to take two lines" },
+  Step { action: :push("next"), path: "notes/next", text: "pushed" },
+  Step { action: :replace, path: "notes", text: "a replacement, which also takes two lines" },
+  Step { action: :free, path: "notes/remarks" },
+  Step { action: :splice("next"), path: "notes/next" },
+]
+
+fn add_sample_notes(edit pool: Pool) {
+  for path in ["notes", "notes/next", "notes/next/next", "notes/remarks"] {
+    perform(edit pool, Step { action: :publish, path, text: path })
+  }
+}
+
+// A step's link and bits are still at risk during the next one, so steps are tried in pairs.
+test "every crash in every pair of steps leaves all of the step or none of it" {
+  set_time_limit(120s)
+  var pool = new_pool(1536)
+  capacity = pool.free_bytes()
+  add_sample_notes(edit pool)
+  perform(edit pool, kinds[each(0..kinds.size)])
+
+  step = kinds[each(0..kinds.size)]
+  if after(linked_notes(pool, capacity), step) is not none {
+    check_every_crash(pool, step, capacity)
+  }
+}
+
+test "the same holds when a block's two bits are in different lines of the bitmap" {
+  set_time_limit(120s)
+  var pool = new_pool(262 * 64)
+  capacity = pool.free_bytes()
+
+  // This leaves lines 255 to 261, and the bitmap's second line starts at 256.
+  perform(edit pool, Step {
+    action: :publish,
+    path: "drafts",
+    text: "x".repeat(capacity - 7 * 64 - 32),
+  })
+
+  pool = Pool.open(pool.region)
+  publish = Step { action: :publish, path: "notes", text: "y".repeat(40) }
+  flushes = pool.region.flushes
+  check_every_crash(pool, publish, capacity)
+  perform(edit pool, publish)
+  expect pool.region.flushes - flushes == 2 + 4
+  check_every_crash(pool, Step { action: :free, path: "notes" }, capacity)
+}
+
+test "a recovery that's interrupted anywhere ends with the same notes" {
+  set_time_limit(120s)
+  var pool = new_pool(1536)
+  capacity = pool.free_bytes()
+  add_sample_notes(edit pool)
+  pool.cut_power_after(each(0..18))
+  _ = completes(edit pool, kinds[each(2, 4)])
+  crashed = pool.region.after_crash(each(Crash.lose_all, Crash.tear(1)))
+  wanted = linked_notes(reopened(crashed), capacity)
+
+  for steps in 0..100 {
+    var region = copy crashed
+    region.cut_power_after(steps)
+    if recovers(edit region) { return }
+    for crash in all_crashes(region) {
+      expect linked_notes(Pool.open(region.after_crash(crash)), capacity) == wanted
+    }
+  }
+
+  panic("the recovery never finished")
+}
+
+// The pool is small, so that lines are reused all the time, and space often runs out.
+test "a long life with many crashes loses nothing and leaks nothing" (seed: u32) {
+  set_time_limit(120s)
+  var rng = random.new(seed), pool = new_pool(2048), notes = Notes()
+  capacity = pool.free_bytes()
+  for _ in 0..150 {
+    step = random_step(edit rng, notes, 250)
+    wanted = after(notes, step) else continue
+    will_crash = rng.chance(0.3)
+    if will_crash { pool.cut_power_after(rng.below(20)) }
+    has_returned = completes(edit pool, step) catch Refusal(:out_of_space) {
+      pool = reopened(pool.region.after_crash(:tear(rng.below(1000))))
+      expect linked_notes(pool, capacity) == notes
+      continue
+    }
+
+    if will_crash {
+      scribble(edit pool, rng.below(200))
+      var region = pool.region.after_crash(:tear(rng.below(1000)))
+      while rng.chance(0.3) {
+        region.cut_power_after(rng.below(15))
+        _ = recovers(edit region)
+        region = region.after_crash(:tear(rng.below(1000)))
+      }
+
+      pool = reopened(region)
+    }
+
+    found = linked_notes(pool, capacity)
+    expect found == wanted or (found == notes and not has_returned)
+    notes = found
+  }
+}
+
+// Fills a reservation that's never published, if there's the space and the power for it.
+fn scribble(edit pool: Pool, size: Size) {
+  reservation = pool.reserve(size) catch _ { return }
+  pool.fill(reservation, List.filled(size, u8(0xff)))
+  pool.cancel(take reservation)
+}
+
+test "reservations can be held and filled side by side, and published in any order" {
+  var pool = new_pool(1024)
+  capacity = pool.free_bytes()
+  first = pool.reserve(4)
+  second = pool.reserve(4) catch e {
+    pool.cancel(take first)
+    fail e
+  }
+
+  pool.fill(first, "fi")
+  pool.fill(second, "seco")
+  pool.fill(first, "rs")
+  _ = pool.publish(take second, :root("drafts")) catch e {
+    pool.cancel(take first)
+    fail e
+  }
+
+  midway = pool.region.after_crash(each(Crash.lose_all, Crash.keep_all))
+  _ = pool.publish(take first, :root("notes"))
+  expect linked_notes(reopened(midway), capacity) == Map.of_pairs([("drafts", "seco")])
+  expect linked_notes(pool, capacity) == Map.of_pairs([("notes", "firs"), ("drafts", "seco")])
+}
