@@ -4,7 +4,7 @@
 // block ends there. So a block of any size is allocated or freed by changing just two bits, and the
 // bitmap alone gives every block's size.
 import ./free_space { Extent, FreeSpace }
-import ./layout { Damaged, Layout }
+import ./layout { Damaged, Layout, lines_per_bitmap_line }
 import ./region { Region, line_size, word_size }
 
 const bits_per_line = line_size * 8
@@ -14,6 +14,8 @@ fn end_bit(extent: Extent) -> Int { 2 * extent.end() - 1 }
 
 // Returns the part of a region's bytes that is its bitmap.
 pub fn bitmap_of(image: [u8], layout: Layout) -> [u8] {
+  require layout.first_block_line * line_size <= image.size
+
   image[layout.bitmap_line * line_size..layout.first_block_line * line_size]
 }
 
@@ -52,11 +54,19 @@ fn is_set(bitmap: [u8], bit: Size) -> Bool {
   has_bit(bitmap.load_le64(bit / 64 * word_size), bit % 64)
 }
 
+fn lines_covered(bitmap: [u8]) -> Int { bitmap.size / line_size * lines_per_bitmap_line }
+
 // Whether a block starts at that line.
-pub fn starts_block(bitmap: [u8], line: Size) -> Bool { is_set(bitmap, 2 * line) }
+pub fn starts_block(bitmap: [u8], line: Size) -> Bool {
+  require line < lines_covered(bitmap)
+
+  is_set(bitmap, 2 * line)
+}
 
 // Whether the extent is exactly one allocated block.
 pub fn is_block(bitmap: [u8], extent: Extent) -> Bool {
+  require extent.end() <= lines_covered(bitmap)
+
   is_set(bitmap, start_bit(extent))
     and next_set_bit(bitmap, start_bit(extent) + 1) == end_bit(extent)
 }
