@@ -128,11 +128,12 @@ pub fn Pool.unfilled(self, reservation: Reservation) -> Int {
   draft.size - draft.filled
 }
 
-// Writes the next bytes of a reservation's data. There mustn't be more than `unfilled` of them.
+// Writes the next bytes of a reservation's data.
 pub fn Pool.fill(edit self, reservation: Reservation, bytes: [u8]) {
+  require bytes.size <= @unfilled(reservation)
+
   data_at = reservation.first * line_size + @data_offset()
-  edit draft = @drafts.get(reservation.first) else panic("the reservation is from another pool")
-  if bytes.size > draft.size - draft.filled { panic("the bytes don't fit in the reservation") }
+  edit draft = @drafts[reservation.first]
   @region.store(data_at + draft.filled, bytes)
   draft.filled += bytes.size
 }

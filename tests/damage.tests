@@ -1,0 +1,55 @@
+// Damage is outside what a crash can do, so nothing is promised but that it never causes a panic.
+import blockpool { Damaged, Link, Pool, Region }
+
+import ./model { Step, new_pool, perform }
+
+fn sample_image() -> List<u8> {
+  var pool = new_pool(1024)
+  for path in ["notes", "notes/next", "notes/remarks", "notes/next/next", "drafts"] {
+    perform(edit pool, Step { action: :publish, path, text: path.repeat(3) })
+  }
+
+  pool.region.bytes
+}
+
+// Reads, replaces and frees what it can reach. A damaged link may make a loop, so the depth is
+// limited.
+fn use_up(edit pool: Pool, link: Link, depth: Size) {
+  block = pool.follow(link) else return
+  _ = pool.read(block)
+  if depth > 0 {
+    for field in ["next", "remarks"] { use_up(edit pool, :field(block, field), depth - 1) }
+  }
+
+  _ = pool.publish(pool.reserve(0), link, :replacing)
+  pool.free(link, keeping: "next")
+}
+
+fn open_and_use_up(image: [u8]) -> Int {
+  var pool = Pool.open(Region.from_bytes(image))
+  for root in ["notes", "drafts"] { use_up(edit pool, :root(root), 3) }
+  pool.block_count
+}
+
+test "no flipped bit causes a panic" {
+  set_time_limit(120s)
+  var image = sample_image()
+  expect open_and_use_up(image) == 0
+  for bit in 0..image.size * 8 {
+    image[bit / 8] ^= u8(1) << (bit % 8)
+    _ = open_and_use_up(image) catch _ { 0 }
+    image[bit / 8] ^= u8(1) << (bit % 8)
+  }
+}
+
+test "no overwritten words cause a panic" (words: List<(u8, u64)>) {
+  var image = sample_image()
+  for (position, value) in words { image.store_le64(Int(position) % 128 * 8, value) }
+  _ = open_and_use_up(image) catch _ { 0 }
+}
+
+test "a link that leads outside the blocks is reported" {
+  var image = sample_image()
+  image.store_le64(4 * 64, each(1, 15, 16, u64.max_value()))  // The first root.
+  expect Pool.open(Region.from_bytes(image)).follow(:root("notes")) fails Damaged.block
+}
