@@ -69,7 +69,7 @@ pub Refusal is Shown {
 }
 
 // What the pool knows of an open reservation.
-type Draft { extent: Extent, size: Size, filled: Size = 0 }
+type Draft { first: Int, size: Size, filled: Size = 0 }
 
 // A publication that has passed its checks.
 type Publication {
@@ -116,9 +116,11 @@ pub fn Pool.cut_power_after(edit self, steps: Size) { @region.cut_power_after(st
 
 // Sets aside a block for `size` bytes of data. This writes nothing to the region.
 pub fn Pool.reserve(edit self, size: Size) -> Reservation fails Refusal | PowerLost {
+  claim identical(@region, old @region)
+
   @check_power()
   extent = @space.allocate(@lines_for(size)) else fail Refusal.out_of_space
-  @drafts[extent.first] = Draft { extent, size }
+  @drafts[extent.first] = Draft { first: extent.first, size }
   Reservation { first: extent.first }
 }
 
@@ -140,7 +142,10 @@ pub fn Pool.fill(edit self, reservation: Reservation, bytes: [u8]) {
 
 // Returns a reservation to free space.
 pub fn Pool.cancel(edit self, take reservation: Reservation) {
-  @space.release(@close(take reservation).extent)
+  claim identical(@region, old @region)
+
+  draft = @close(take reservation)
+  @space.release(@extent_of(draft.first, draft.size))
 }
 
 // Allocates a filled reservation and makes the link lead to it, in one step. If this returns, the
@@ -151,21 +156,33 @@ pub fn Pool.publish(
   link: Link,
   placement: Placement = :into_empty,
 ) -> Block fails Refusal | Damaged | PowerLost {
+  claim if fails Refusal(_) { identical(@region, old @region) }
+  claim if succeeds {
+    @region.flushes
+      <= old @region.flushes + @lines_for(result.size) + if placement is :replacing { 6 } else { 4 }
+  }
+
+  claim @region.fences <= old @region.fences + 2
+  claim before redo.commit(_, _, _) { Pool.save_block returned _ }
+
   draft = @close(take reservation)
   plan = @plan_publication(draft, link, placement) catch e {
-    @space.release(draft.extent)
+    @space.release(@extent_of(draft.first, draft.size))
     fail e
   }
 
   @save_block(draft, plan)
   @commit(plan.record)
-  Block { first: draft.extent.first, sequence: u64(plan.record.sequence), size: draft.size }
+  Block { first: draft.first, sequence: u64(plan.record.sequence), size: draft.size }
 }
 
 // Frees the block that a link leads to and unlinks it, in one step. If `keeping` names one of its
 // fields, the link takes over what that field leads to, as when a note leaves the middle of a list.
 // Its other fields have to be empty.
 pub fn Pool.free(edit self, link: Link, keeping: Str? = none) fails Refusal | Damaged | PowerLost {
+  claim if fails Refusal(_) { identical(self, old self) }
+  claim @region.flushes <= old @region.flushes + 4 and @region.fences <= old @region.fences + 1
+
   @commit(@plan_free(link, keeping))
 }
 
@@ -189,8 +206,8 @@ fn Pool.plan_publication(self, draft: Draft, link: Link, placement: Placement) -
   record = Record {
     sequence: @last_sequence + 1,
     link_at,
-    target: draft.extent.first,
-    allocated: draft.extent,
+    target: draft.first,
+    allocated: @extent_of(draft.first, draft.size),
   }
 
   match placement {
@@ -220,21 +237,26 @@ fn Pool.plan_free(self, link: Link, keeping: Str?) -> Record {
 // A block's own size is checked against the bitmap, so that a damaged one can't free its neighbors.
 fn Pool.extent_to_free(self, link_at: Int) -> Extent {
   block = @target_of(link_at) else fail Refusal.empty_link
-  extent = Extent { first: block.first, lines: @lines_for(block.size) }
+  extent = @extent_of(block.first, block.size)
   if not bitmap.is_block(@bitmap(), extent) { fail Damaged.block }
   extent
 }
 
 // Completes a new block and makes it durable, which has to happen before its record is written.
 fn Pool.save_block(edit self, draft: Draft, plan: Publication) {
-  at = draft.extent.first * line_size
+  claim if succeeds { Region.fence returned _ }
+  claim before Region.fence(_) {
+    Region.flush(first: draft.first, count: (old self).lines_for(draft.size)) returned _
+  }
+
+  at = draft.first * line_size
   @region.store_word(at + size_offset, u64(draft.size))
   @region.store_word(at + sequence_offset, u64(plan.record.sequence))
   for field in 0..@layout.schema.fields.size {
-    @region.store_word(field_at(draft.extent.first, field), @inherited_link(plan, field))
+    @region.store_word(field_at(draft.first, field), @inherited_link(plan, field))
   }
 
-  @region.flush(draft.extent.first, draft.extent.lines)
+  @region.flush(draft.first, @lines_for(draft.size))
   @region.fence()
 }
 
@@ -311,6 +333,10 @@ fn Pool.check_power(self) {
 fn Pool.bitmap(self) -> [u8] { bitmap.bitmap_of(@region.bytes, @layout) }
 
 fn Pool.data_offset(self) -> Int { fields_offset + @layout.schema.fields.size * word_size }
+
+fn Pool.extent_of(self, first: Int, size: Size) -> Extent {
+  Extent { first, lines: @lines_for(size) }
+}
 
 fn Pool.lines_for(self, size: Size) -> Size {
   claim (result - 1) * line_size < @data_offset() + size <= result * line_size

@@ -28,9 +28,18 @@ pub data Record {
   freed: Extent = no_block,
 }
 
+pub spec fn Record.blocks_changed(self) -> Int {
+  Int(@allocated != no_block) + Int(@freed != no_block)
+}
+
 // Makes the change. If this returns, it will survive any crash. The record has to have the next
 // number in the sequence, and a block that it allocates has to be durable already.
 pub fn commit(edit region: Region, layout: Layout, record: Record) fails PowerLost {
+  claim before Region.fence(_) { Region.flush(first: line_for(record.sequence)) returned _ }
+  claim before apply(_, _, _) { Region.fence returned _ }
+  claim region.flushes <= old region.flushes + 2 + 2 * record.blocks_changed()
+  claim region.fences <= old region.fences + 1
+
   line = line_for(record.sequence)
   region.store(line * line_size, encode(record))
   region.flush(line)

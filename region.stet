@@ -69,6 +69,8 @@ pub fn Region.store(edit self, at: Int, bytes: [u8]) {
 pub fn Region.flush(edit self, first: Int, count: Int = 1) {
   require 0 <= first, 1 <= count, (first + count - 1) * line_size < @bytes.size
 
+  claim @flushes == old @flushes + if @has_power { count } else { 0 }
+
   if not @take_step() { return }
   at = first * line_size
   size = min(count * line_size, @bytes.size - at)  // The region's last line may be short.
@@ -80,6 +82,8 @@ pub fn Region.flush(edit self, first: Int, count: Int = 1) {
 // Makes every earlier flush durable. Stores and flushes are ignored once the power is off, and this
 // is where a program finds out.
 pub fn Region.fence(edit self) fails PowerLost {
+  claim @fences == old @fences + if succeeds { 1 } else { 0 }
+
   if not @take_step() { fail PowerLost {} }
   var from = 0
   for flush in @unfenced {
