@@ -14,3 +14,16 @@
 5. No two blocks or reservations share a byte, so writing one note never spoils another.
 6. Each operation needs only a few flushes beyond the block's own lines.
 7. Opening reads the bitmap, and never walks the notes.
+
+## Other rules
+- A publication is refused unless its reservation has been filled to the end, so a block never shows an earlier one's bytes.
+- A refused publication cancels its reservation.
+- Published data isn't edited in place. To change a note, publish its replacement.
+- A block that still owns others can't be freed, unless they're all under the one field that's kept.
+- A `Block` stays good across crashes. Once it's freed or replaced it's refused, even if its lines have been reused.
+- A `Block` or a reservation is only for the pool that it came from. A reservation from before a crash can't be used after it, so cancel it in the old pool.
+- Once the power is cut, `reserve`, `publish`, `free`, `follow` and `read` all fail with `PowerLost`. `fill` and `cancel` never fail.
+- Blocks never move, so a reservation can be refused while enough bytes are free in separate runs.
+- `format` erases any pool that's there, but not the old notes' bytes. If a crash interrupts it, the region holds the old contents, no pool, or the new pool.
+- A schema can't repeat a name among its roots, or among its fields. Neither the schema nor the region's size can change after formatting.
+- Damage that no crash could cause is reported as `Damaged` where it's noticed, but it isn't always noticed or repaired. Notes have no checksum, and a damaged redo record is taken for a torn one.
