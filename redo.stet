@@ -35,10 +35,10 @@ pub spec fn Record.blocks_changed(self) -> Int {
 // Makes the change. If this returns, it will survive any crash. The record has to have the next
 // number in the sequence, and a block that it allocates has to be durable already.
 pub fn commit(edit region: Region, layout: Layout, record: Record) fails PowerLost {
-  claim before Region.fence(_) { Region.flush(first: line_for(record.sequence)) returned _ }
-  claim before apply(_, _, _) { Region.fence returned _ }
-  claim region.flushes <= old region.flushes + 2 + 2 * record.blocks_changed()
-  claim region.fences <= old region.fences + 1
+  tested claim before Region.fence(_) { Region.flush(first: line_for(record.sequence)) returned _ }
+  tested claim before apply(_, _, _) { Region.fence returned _ }
+  tested claim region.flushes <= old region.flushes + 2 + 2 * record.blocks_changed()
+  tested claim region.fences <= old region.fences + 1
 
   line = line_for(record.sequence)
   region.store(line * line_size, encode(record))

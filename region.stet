@@ -5,7 +5,10 @@
 // cache writes lines back whenever it likes.
 import random
 
-pub const line_size = 64
+import ./copies { Copies, lines_of }
+import ./undo_log { UndoLog }
+
+pub const line_size = copies.line_size
 pub const word_size = 8
 
 // The power has been cut. Nothing more reaches the region, so go on from `Region.after_crash`.
@@ -22,15 +25,11 @@ pub type Crash =
   | keep_lines(Set<Int>)  // Keeps the lines that have these numbers, and loses the others.
   | tear(Int)             // Keeps or loses each word at random, from this seed.
 
-// Some whole lines, as they were when they were flushed. Their bytes are in `Region.flushed_bytes`.
-type Flush { at: Size, size: Size }
-
 pub type Region {
   // What a program sees when it reads, including the stores that a crash could still lose.
   pub readonly bytes: List<u8>,
-  durable: List<u8>,
-  unfenced: List<Flush> = [],
-  flushed_bytes: List<u8> = [],
+  undo: UndoLog,
+  unfenced: Copies = Copies.new(),  // The lines of each flush since the last fence, as they were.
   steps_left: Size? = none,
   pub readonly has_power: Bool = true,
 
@@ -40,12 +39,14 @@ pub type Region {
 }
 
 // Makes a region of `size` bytes, all zero.
-pub fn Region.new(size: Size) -> Region {
-  Region { bytes: List.filled(size, u8(0)), durable: List.filled(size, u8(0)) }
-}
+pub fn Region.new(size: Size) -> Region { Region.holding(List.filled(size, u8(0))) }
 
 // Makes a region that already holds an image, such as the `bytes` of an earlier one.
-pub fn Region.from_bytes(image: [u8]) -> Region { Region { bytes: image, durable: image } }
+pub fn Region.from_bytes(image: [u8]) -> Region { Region.holding(image) }
+
+fn Region.holding(take bytes: List<u8>) -> Region {
+  Region { undo: UndoLog.new(bytes.size), bytes }
+}
 
 pub fn Region.word(self, at: Int) -> u64 {
   require 0 <= at <= @bytes.size - word_size
@@ -56,43 +57,41 @@ pub fn Region.word(self, at: Int) -> u64 {
 pub fn Region.store_word(edit self, at: Int, value: u64) {
   require 0 <= at <= @bytes.size - word_size
 
-  if @take_step() { @bytes.store_le64(at, value) }
+  @store(at, value.le_bytes())
 }
 
 pub fn Region.store(edit self, at: Int, bytes: [u8]) {
   require 0 <= at <= @bytes.size - bytes.size
 
-  if @take_step() { @bytes[at..at + bytes.size].copy_from(bytes) }
+  if not @take_step() or bytes.is_empty() { return }
+  @undo.make_dirty(@bytes, at / line_size, (at + bytes.size).ceil_div(line_size))
+  @bytes[at..at + bytes.size].copy_from(bytes)
 }
 
 // Starts writing back `count` lines, from the one numbered `first`. The next fence waits for them.
 pub fn Region.flush(edit self, first: Int, count: Int = 1) {
   require 0 <= first, 1 <= count, (first + count - 1) * line_size < @bytes.size
 
-  claim @flushes == old @flushes + if @has_power { count } else { 0 }
+  tested claim @flushes == old @flushes + if @has_power { count } else { 0 }
 
   if not @take_step() { return }
-  at = first * line_size
-  size = min(count * line_size, @bytes.size - at)  // The region's last line may be short.
-  @unfenced.push(Flush { at, size })
-  @flushed_bytes.extend(@bytes[at..at + size])
+  @unfenced.add(first * line_size, lines_of(@bytes, first, first + count))
   @flushes += count
 }
 
 // Makes every earlier flush durable. Stores and flushes are ignored once the power is off, and this
 // is where a program finds out.
 pub fn Region.fence(edit self) fails PowerLost {
-  claim @fences == old @fences + if succeeds { 1 } else { 0 }
+  tested claim @fences == old @fences + if succeeds { 1 } else { 0 }
 
   if not @take_step() { fail PowerLost {} }
-  var from = 0
-  for flush in @unfenced {
-    @durable[flush.at..flush.at + flush.size].copy_from(@flushed_bytes[from..from + flush.size])
-    from += flush.size
+  for flush in @unfenced.parts {
+    for line in flush.first_line()..flush.end_line() {
+      @undo.make_durable(@bytes, line, @unfenced.bytes_of(flush.narrowed(line, line + 1)))
+    }
   }
 
   @unfenced.clear()
-  @flushed_bytes.clear()
   @fences += 1
 }
 
@@ -110,45 +109,76 @@ fn Region.take_step(edit self) -> Bool {
 // Returns the numbers of the lines whose latest stores a crash could lose.
 pub fn Region.lines_at_risk(self) -> List<Int> {
   var lines = List<Int>()
-  for at in 0..@bytes.size by line_size {
-    end = min(at + line_size, @bytes.size)
-    if @bytes[at..end] != @durable[at..end] { lines.push(at / line_size) }
-  }
+  @undo.each_original((at, original) => {
+    for offset in 0..original.size by line_size {
+      end = min(offset + line_size, original.size)
+      if original[offset..end] != @bytes[at + offset..at + end] {
+        lines.push((at + offset) / line_size)
+      }
+    }
+  })
 
+  lines.sort()
   lines
 }
 
-// Returns the region that a program would find if the machine crashed now and started again.
-pub fn Region.after_crash(self, crash: Crash) -> Region {
-  var image = copy @durable
+// Returns the region that a program would find if the machine crashed now and started again. If the
+// caller has finished with this region, its memory is reused, and nothing large is copied.
+pub fn Region.after_crash(take self, crash: Crash) -> Region {
   match crash {
-    :lose_all => {}
-    :keep_all => image.copy_from(@bytes)
-    :keep_lines(lines) => copy_words(edit image, @bytes, at => lines.has(at / line_size))
+    :keep_all => {}
+    :lose_all => @roll_back()
+    :keep_lines(lines) => {
+      latest = @copy_lines(@lines_at_risk().filter(line => lines.has(line)))
+      @roll_back()
+      write_back(edit @bytes, latest, () => true)
+    }
     :tear(seed) => {
       // A word may be left as it was at any of its flushes, as well as at its latest store.
-      var rng = random.new(seed), from = 0
-      for flush in @unfenced {
-        flushed = @flushed_bytes[from..from + flush.size]
-        copy_words(edit image[flush.at..flush.at + flush.size], flushed, _ => rng.below(4) == 0)
-        from += flush.size
-      }
-
-      copy_words(edit image, @bytes, _ => rng.below(2) == 0)
+      var rng = random.new(seed)
+      latest = @copy_lines(@lines_that_may_tear())
+      @roll_back()
+      write_back(edit @bytes, @unfenced, () => rng.below(4) == 0)
+      write_back(edit @bytes, latest, () => rng.below(2) == 0)
     }
   }
 
-  Region { bytes: copy image, durable: image }
+  Region.holding(take @bytes)
 }
 
-// Copies each word that differs, if `survives` says so for its offset.
-fn copy_words(edit image: [u8], newer: [u8], survives: fn(Int) -> Bool) {
-  require image.size == newer.size
+// A line that's back to what's durable isn't at risk, but a flush may have caught it in between.
+fn Region.lines_that_may_tear(self) -> List<Int> {
+  var lines = @lines_at_risk()
+  for flush in @unfenced.parts {
+    for line in flush.first_line()..flush.end_line() { lines.push(line) }
+  }
 
-  for at in 0..image.size by word_size {
-    end = min(at + word_size, image.size)
-    if image[at..end] != newer[at..end] and survives(at) {
-      image[at..end].copy_from(newer[at..end])
+  lines.sort()
+  lines.dedup()
+  lines
+}
+
+fn Region.copy_lines(self, lines: [Int]) -> Copies {
+  var copied = Copies.new()
+  for line in lines {
+    copied.add(line * line_size, lines_of(@bytes, line, line + 1))
+  }
+
+  copied
+}
+
+// Leaves only what's durable in `bytes`.
+fn Region.roll_back(edit self) {
+  @undo.each_original((at, original) => @bytes[at..at + original.size].copy_from(original))
+}
+
+// Copies each word that differs into the image, if `survives` says so.
+fn write_back(edit image: [u8], newer: Copies, survives: fn() -> Bool) {
+  for part in newer.parts {
+    for offset in 0..part.size by word_size {
+      word = newer.bytes_of(part)[offset..min(offset + word_size, part.size)]
+      edit place = image[part.at + offset..][..word.size]
+      if place != word and survives() { place.copy_from(word) }
     }
   }
 }

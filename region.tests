@@ -1,3 +1,7 @@
+import random { Rng }
+
+import ./plain_region { PlainRegion }
+
 test "a store is durable only after a flush and then a fence" {
   var region = Region.new(128)
   region.store_word(64, 7)
@@ -59,4 +63,72 @@ test "nothing reaches a region after its power is cut" {
   region.store_word(0, 2)
   expect not region.has_power and region.after_crash(:lose_all).word(0) == 0
   expect region.after_crash(:keep_all).word(0) == 1 and region.after_crash(:keep_all).has_power
+}
+
+// Does the same random thing to both regions. Values repeat often, so that a store may put back
+// what was there before.
+fn random_step(edit rng: Rng, edit region: Region, edit plain: PlainRegion) {
+  size = region.bytes.size
+  line = rng.below(size.ceil_div(line_size))
+  count = 1 + rng.below(min(size.ceil_div(line_size) - line, 1 << rng.below(11)))
+  match rng.below(5) {
+    0 | 1 => {
+      at = rng.below(size + 1)
+      bytes = List.filled(rng.below(min(size - at, 1 << rng.below(17)) + 1), u8(rng.below(3)))
+      region.store(at, bytes)
+      plain.store(at, bytes)
+    }
+    2 => {
+      (at, value) = (rng.below(size - 7), u64(rng.below(3)) * 0x0101_0101_0101_0101)
+      region.store_word(at, value)
+      plain.store_word(at, value)
+    }
+    3 => {
+      region.flush(line, count)
+      plain.flush(line, count)
+    }
+    else => expect loses_power(() => region.fence()) == loses_power(() => plain.fence())
+  }
+}
+
+fn loses_power(action: fn() fails PowerLost) -> Bool {
+  action() catch _ { return true }
+  false
+}
+
+fn compare_with_plain(seed: Int, size: Size, steps_per_check: Size) {
+  var rng = random.new(seed), region = Region.new(size), plain = PlainRegion.new(size)
+  for _ in 0..8 {
+    if rng.chance(0.2) {
+      steps = rng.below(2 * steps_per_check)
+      region.cut_power_after(steps)
+      plain.cut_power_after(steps)
+    }
+
+    for _ in 0..steps_per_check { random_step(edit rng, edit region, edit plain) }
+    expect region.bytes == plain.bytes and region.lines_at_risk() == plain.lines_at_risk()
+    expect region.flushes == plain.flushes and region.fences == plain.fences
+    expect region.has_power == plain.has_power
+
+    kept = Set.of(List.filled_by(size / 100, _ => rng.below(size / line_size + 2)))
+    crashes: List<Crash> = [:lose_all, :keep_all, :keep_lines(kept), :tear(rng.below(1000))]
+    for crash in crashes {
+      expect region.after_crash(crash).bytes == plain.after_crash(crash).bytes
+    }
+
+    if rng.chance(if region.has_power { 0.1 } else { 0.7 }) {
+      crash = crashes[rng.below(crashes.size)]
+      region = region.after_crash(crash)
+      plain = plain.after_crash(crash)
+    }
+  }
+}
+
+test "a few lines agree with the plain simulation" (seed: u32, size: u8, steps: u8) {
+  compare_with_plain(seed, 64 + 3 * Int(size), 1 + steps % 8)
+}
+
+test "so do many lines, written until the undo log has been compacted many times" {
+  set_time_limit(120s)
+  compare_with_plain(each(0..4), each(4096, 40_003), 1500)
 }

@@ -1,0 +1,53 @@
+// Copies of parts of a region, in the order that they were made, packed into one buffer.
+
+pub const line_size = 64
+
+// `size` bytes that belong at the region's offset `at`, and are kept at the buffer's offset `from`.
+pub data Part { at: Size, size: Size, from: Size }
+
+pub fn Part.first_line(self) -> Size { @at / line_size }
+pub fn Part.end_line(self) -> Size { (@at + @size).ceil_div(line_size) }
+
+// Returns the piece of a part that's in those of its lines. The region's last line may be short.
+pub fn Part.narrowed(self, first: Size, end: Size) -> Part {
+  at = first * line_size
+  Part { at, size: min(end * line_size, @at + @size) - at, from: @from + at - @at }
+}
+
+pub type Copies { pub readonly parts: List<Part> = [], pub readonly buffer: List<u8> = [] }
+
+pub fn Copies.new() -> Copies { Copies {} }
+
+pub inline fn Copies.add(edit self, at: Size, bytes: [u8]) {
+  @parts.push(Part { at, size: bytes.size, from: @buffer.size })
+  @buffer.extend(bytes)
+}
+
+pub fn Copies.bytes_of(self, part: Part) -> [u8] { @buffer[part.from..part.from + part.size] }
+
+pub fn Copies.clear(edit self) {
+  @parts.clear()
+  @buffer.clear()
+}
+
+// Replaces the parts from the one at `start` on with these pieces of them, which are in order.
+pub fn Copies.keep_only(edit self, start: Size, pieces: [Part]) {
+  require start < @parts.size
+
+  var from = @parts[start].from
+  @parts.truncate(start)
+  for piece in pieces {
+    if piece.from != from { @buffer.copy_items(piece.from, from, piece.size) }
+    @parts.push(Part { ..piece, from })
+    from += piece.size
+  }
+
+  @buffer.truncate(from)
+}
+
+// Returns the bytes of the lines from `first` up to `end`. An image's last line may be short.
+pub fn lines_of(image: [u8], first: Size, end: Size) -> [u8] {
+  require first <= end, first * line_size <= image.size
+
+  image[first * line_size..min(end * line_size, image.size)]
+}

@@ -1,0 +1,14 @@
+test "stale copies are dropped, and a line that stays dirty keeps its first contents" {
+  var image = List.filled(8192, u8(1)), log = UndoLog.new(image.size)
+  for round in 2..200 {
+    log.make_dirty(image, 0, 128)
+    image.fill(u8(round))
+    log.make_clean(0, 70)
+    log.make_clean(71, 128)
+    expect log.copies.buffer.size <= batch_size + 2 * image.size
+  }
+
+  var originals = List<(Int, List<u8>)>()
+  log.each_original((at, original) => originals.push((at, copy original)))
+  expect originals == [(70 * line_size, List.filled(line_size, u8(1)))]
+}
