@@ -5,9 +5,7 @@
 // bitmap alone gives every block's size.
 import ./free_space { Extent, FreeSpace }
 import ./layout { Damaged, Layout, lines_per_bitmap_line }
-import ./region { Region, line_size, word_size }
-
-const bits_per_line = line_size * 8
+import ./region { Region, bits_per_line, has_bit, line_size, word_size }
 
 fn start_bit(extent: Extent) -> Int { 2 * extent.first }
 fn end_bit(extent: Extent) -> Int { 2 * extent.end() - 1 }
@@ -25,31 +23,7 @@ pub fn mark(edit region: Region, layout: Layout, extent: Extent, is_allocated: B
 
   start = layout.bitmap_line * bits_per_line + start_bit(extent)
   end = layout.bitmap_line * bits_per_line + end_bit(extent)
-  store_bit(edit region, start, is_allocated)
-  store_bit(edit region, end, is_allocated)
-  region.flush(start / bits_per_line)
-  if end / bits_per_line != start / bits_per_line { region.flush(end / bits_per_line) }
-}
-
-fn store_bit(edit region: Region, bit: Size, is_set: Bool) {
-  at = bit / 64 * word_size
-  region.store_word(at, with_bit(region.word(at), bit % 64, is_set))
-}
-
-fn with_bit(word: u64, bit: Int, is_set: Bool) -> u64 {
-  require 0 <= bit < 64
-
-  claim every other in 0..64 {
-    has_bit(result, other) == if other == bit { is_set } else { has_bit(word, other) }
-  }
-
-  if is_set { word | (u64(1) << bit) } else { word & ~(u64(1) << bit) }
-}
-
-fn has_bit(word: u64, bit: Int) -> Bool {
-  require 0 <= bit < 64
-
-  ((word >> bit) & 1) == 1
+  region.write_bits(start, end, is_allocated)
 }
 
 fn is_set(bitmap: [u8], bit: Size) -> Bool {

@@ -48,7 +48,8 @@ test "bits that don't pair up, or are outside the blocks' lines, are damage" {
   var region = copy empty
   bits: List<Int> = each([20], [21], [20, 22, 23], [14, 17], [1198, 1201])
   for bit in bits {
-    store_bit(edit region, layout.bitmap_line * bits_per_line + bit, true)
+    at = layout.bitmap_line * bits_per_line + bit
+    region.write_bits(at, at, true)
   }
 
   expect scan(bitmap_of(region.bytes, layout), layout) fails Damaged.bitmap

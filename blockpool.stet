@@ -245,29 +245,23 @@ fn Pool.extent_to_free(self, link_at: Int) -> Extent {
 
 // Completes a new block and makes it durable, which has to happen before its record is written.
 fn Pool.save_block(edit self, draft: Draft, plan: Publication) {
-  tested claim if succeeds { Region.fence returned _ }
-  tested claim before Region.fence(_) {
-    Region.flush(first: draft.first, count: (old self).lines_for(draft.size)) returned _
+  tested claim if succeeds {
+    Region.persist_words(first: draft.first, count: (old self).lines_for(draft.size)) returned _
   }
 
-  at = draft.first * line_size
-  @region.store_word(at + size_offset, u64(draft.size))
-  @region.store_word(at + sequence_offset, u64(plan.record.sequence))
-  for field in 0..@layout.schema.fields.size {
-    @region.store_word(field_at(draft.first, field), @inherited_link(plan, field))
-  }
-
-  @region.flush(draft.first, @lines_for(draft.size))
-  @region.fence()
+  (lines, words) = (@lines_for(draft.size), @data_offset() / word_size)
+  @region.persist_words(draft.first, lines, words, (image, position) => {
+    offset = position * word_size
+    if offset == size_offset { return u64(draft.size) }
+    if offset == sequence_offset { return u64(plan.record.sequence) }
+    plan.inherited_link(image, position - fields_offset / word_size)
+  })
 }
 
 // Returns what a field of a new block starts with.
-fn Pool.inherited_link(self, plan: Publication, field: Int) -> u64 {
-  if plan.record.freed != no_block {
-    return @region.word(field_at(plan.record.freed.first, field))
-  }
-
-  if plan.pushed_to == field { @region.word(plan.record.link_at) } else { 0 }
+fn Publication.inherited_link(self, image: [u8], field: Int) -> u64 {
+  if @record.freed != no_block { return image.load_le64(field_at(@record.freed.first, field)) }
+  if @pushed_to == field { image.load_le64(@record.link_at) } else { 0 }
 }
 
 fn Pool.commit(edit self, record: Record) {

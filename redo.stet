@@ -12,6 +12,7 @@ import xxh
 import ./bitmap
 import ./free_space { Extent }
 import ./layout { Damaged, Layout, first_record_line }
+import ./record_hash { hash_seven_words }
 import ./region { PowerLost, Region, line_size, word_size }
 
 // A record's line has seven words, and then a checksum that shows whether it was written whole.
@@ -35,15 +36,14 @@ pub spec fn Record.blocks_changed(self) -> Int {
 // Makes the change. If this returns, it will survive any crash. The record has to have the next
 // number in the sequence, and a block that it allocates has to be durable already.
 pub fn commit(edit region: Region, layout: Layout, record: Record) fails PowerLost {
-  tested claim before Region.fence(_) { Region.flush(first: line_for(record.sequence)) returned _ }
-  tested claim before apply(_, _, _) { Region.fence returned _ }
+  tested claim before apply(_, _, _) {
+    Region.persist_line(line: line_for(record.sequence)) returned _
+  }
+
   tested claim region.flushes <= old region.flushes + 2 + 2 * record.blocks_changed()
   tested claim region.fences <= old region.fences + 1
 
-  line = line_for(record.sequence)
-  region.store(line * line_size, encode(record))
-  region.flush(line)
-  region.fence()
+  region.persist_line(line_for(record.sequence), encode(record))
   apply(edit region, layout, record)
 }
 
@@ -77,8 +77,7 @@ pub fn replay(edit region: Region, layout: Layout) -> Size fails Damaged | Power
 }
 
 fn apply(edit region: Region, layout: Layout, record: Record) {
-  region.store_word(record.link_at, u64(record.target))
-  region.flush(record.link_at / line_size)
+  region.write_word(record.link_at, u64(record.target))
   if record.allocated != no_block { bitmap.mark(edit region, layout, record.allocated, true) }
   if record.freed != no_block { bitmap.mark(edit region, layout, record.freed, false) }
 }
@@ -88,17 +87,20 @@ fn line_for(sequence: Size) -> Int { first_record_line + sequence % 2 }
 // It's never 0, so a line that's blank or has been voided is never taken for a record.
 fn checksum(bytes: [u8]) -> u64 { xxh.xxh64(bytes[..checksum_at]) | 1 }
 
-fn encode(record: Record) -> [u8; line_size] {
-  var bytes = [u8(0); line_size]
-  bytes.store_le64(0, u64(record.sequence))
-  bytes.store_le64(8, u64(record.link_at))
-  bytes.store_le64(16, u64(record.target))
-  bytes.store_le64(24, u64(record.allocated.first))
-  bytes.store_le64(32, u64(record.allocated.lines))
-  bytes.store_le64(40, u64(record.freed.first))
-  bytes.store_le64(48, u64(record.freed.lines))
-  bytes.store_le64(checksum_at, checksum(bytes))
-  bytes
+inline fn encode(record: Record) -> [u64; 8] {
+  var words = [
+    u64(record.sequence),
+    u64(record.link_at),
+    u64(record.target),
+    u64(record.allocated.first),
+    u64(record.allocated.lines),
+    u64(record.freed.first),
+    u64(record.freed.lines),
+    0,
+  ]
+
+  words[7] = hash_seven_words(words) | 1
+  words
 }
 
 fn decode(bytes: [u8]) -> Record? {

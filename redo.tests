@@ -1,4 +1,5 @@
 import ./layout { Schema, format }
+import ./region { line_bytes }
 
 const block = Extent { first: 10, lines: 3 }
 
@@ -18,6 +19,19 @@ fn state(region: Region, layout: Layout) -> (Bool, Bool) {
   (region.word(layout.roots_at) == u64(block.first), is_allocated)
 }
 
+fn plain_encode(record: Record) -> [u8; line_size] {
+  var bytes = [u8(0); line_size]
+  bytes.store_le64(0, u64(record.sequence))
+  bytes.store_le64(8, u64(record.link_at))
+  bytes.store_le64(16, u64(record.target))
+  bytes.store_le64(24, u64(record.allocated.first))
+  bytes.store_le64(32, u64(record.allocated.lines))
+  bytes.store_le64(40, u64(record.freed.first))
+  bytes.store_le64(48, u64(record.freed.lines))
+  bytes.store_le64(checksum_at, checksum(bytes))
+  bytes
+}
+
 test "a record reads back" (sequence: Size, link_at: Size, target: Size, sizes: [Size; 4]) {
   record = Record {
     sequence,
@@ -27,7 +41,8 @@ test "a record reads back" (sequence: Size, link_at: Size, target: Size, sizes: 
     freed: Extent { first: sizes[2], lines: sizes[3] },
   }
 
-  expect decode(encode(record)) == record
+  expect line_bytes(encode(record)) == plain_encode(record)
+  expect decode(line_bytes(encode(record))) == record
 }
 
 test "a commit is replayed if its link and bits were lost" {
@@ -58,7 +73,7 @@ test "a second torn record can't complete the first" {
   at = line_for(1) * line_size
 
   // Everything but the sequence number survives the first crash, and only that survives the second.
-  region.store(at + word_size, encode(publication(layout, block))[word_size..])
+  region.store(at + word_size, plain_encode(publication(layout, block))[word_size..])
   region = region.after_crash(:keep_all)
   expect replay(edit region, layout) == 0
 
@@ -82,8 +97,8 @@ test "a whole record that makes no sense is refused before anything is written" 
   )
 
   var region = copy empty
-  region.store(line_for(2) * line_size, encode(Record { ..good, sequence: 2 }))
-  region.store(line_for(1) * line_size, encode(bad))
+  region.store(line_for(2) * line_size, plain_encode(Record { ..good, sequence: 2 }))
+  region.store(line_for(1) * line_size, plain_encode(bad))
   before = copy region.bytes
   expect replay(edit region, layout) fails Damaged.record
   expect region.bytes == before

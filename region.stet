@@ -3,6 +3,8 @@
 // A store only reaches the cache. It's certain to survive a crash once its line has been flushed
 // and a fence has followed. Until then each aligned word of it may survive or vanish, since a real
 // cache writes lines back whenever it likes.
+part shortcuts
+
 import random
 
 import ./copies { Copies, lines_of }
@@ -10,6 +12,7 @@ import ./undo_log { UndoLog }
 
 pub const line_size = copies.line_size
 pub const word_size = 8
+pub const bits_per_line = line_size * 8
 
 // The power has been cut. Nothing more reaches the region, so go on from `Region.after_crash`.
 pub data PowerLost {}
@@ -25,11 +28,20 @@ pub type Crash =
   | keep_lines(Set<Int>)  // Keeps the lines that have these numbers, and loses the others.
   | tear(Int)             // Keeps or loses each word at random, from this seed.
 
+// A clean line that was written and flushed in one go, and what it held before.
+type Overwrite { line: Size, before: [u8; line_size] }
+
 pub type Region {
   // What a program sees when it reads, including the stores that a crash could still lose.
   pub readonly bytes: List<u8>,
+
+  // What's durable is `bytes`, with the undo log rolled back, and then the overwrites.
   undo: UndoLog,
-  unfenced: Copies = Copies.new(),  // The lines of each flush since the last fence, as they were.
+
+  // The flushes since the last fence. The overwrites came first, and the others have copies of
+  // their lines as they were flushed.
+  overwrites: List<Overwrite> = [],
+  unfenced: Copies = Copies.new(),
   steps_left: Size? = none,
   pub readonly has_power: Bool = true,
 
@@ -92,6 +104,7 @@ pub fn Region.fence(edit self) fails PowerLost {
   }
 
   @unfenced.clear()
+  @overwrites.clear()
   @fences += 1
 }
 
@@ -118,6 +131,14 @@ pub fn Region.lines_at_risk(self) -> List<Int> {
     }
   })
 
+  // For a line that's been overwritten, what's durable is in its oldest overwrite instead.
+  var differs = Map<Int, Bool>()
+  for Overwrite { line, before } in reverse @overwrites {
+    differs[line] = before[..] != lines_of(@bytes, line, line + 1)
+  }
+
+  lines.retain(line => not differs.has(line))
+  lines.append(differs.keys().filter(line => differs[line]))
   lines.sort()
   lines
 }
@@ -127,17 +148,18 @@ pub fn Region.lines_at_risk(self) -> List<Int> {
 pub fn Region.after_crash(take self, crash: Crash) -> Region {
   match crash {
     :keep_all => {}
-    :lose_all => @roll_back()
+    :lose_all => _ = @roll_back()
     :keep_lines(lines) => {
       latest = @copy_lines(@lines_at_risk().filter(line => lines.has(line)))
-      @roll_back()
+      _ = @roll_back()
       write_back(edit @bytes, latest, () => true)
     }
     :tear(seed) => {
       // A word may be left as it was at any of its flushes, as well as at its latest store.
       var rng = random.new(seed)
       latest = @copy_lines(@lines_that_may_tear())
-      @roll_back()
+      overwritten = @roll_back()
+      write_back(edit @bytes, overwritten, () => rng.below(4) == 0)
       write_back(edit @bytes, @unfenced, () => rng.below(4) == 0)
       write_back(edit @bytes, latest, () => rng.below(2) == 0)
     }
@@ -148,7 +170,7 @@ pub fn Region.after_crash(take self, crash: Crash) -> Region {
 
 // A line that's back to what's durable isn't at risk, but a flush may have caught it in between.
 fn Region.lines_that_may_tear(self) -> List<Int> {
-  var lines = @lines_at_risk()
+  var lines = @lines_at_risk() + @overwrites.map(overwrite => Int(overwrite.line))
   for flush in @unfenced.parts {
     for line in flush.first_line()..flush.end_line() { lines.push(line) }
   }
@@ -167,9 +189,18 @@ fn Region.copy_lines(self, lines: [Int]) -> Copies {
   copied
 }
 
-// Leaves only what's durable in `bytes`.
-fn Region.roll_back(edit self) {
+// Leaves only what's durable in `bytes`. Returns the overwrites' lines as they were flushed.
+fn Region.roll_back(edit self) -> Copies {
   @undo.each_original((at, original) => @bytes[at..at + original.size].copy_from(original))
+  var newest_first = List<(Size, List<u8>)>(), flushed = Copies.new()
+  for Overwrite { line, before } in reverse @overwrites {
+    edit place = @bytes.chunk(line, line_size)
+    newest_first.push((line * line_size, copy place))
+    place.copy_from(before)
+  }
+
+  for (at, bytes) in reverse newest_first { flushed.add(at, bytes) }
+  flushed
 }
 
 // Copies each word that differs into the image, if `survives` says so.

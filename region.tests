@@ -91,6 +91,47 @@ fn random_step(edit rng: Rng, edit region: Region, edit plain: PlainRegion) {
   }
 }
 
+// Takes a shortcut in the region, and its steps one by one in the plain one.
+fn random_shortcut(edit rng: Rng, edit region: Region, edit plain: PlainRegion) {
+  whole_lines = region.bytes.size / line_size
+  line = rng.below(whole_lines)
+  (at, value) = (line * line_size, u64(rng.below(3)) * 0x0101_0101_0101_0101)
+  match rng.below(8) {
+    0 => {
+      count = 1 + rng.below(min(whole_lines - line, 1 << rng.below(9)))
+      words = 1 + rng.below(min(8 * count, 20))
+      for i in 0..words { plain.store_word(at + i * word_size, plain.word(0) ^ u64(i)) }
+      plain.flush(line, count)
+      expect loses_power(() => plain.fence()) == loses_power(() => {
+        region.persist_words(line, count, words, (image, i) => image.load_le64(0) ^ u64(i))
+      })
+    }
+    1 => {
+      plain.store(at, value.le_bytes().repeat(8))
+      plain.flush(line)
+      expect loses_power(() => plain.fence())
+        == loses_power(() => region.persist_line(line, [value; 8]))
+    }
+    2..=4 => {
+      word_at = at + rng.below(8) * word_size
+      region.write_word(word_at, value)
+      plain.store_word(word_at, value)
+      plain.flush(line)
+    }
+    else => {
+      first = 8 * at + rng.below(512)
+      last = first + rng.below(min(512 * whole_lines - first, 1 << rng.below(12)))
+      region.write_bits(first, last, value != 0)
+      for bit in [first, last] {
+        plain.store_word(bit / 64 * 8, with_bit(plain.word(bit / 64 * 8), bit % 64, value != 0))
+      }
+
+      plain.flush(line)
+      if last / 512 != line { plain.flush(last / 512) }
+    }
+  }
+}
+
 fn loses_power(action: fn() fails PowerLost) -> Bool {
   action() catch _ { return true }
   false
@@ -105,7 +146,14 @@ fn compare_with_plain(seed: Int, size: Size, steps_per_check: Size) {
       plain.cut_power_after(steps)
     }
 
-    for _ in 0..steps_per_check { random_step(edit rng, edit region, edit plain) }
+    for _ in 0..steps_per_check {
+      if rng.chance(0.5) {
+        random_step(edit rng, edit region, edit plain)
+      } else {
+        random_shortcut(edit rng, edit region, edit plain)
+      }
+    }
+
     expect region.bytes == plain.bytes and region.lines_at_risk() == plain.lines_at_risk()
     expect region.flushes == plain.flushes and region.fences == plain.fences
     expect region.has_power == plain.has_power

@@ -23,6 +23,10 @@ pub fn UndoLog.new(region_size: Size) -> UndoLog {
   UndoLog { dirty: List.filled(region_size.ceil_div(64 * line_size), u64(0)) }
 }
 
+pub fn UndoLog.is_dirty(self, line: Size) -> Bool { ((@dirty[line / 64] >> (line % 64)) & 1) == 1 }
+
+pub fn UndoLog.prefetch(self, line: Int) { @dirty.prefetch(line >> 6) }
+
 // Call this before writing to the lines from `first` up to `end`.
 pub inline fn UndoLog.make_dirty(edit self, image: [u8], first: Size, end: Size) {
   if @copies.buffer.size - @kept_bytes > batch_size { @compact() }
