@@ -19,29 +19,56 @@ type RunId = u32
 
 const no_run: RunId = 0
 
-type Run { first: Int = 0, lines: Size = 0, previous: RunId = no_run, next: RunId = no_run }
+type Run {
+  first: Size = 0,
+  lines: Size = 0,
+
+  // Its neighbors on the list for its class.
+  previous: RunId = no_run,
+  next: RunId = no_run,
+
+  // What follows it on each of its zones' lists.
+  next_starting: RunId = no_run,
+  next_ending: RunId = no_run,
+}
+
+fn Run.last(self) -> Size { @first + @lines - 1 }
+
+// To find the runs beside an extent, the region is divided into zones of this many lines.
+const zone_size = 32
+
+type Zone {
+  edges: u32 = 0,  // A bit for each line that's the first or last of a run.
+
+  // The lists of the runs that start here, and that end here. Each has at most 16.
+  starting: RunId = no_run,
+  ending: RunId = no_run,
+}
+
+fn edge_bit(line: Size) -> u32 { u32(1) << (line % zone_size) }
 
 pub type FreeSpace {
   runs: List<Run> = [Run {}],
   spare_runs: List<RunId> = [],
-
-  // For the first and last line of each run, that run. It's `no_run` for all other lines, and has
-  // one more entry than there are lines.
-  edges: List<RunId>,
+  zones: List<Zone>,  // They cover one more line than there is.
   heads: [RunId; class_count] = [no_run; class_count],
   classes_in_use: [u64; class_count / 64] = [u64(0); class_count / 64],
   pub readonly lines: Int = 0,
+
+  // The latest release. It's merged by the next call, when its zones have reached the cache.
+  unmerged: Extent? = none,
 }
 
 // Starts with nothing free, for a region of `line_count` lines.
 pub fn FreeSpace.new(line_count: Size) -> FreeSpace {
-  FreeSpace { edges: List.filled(line_count + 1, no_run) }
+  FreeSpace { zones: List.filled(line_count / zone_size + 1, Zone {}) }
 }
 
 // Takes that many consecutive lines. Returns none only if no run is long enough.
 pub fn FreeSpace.allocate(edit self, lines: Size) -> Extent? {
   require lines >= 1
 
+  @merge_latest()
   id = try @find_run(lines)
   run = @runs[id]
   @remove_run(id)
@@ -54,21 +81,38 @@ pub fn FreeSpace.allocate(edit self, lines: Size) -> Extent? {
 pub fn FreeSpace.release(edit self, extent: Extent) {
   require extent.first >= 1, extent.lines >= 1
 
-  var first = extent.first, end = extent.end()
-  before = @edges[first - 1]
-  if before != no_run {
+  @zones.prefetch((extent.first - 1) / zone_size)
+  @zones.prefetch(extent.end() / zone_size)
+  @merge_latest()
+  @unmerged = extent
+  @lines += extent.lines
+}
+
+inline fn FreeSpace.merge_latest(edit self) {
+  if @unmerged.take() is some(extent) { @merge(extent) }
+}
+
+fn FreeSpace.merge(edit self, extent: Extent) {
+  var first: Size = extent.first, end: Size = extent.end()
+  if @is_edge(first - 1) {
+    var before = @zones[(first - 1) / zone_size].ending
+    while @runs[before].last() != first - 1 { before = @runs[before].next_ending }
     first = @runs[before].first
     @remove_run(before)
   }
 
-  after = @edges[end]
-  if after != no_run {
+  if @is_edge(end) {
+    var after = @zones[end / zone_size].starting
+    while @runs[after].first != end { after = @runs[after].next_starting }
     end += @runs[after].lines
     @remove_run(after)
   }
 
   @add_run(first, end - first)
-  @lines += extent.lines
+}
+
+fn FreeSpace.is_edge(self, line: Size) -> Bool {
+  (@zones[line / zone_size].edges & edge_bit(line)) != 0
 }
 
 fn class_of(lines: Size) -> Class {
@@ -102,7 +146,7 @@ fn FreeSpace.next_class_in_use(self, class: Class) -> Class? {
   none
 }
 
-fn FreeSpace.add_run(edit self, first: Int, lines: Size) {
+fn FreeSpace.add_run(edit self, first: Size, lines: Size) {
   id = @spare_runs.pop() else {
     @runs.push(Run {})
     RunId(@runs.size - 1)
@@ -110,12 +154,15 @@ fn FreeSpace.add_run(edit self, first: Int, lines: Size) {
 
   class = class_of(lines)
   next = @heads[class]
-  @runs[id] = Run { first, lines, next }
+  last: Size = first + lines - 1
+  next_starting = replace(edit @zones[first / zone_size].starting, id)
+  next_ending = replace(edit @zones[last / zone_size].ending, id)
+  @runs[id] = Run { first, lines, next, next_starting, next_ending }
   @runs[next].previous = id
   @heads[class] = id
   @classes_in_use[class / 64] |= u64(1) << (class % 64)
-  @edges[first] = id
-  @edges[first + lines - 1] = id
+  @zones[first / zone_size].edges |= edge_bit(first)
+  @zones[last / zone_size].edges |= edge_bit(last)
 }
 
 fn FreeSpace.remove_run(edit self, id: RunId) {
@@ -129,8 +176,26 @@ fn FreeSpace.remove_run(edit self, id: RunId) {
     if run.next == no_run { @classes_in_use[class / 64] &= ~(u64(1) << (class % 64)) }
   }
 
-  @edges[run.first] = no_run
-  @edges[run.first + run.lines - 1] = no_run
+  edit start = @zones[run.first / zone_size]
+  start.edges &= ~edge_bit(run.first)
+  if start.starting == id {
+    start.starting = run.next_starting
+  } else {
+    var other = start.starting
+    while @runs[other].next_starting != id { other = @runs[other].next_starting }
+    @runs[other].next_starting = run.next_starting
+  }
+
+  edit end = @zones[run.last() / zone_size]
+  end.edges &= ~edge_bit(run.last())
+  if end.ending == id {
+    end.ending = run.next_ending
+  } else {
+    var other = end.ending
+    while @runs[other].next_ending != id { other = @runs[other].next_ending }
+    @runs[other].next_ending = run.next_ending
+  }
+
   @spare_runs.push(id)
 }
 

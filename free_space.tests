@@ -1,5 +1,7 @@
 import random
 
+import ./plain_free_space { PlainFreeSpace }
+
 fn all_free(line_count: Size) -> FreeSpace {
   var space = FreeSpace.new(line_count)
   space.release(Extent { first: 1, lines: line_count - 1 })
@@ -63,4 +65,25 @@ test "it agrees with a flag for each line" (seed: u32) {
   }
 
   expect space.lines == is_free.count(free => free)
+}
+
+test "it picks the same lines as the plain free lists" (seed: u32, widest: u8) {
+  var rng = random.new(seed), space = all_free(1024), held = List<Extent>()
+  var plain = PlainFreeSpace.new(1024)
+  plain.release(Extent { first: 1, lines: 1023 })
+  for step in 0..1200 {
+    // Space fills and empties in turn, which leaves many short runs in each zone.
+    if rng.chance(if step / 200 % 2 == 0 { 0.2 } else { 0.8 }) and not held.is_empty() {
+      extent = held.swap_remove(rng.below(held.size))
+      space.release(extent)
+      plain.release(extent)
+    } else {
+      lines = 1 + rng.below(1 << rng.below(1 + widest % 9))
+      found = space.allocate(lines)
+      expect found == plain.allocate(lines)
+      if found is some(extent) { held.push(extent) }
+    }
+
+    expect space.lines == plain.lines
+  }
 }
