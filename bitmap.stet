@@ -33,11 +33,14 @@ fn is_set(bitmap: [u8], bit: Size) -> Bool {
 fn lines_covered(bitmap: [u8]) -> Int { bitmap.size / line_size * lines_per_bitmap_line }
 
 // Whether a block starts at that line.
-pub fn starts_block(bitmap: [u8], line: Size) -> Bool {
-  require line < lines_covered(bitmap)
+pub fn starts_block(image: [u8], layout: Layout, line: Size) -> Bool {
+  require byte_for(layout, line) < image.size
 
-  is_set(bitmap, 2 * line)
+  ((image[byte_for(layout, line)] >> (line % 4 * 2)) & 1) == 1
 }
+
+// Returns the offset in the region of the byte that has a line's bits.
+pub fn byte_for(layout: Layout, line: Size) -> Int { layout.bitmap_line * line_size + line / 4 }
 
 // Whether the extent is exactly one allocated block.
 pub fn is_block(bitmap: [u8], extent: Extent) -> Bool {

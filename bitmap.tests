@@ -40,7 +40,7 @@ test "two neighbors aren't taken for one block" {
   expect is_block(bitmap, Extent { first: 8, lines: 40 })
   expect is_block(bitmap, Extent { first: 48, lines: 1 })
   expect not is_block(bitmap, Extent { first: each(8, 9), lines: each(39, 41) })
-  expect starts_block(bitmap, 48) and not starts_block(bitmap, 47)
+  expect starts_block(region.bytes, layout, 48) and not starts_block(region.bytes, layout, 47)
 }
 
 test "bits that don't pair up, or are outside the blocks' lines, are damage" {

@@ -25,6 +25,9 @@ const size_offset = 0
 const sequence_offset = word_size
 const fields_offset = 2 * word_size
 
+// How many of a block's lines `follow` starts loading, before it knows the block's size.
+const lines_ahead = 6
+
 // Refers to a published block. It stays good across crashes, and once the block is freed it's
 // refused, even if another block has taken its place. Use it only with the pool that it came from.
 pub type Block { first: Size, sequence: u64, pub readonly size: Size }
@@ -42,7 +45,7 @@ pub type Placement =
 
 // Space that's set aside but not yet durable. It has to be published or canceled, in the pool that
 // it came from. A crash frees it.
-pub unique type Reservation { first: Int } must finish
+pub unique type Reservation { first: Size, slot: Size } must finish
 
 // Why a call was refused. A refused call changes no block and no link.
 pub type Refusal =
@@ -68,8 +71,8 @@ pub Refusal is Shown {
   }
 }
 
-// What the pool knows of an open reservation.
-type Draft { first: Int, size: Size, filled: Size = 0 }
+// What the pool knows of an open reservation. In a spare slot `first` is 0, as no block's is.
+type Draft { first: Size, size: Size, filled: Size = 0 }
 
 // A publication that has passed its checks.
 type Publication {
@@ -81,7 +84,8 @@ pub type Pool {
   pub readonly region: Region,
   layout: Layout,
   space: FreeSpace,
-  drafts: Map<Int, Draft> = Map(),  // By their first lines.
+  drafts: List<Draft> = [],
+  spare_slots: List<Size> = [],  // Positions in `drafts`.
   last_sequence: Size,
   pub readonly block_count: Int,
 }
@@ -120,13 +124,20 @@ pub fn Pool.reserve(edit self, size: Size) -> Reservation fails Refusal | PowerL
 
   @check_power()
   extent = @space.allocate(@lines_for(size)) else fail Refusal.out_of_space
-  @drafts[extent.first] = Draft { first: extent.first, size }
-  Reservation { first: extent.first }
+  @region.prefetch_to_write(extent.first)
+  @prefetch_block(u64(extent.first), 1)
+  slot = @spare_slots.pop() else {
+    @drafts.push(Draft { first: 0, size: 0 })
+    @drafts.size - 1
+  }
+
+  @drafts[slot] = Draft { first: extent.first, size }
+  Reservation { first: extent.first, slot }
 }
 
 // How many more bytes the reservation needs before it can be published.
 pub fn Pool.unfilled(self, reservation: Reservation) -> Int {
-  draft = @drafts.get(reservation.first) else panic("the reservation is from another pool")
+  draft = @draft_for(reservation)
   draft.size - draft.filled
 }
 
@@ -135,7 +146,7 @@ pub fn Pool.fill(edit self, reservation: Reservation, bytes: [u8]) {
   require bytes.size <= @unfilled(reservation)
 
   data_at = reservation.first * line_size + @data_offset()
-  edit draft = @drafts[reservation.first]
+  edit draft = @drafts[reservation.slot]
   @region.store(data_at + draft.filled, bytes)
   draft.filled += bytes.size
 }
@@ -188,8 +199,17 @@ pub fn Pool.free(edit self, link: Link, keeping: Str? = none) fails Refusal | Da
 }
 
 // Returns the block that a link leads to, or none if it's empty.
-pub fn Pool.follow(self, link: Link) -> Block? fails Refusal | Damaged | PowerLost {
-  @target_of(@locate(link))
+pub inline fn Pool.follow(self, link: Link) -> Block? fails Refusal | Damaged | PowerLost {
+  link_at = @locate(link)
+
+  // The caller is likely to read the block, and then to follow or free what it owns.
+  @prefetch_block(@region.word(link_at), lines_ahead)
+  block = try @target_of(link_at)
+  for field in 0..@layout.schema.fields.size {
+    @prefetch_block(@region.word(field_at(block.first, field)), 1)
+  }
+
+  block
 }
 
 // Returns a block's data, straight from the region.
@@ -203,6 +223,7 @@ pub fn Pool.read(self, block: Block) -> [u8] fails Refusal | PowerLost {
 // Makes every check, and changes nothing.
 fn Pool.plan_publication(self, draft: Draft, link: Link, placement: Placement) -> Publication {
   link_at = @locate(link)
+  @region.prefetch_to_write(link_at / line_size)
   if draft.filled < draft.size { fail Refusal.not_filled }
   record = Record {
     sequence: @last_sequence + 1,
@@ -223,6 +244,7 @@ fn Pool.plan_publication(self, draft: Draft, link: Link, placement: Placement) -
 
 fn Pool.plan_free(self, link: Link, keeping: Str?) -> Record {
   link_at = @locate(link)
+  @region.prefetch_to_write(link_at / line_size)
   kept_field = keeping.map(name => position_of(@layout.schema.fields, name))
   freed = @extent_to_free(link_at)
   var heir = 0
@@ -238,6 +260,7 @@ fn Pool.plan_free(self, link: Link, keeping: Str?) -> Record {
 // A block's own size is checked against the bitmap, so that a damaged one can't free its neighbors.
 fn Pool.extent_to_free(self, link_at: Int) -> Extent {
   block = @target_of(link_at) else fail Refusal.empty_link
+  @region.prefetch_to_write(block.first)  // Freed lines are the first to be reserved again.
   extent = @extent_of(block.first, block.size)
   if not bitmap.is_block(@bitmap(), extent) { fail Damaged.block }
   extent
@@ -275,12 +298,23 @@ fn Pool.commit(edit self, record: Record) {
 }
 
 fn Pool.close(edit self, take reservation: Reservation) -> Draft {
-  Reservation { first } = take reservation
-  @drafts.swap_remove(first) else panic("the reservation is from another pool")
+  draft = @draft_for(reservation)
+  Reservation { slot, .. } = take reservation
+  @drafts[slot].first = 0
+  @spare_slots.push(slot)
+  draft
+}
+
+fn Pool.draft_for(self, reservation: Reservation) -> Draft {
+  if @drafts.get(reservation.slot) is some(draft) and draft.first == reservation.first {
+    return draft
+  }
+
+  panic("the reservation is from another pool")
 }
 
 // Returns the offset of a link's word in the region.
-fn Pool.locate(self, link: Link) -> Int {
+inline fn Pool.locate(self, link: Link) -> Int {
   @check_power()
   match link {
     :root(name) => @layout.roots_at + position_of(@layout.schema.roots, name) * word_size
@@ -291,12 +325,20 @@ fn Pool.locate(self, link: Link) -> Int {
   }
 }
 
-fn position_of(names: [Text], name: Str) -> Int {
+inline fn position_of(names: [Text], name: Str) -> Int {
   names.find_where(known => known == name) else fail Refusal.unknown_name(name)
 }
 
 fn field_at(first_line: Int, field: Int) -> Int {
   first_line * line_size + fields_offset + field * word_size
+}
+
+// Starts loading the first lines of what a link leads to, and its bit. The link may be damaged.
+inline fn Pool.prefetch_block(self, target: u64, lines: Size) {
+  if target == 0 or target >= u64(@layout.line_count) { return }
+  first = Size(target)
+  for line in 0..lines { @region.bytes.prefetch((first + line) * line_size) }
+  @region.bytes.prefetch(@layout.bitmap_line * line_size + first / 4)
 }
 
 fn Pool.target_of(self, link_at: Int) -> Block? {
@@ -307,7 +349,8 @@ fn Pool.target_of(self, link_at: Int) -> Block? {
 
 // Returns the block that starts at a line, if there is one and its header is plausible.
 fn Pool.block_at(self, first: Size) -> Block? {
-  if not @layout.has_block_lines(first, 1) or not bitmap.starts_block(@bitmap(), first) {
+  if not @layout.has_block_lines(first, 1)
+      or not bitmap.starts_block(@region.bytes, @layout, first) {
     return none
   }
 

@@ -185,3 +185,19 @@ test "a replacement frees the old block, and takes over what it owned" {
   expect pool.read(draft) fails :freed_block
   expect pool.block_count == 2 and pool.free_bytes() == new_pool().free_bytes() - 2 * 64
 }
+
+test "reservations that come and go keep their own sizes, and reuse their slots" {
+  var pool = new_pool(), held = List<Reservation>(), sizes = List<Int>()
+  for size in 0..20 {
+    held.push(pool.reserve(size) catch _ { panic("the test has left room") })
+    if held.size < 3 { continue }
+    middle = held.remove(1)
+    sizes.push(pool.unfilled(middle))
+    pool.cancel(take middle)
+  }
+
+  left = held.map(reservation => pool.unfilled(reservation))
+  for reservation in take held { pool.cancel(take reservation) }
+  expect sizes == List.filled_by(18, i => i + 1) and left == [0, 19]
+  expect pool.drafts.size == 3 and pool.free_bytes() == new_pool().free_bytes()
+}

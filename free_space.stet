@@ -9,7 +9,7 @@ const class_count = 448
 type Class = Int where 0 <= it < class_count
 
 // Some consecutive lines of the region.
-pub data Extent { first: Int, lines: Int }
+pub data Extent { first: Size, lines: Size }
 
 pub fn Extent.end(self) -> Int { @first + @lines }
 

@@ -50,9 +50,9 @@ pub Damaged is Shown {
 
 pub data Layout {
   schema: Schema,
-  roots_at: Int,
-  bitmap_line: Int,
-  first_block_line: Int,
+  roots_at: Size,
+  bitmap_line: Size,
+  first_block_line: Size,
   line_count: Size,
 }
 

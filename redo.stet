@@ -23,8 +23,8 @@ pub const no_block = Extent { first: 0, lines: 0 }
 
 pub data Record {
   sequence: Size,  // Counts the changes since the region was formatted, from 1.
-  link_at: Int,
-  target: Int,  // The first line of the block that the link will lead to.
+  link_at: Size,
+  target: Size,  // The first line of the block that the link will lead to.
   allocated: Extent = no_block,
   freed: Extent = no_block,
 }

@@ -80,6 +80,9 @@ pub fn Region.store(edit self, at: Int, bytes: [u8]) {
   @bytes[at..at + bytes.size].copy_from(bytes)
 }
 
+// Starts loading what the simulation will need when that line is written.
+internal fn Region.prefetch_to_write(self, line: Int) { @undo.prefetch(line) }
+
 // Starts writing back `count` lines, from the one numbered `first`. The next fence waits for them.
 pub fn Region.flush(edit self, first: Int, count: Int = 1) {
   require 0 <= first, 1 <= count, (first + count - 1) * line_size < @bytes.size
