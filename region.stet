@@ -14,6 +14,9 @@ pub const line_size = copies.line_size
 pub const word_size = 8
 pub const bits_per_line = line_size * 8
 
+// Stet leaves a list of zeros that's longer than this in small pages of memory.
+const small_pages_above = 64 << 20
+
 // The power has been cut. Nothing more reaches the region, so go on from `Region.after_crash`.
 pub data PowerLost {}
 
@@ -34,6 +37,8 @@ type Overwrite { line: Size, before: [u8; line_size] }
 pub type Region {
   // What a program sees when it reads, including the stores that a crash could still lose.
   pub readonly bytes: List<u8>,
+  blank_from: Size,  // The bytes from here on are zeros that have never been written.
+  has_small_pages: Bool,
 
   // What's durable is `bytes`, with the undo log rolled back, and then the overwrites.
   undo: UndoLog,
@@ -51,13 +56,15 @@ pub type Region {
 }
 
 // Makes a region of `size` bytes, all zero.
-pub fn Region.new(size: Size) -> Region { Region.holding(List.filled(size, u8(0))) }
+pub fn Region.new(size: Size) -> Region {
+  Region.holding(List.filled(size, u8(0)), 0, size > small_pages_above)
+}
 
 // Makes a region that already holds an image, such as the `bytes` of an earlier one.
-pub fn Region.from_bytes(image: [u8]) -> Region { Region.holding(image) }
+pub fn Region.from_bytes(image: [u8]) -> Region { Region.holding(image, image.size, false) }
 
-fn Region.holding(take bytes: List<u8>) -> Region {
-  Region { undo: UndoLog.new(bytes.size), bytes }
+fn Region.holding(take bytes: List<u8>, blank_from: Size, has_small_pages: Bool) -> Region {
+  Region { undo: UndoLog.new(bytes.size), bytes, blank_from, has_small_pages }
 }
 
 pub fn Region.word(self, at: Int) -> u64 {
@@ -78,6 +85,27 @@ pub fn Region.store(edit self, at: Int, bytes: [u8]) {
   if not @take_step() or bytes.is_empty() { return }
   @undo.make_dirty(@bytes, at / line_size, (at + bytes.size).ceil_div(line_size))
   @bytes[at..at + bytes.size].copy_from(bytes)
+  @wrote_up_to(at + bytes.size)
+  if @has_small_pages and @is_well_used() { @move_to_huge_pages() }
+}
+
+fn Region.wrote_up_to(edit self, end: Size) { @blank_from = max(@blank_from, end) }
+
+// Neither one store far into the region, nor many near its start, would make the move worthwhile.
+fn Region.is_well_used(self) -> Bool {
+  min(@blank_from / line_size, @flushes) >= @bytes.size / line_size / 32
+}
+
+// Scattered reads are about a fifth faster in huge pages, which a list gets if its room is
+// reserved. But then the blank bytes take memory too, so a region doesn't start that way.
+fn Region.move_to_huge_pages(edit self) {
+  size = @bytes.size
+  var moved = List<u8>()
+  moved.reserve_exact(size)
+  moved.extend(@bytes[..@blank_from])
+  @bytes = take moved
+  @bytes.grow_to(size, 0)
+  @has_small_pages = false
 }
 
 // Starts loading what the simulation will need when that line is written.
@@ -168,7 +196,7 @@ pub fn Region.after_crash(take self, crash: Crash) -> Region {
     }
   }
 
-  Region.holding(take @bytes)
+  Region.holding(take @bytes, @blank_from, @has_small_pages)
 }
 
 // A line that's back to what's durable isn't at risk, but a flush may have caught it in between.

@@ -140,6 +140,7 @@ fn loses_power(action: fn() fails PowerLost) -> Bool {
 fn compare_with_plain(seed: Int, size: Size, steps_per_check: Size) {
   var rng = random.new(seed), region = Region.new(size), plain = PlainRegion.new(size)
   for _ in 0..8 {
+    region.has_small_pages = true  // It will move, as a large one would.
     if rng.chance(0.2) {
       steps = rng.below(2 * steps_per_check)
       region.cut_power_after(steps)
@@ -157,6 +158,7 @@ fn compare_with_plain(seed: Int, size: Size, steps_per_check: Size) {
     expect region.bytes == plain.bytes and region.lines_at_risk() == plain.lines_at_risk()
     expect region.flushes == plain.flushes and region.fences == plain.fences
     expect region.has_power == plain.has_power
+    expect region.bytes[region.blank_from..].all(byte => byte == 0)
 
     kept = Set.of(List.filled_by(size / 100, _ => rng.below(size / line_size + 2)))
     crashes: List<Crash> = [:lose_all, :keep_all, :keep_lines(kept), :tear(rng.below(1000))]

@@ -119,6 +119,7 @@ inline fn Region.take_shortcut(edit self, steps: Size) -> Bool {
 
 // Does what a flush of these lines and a fence would.
 inline fn Region.finish_persisting(edit self, first: Size, count: Size) {
+  @wrote_up_to((first + count) * line_size)
   @undo.make_clean(first, first + count)
   @overwrites.clear()
   @flushes += count
@@ -126,6 +127,7 @@ inline fn Region.finish_persisting(edit self, first: Size, count: Size) {
 }
 
 inline fn Region.start_overwrite(edit self, line: Size) {
+  @wrote_up_to((line + 1) * line_size)
   @overwrites.push(Overwrite { line, before: copy @bytes[line * line_size..][..line_size] })
   @flushes += 1
 }
