@@ -25,8 +25,10 @@ const size_offset = 0
 const sequence_offset = word_size
 const fields_offset = 2 * word_size
 
-// How many of a block's lines `follow` starts loading, before it knows the block's size.
+// `follow` starts loading this many lines of a block before it knows the block's size, and then
+// what the fields in its first line lead to.
 const lines_ahead = 6
+const fields_ahead = (line_size - fields_offset) / word_size
 
 // Refers to a published block. It stays good across crashes, and once the block is freed it's
 // refused, even if another block has taken its place. Use it only with the pool that it came from.
@@ -205,7 +207,7 @@ pub inline fn Pool.follow(self, link: Link) -> Block? fails Refusal | Damaged | 
   // The caller is likely to read the block, and then to follow or free what it owns.
   @prefetch_block(@region.word(link_at), lines_ahead)
   block = try @target_of(link_at)
-  for field in 0..@layout.schema.fields.size {
+  for field in 0..min(@layout.schema.fields.size, fields_ahead) {
     @prefetch_block(@region.word(field_at(block.first, field)), 1)
   }
 

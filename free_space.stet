@@ -35,17 +35,17 @@ type Run {
 fn Run.last(self) -> Size { @first + @lines - 1 }
 
 // To find the runs beside an extent, the region is divided into zones of this many lines.
-const zone_size = 32
+const zone_size = 16
 
 type Zone {
-  edges: u32 = 0,  // A bit for each line that's the first or last of a run.
+  edges: u16 = 0,  // A bit for each line that's the first or last of a run.
 
-  // The lists of the runs that start here, and that end here. Each has at most 16.
+  // The lists of the runs that start here, and that end here. Each has at most 8.
   starting: RunId = no_run,
   ending: RunId = no_run,
 }
 
-fn edge_bit(line: Size) -> u32 { u32(1) << (line % zone_size) }
+fn edge_bit(line: Size) -> u16 { u16(1) << (line % zone_size) }
 
 pub type FreeSpace {
   runs: List<Run> = [Run {}],

@@ -76,16 +76,27 @@ pub fn Region.word(self, at: Int) -> u64 {
 pub fn Region.store_word(edit self, at: Int, value: u64) {
   require 0 <= at <= @bytes.size - word_size
 
-  @store(at, value.le_bytes())
+  if not @take_step() { return }
+  @prepare_to_store(at, at + word_size)
+  @bytes.store_le64(at, value)
 }
 
 pub fn Region.store(edit self, at: Int, bytes: [u8]) {
   require 0 <= at <= @bytes.size - bytes.size
 
   if not @take_step() or bytes.is_empty() { return }
-  @undo.make_dirty(@bytes, at / line_size, (at + bytes.size).ceil_div(line_size))
+  @prepare_to_store(at, at + bytes.size)
   @bytes[at..at + bytes.size].copy_from(bytes)
-  @wrote_up_to(at + bytes.size)
+}
+
+inline fn Region.prepare_to_store(edit self, at: Size, end: Size) {
+  @wrote_up_to(end)
+  (first, last) = (at / line_size, (end - 1) / line_size)
+  if first != last or not @undo.is_dirty(first) { @make_dirty(first, last + 1) }
+}
+
+fn Region.make_dirty(edit self, first: Size, end: Size) {
+  @undo.make_dirty(@bytes, first, end)
   if @has_small_pages and @is_well_used() { @move_to_huge_pages() }
 }
 
@@ -129,9 +140,7 @@ pub fn Region.fence(edit self) fails PowerLost {
 
   if not @take_step() { fail PowerLost {} }
   for flush in @unfenced.parts {
-    for line in flush.first_line()..flush.end_line() {
-      @undo.make_durable(@bytes, line, @unfenced.bytes_of(flush.narrowed(line, line + 1)))
-    }
+    @undo.make_durable(@bytes, flush.first_line(), flush.end_line(), @unfenced.bytes_of(flush))
   }
 
   @unfenced.clear()

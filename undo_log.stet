@@ -48,11 +48,11 @@ pub inline fn UndoLog.make_clean(edit self, first: Size, end: Size) {
   })
 }
 
-// Records that a line is durable as it was when it was flushed. It may have been written since.
-pub fn UndoLog.make_durable(edit self, image: [u8], line: Size, flushed: [u8]) {
-  if flushed == lines_of(image, line, line + 1) { return @make_clean(line, line + 1) }
-  @make_dirty(image, line, line + 1)
-  @copies.add(line * line_size, flushed)
+// Records that those lines are durable as they were flushed. Some may have been written since.
+pub fn UndoLog.make_durable(edit self, image: [u8], first: Size, end: Size, flushed: [u8]) {
+  if flushed == lines_of(image, first, end) { return @make_clean(first, end) }
+  @make_dirty(image, first, end)
+  @copies.add(first * line_size, flushed)
 }
 
 // Visits what each dirty line would go back to, once, with its offset. They come in runs of lines,
