@@ -19,7 +19,7 @@ pub fn bitmap_of(image: [u8], layout: Layout) -> [u8] {
 
 // Sets or clears a block's two bits, and flushes them. Doing so again changes nothing.
 pub fn mark(edit region: Region, layout: Layout, extent: Extent, is_allocated: Bool) {
-  tested claim region.flushes <= old region.flushes + 2 and region.fences == old region.fences
+  claim region.flushes <= old region.flushes + 2 and region.fences == old region.fences
 
   start = layout.bitmap_line * bits_per_line + start_bit(extent)
   end = layout.bitmap_line * bits_per_line + end_bit(extent)

@@ -122,7 +122,7 @@ pub fn Pool.cut_power_after(edit self, steps: Size) { @region.cut_power_after(st
 
 // Sets aside a block for `size` bytes of data. This writes nothing to the region.
 pub fn Pool.reserve(edit self, size: Size) -> Reservation fails Refusal | PowerLost {
-  tested claim identical(@region, old @region)
+  claim identical(@region, old @region)
 
   @check_power()
   extent = @space.allocate(@lines_for(size)) else fail Refusal.out_of_space
@@ -155,7 +155,7 @@ pub fn Pool.fill(edit self, reservation: Reservation, bytes: [u8]) {
 
 // Returns a reservation to free space.
 pub fn Pool.cancel(edit self, take reservation: Reservation) {
-  tested claim identical(@region, old @region)
+  claim identical(@region, old @region)
 
   draft = @close(take reservation)
   @space.release(@extent_of(draft.first, draft.size))
@@ -169,14 +169,14 @@ pub fn Pool.publish(
   link: Link,
   placement: Placement = :into_empty,
 ) -> Block fails Refusal | Damaged | PowerLost {
-  tested claim if fails Refusal(_) { identical(@region, old @region) }
-  tested claim if succeeds {
+  claim if fails Refusal(_) { identical(@region, old @region) }
+  claim if succeeds {
     @region.flushes
       <= old @region.flushes + @lines_for(result.size) + if placement is :replacing { 6 } else { 4 }
   }
 
-  tested claim @region.fences <= old @region.fences + 2
-  tested claim before redo.commit(_, _, _) { Pool.save_block returned _ }
+  claim @region.fences <= old @region.fences + 2
+  claim before redo.commit(_, _, _) { Pool.save_block returned _ }
 
   draft = @close(take reservation)
   plan = @plan_publication(draft, link, placement) catch e {
@@ -193,9 +193,8 @@ pub fn Pool.publish(
 // fields, the link takes over what that field leads to, as when a note leaves the middle of a list.
 // Its other fields have to be empty.
 pub fn Pool.free(edit self, link: Link, keeping: Str? = none) fails Refusal | Damaged | PowerLost {
-  tested claim if fails Refusal(_) { identical(self, old self) }
-  tested claim @region.flushes <= old @region.flushes + 4
-    and @region.fences <= old @region.fences + 1
+  claim if fails Refusal(_) { identical(self, old self) }
+  claim @region.flushes <= old @region.flushes + 4 and @region.fences <= old @region.fences + 1
 
   @commit(@plan_free(link, keeping))
 }
@@ -270,7 +269,7 @@ fn Pool.extent_to_free(self, link_at: Int) -> Extent {
 
 // Completes a new block and makes it durable, which has to happen before its record is written.
 fn Pool.save_block(edit self, draft: Draft, plan: Publication) {
-  tested claim if succeeds {
+  claim if succeeds {
     Region.persist_words(first: draft.first, count: (old self).lines_for(draft.size)) returned _
   }
 
@@ -379,7 +378,7 @@ fn Pool.extent_of(self, first: Int, size: Size) -> Extent {
 }
 
 fn Pool.lines_for(self, size: Size) -> Size {
-  tested claim (result - 1) * line_size < @data_offset() + size <= result * line_size
+  claim (result - 1) * line_size < @data_offset() + size <= result * line_size
 
   (@data_offset() + size).ceil_div(line_size)
 }

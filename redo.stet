@@ -36,12 +36,12 @@ pub spec fn Record.blocks_changed(self) -> Int {
 // Makes the change. If this returns, it will survive any crash. The record has to have the next
 // number in the sequence, and a block that it allocates has to be durable already.
 pub fn commit(edit region: Region, layout: Layout, record: Record) fails PowerLost {
-  tested claim before apply(_, _, _) {
+  claim before apply(_, _, _) {
     Region.persist_line(line: line_for(record.sequence)) returned _
   }
 
-  tested claim region.flushes <= old region.flushes + 2 + 2 * record.blocks_changed()
-  tested claim region.fences <= old region.fences + 1
+  claim region.flushes <= old region.flushes + 2 + 2 * record.blocks_changed()
+  claim region.fences <= old region.fences + 1
 
   region.persist_line(line_for(record.sequence), encode(record))
   apply(edit region, layout, record)

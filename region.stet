@@ -126,7 +126,7 @@ internal fn Region.prefetch_to_write(self, line: Int) { @undo.prefetch(line) }
 pub fn Region.flush(edit self, first: Int, count: Int = 1) {
   require 0 <= first, 1 <= count, (first + count - 1) * line_size < @bytes.size
 
-  tested claim @flushes == old @flushes + if @has_power { count } else { 0 }
+  claim @flushes == old @flushes + if @has_power { count } else { 0 }
 
   if not @take_step() { return }
   @unfenced.add(first * line_size, lines_of(@bytes, first, first + count))
@@ -136,7 +136,7 @@ pub fn Region.flush(edit self, first: Int, count: Int = 1) {
 // Makes every earlier flush durable. Stores and flushes are ignored once the power is off, and this
 // is where a program finds out.
 pub fn Region.fence(edit self) fails PowerLost {
-  tested claim @fences == old @fences + if succeeds { 1 } else { 0 }
+  claim @fences == old @fences + if succeeds { 1 } else { 0 }
 
   if not @take_step() { fail PowerLost {} }
   for flush in @unfenced.parts {

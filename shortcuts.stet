@@ -16,6 +16,10 @@ internal inline fn Region.persist_words(
   require 1 <= words, words * word_size <= count * line_size
   require (first + count) * line_size <= @bytes.size
 
+  claim if succeeds {
+    @flushes == old @flushes + count and @fences == old @fences + 1
+  }
+
   at = first * line_size
   if @take_shortcut(words + 2) {
     for i in 0..words {
@@ -34,6 +38,8 @@ internal inline fn Region.persist_words(
 // Stores a whole line in one step, flushes it and fences.
 internal inline fn Region.persist_line(edit self, line: Size, words: [u64; 8]) fails PowerLost {
   require (line + 1) * line_size <= @bytes.size
+
+  claim if succeeds { @flushes == old @flushes + 1 and @fences == old @fences + 1 }
 
   if @take_shortcut(3) {
     for i in 0..8 {
