@@ -85,7 +85,11 @@ fn apply(edit region: Region, layout: Layout, record: Record) {
 fn line_for(sequence: Size) -> Int { first_record_line + sequence % 2 }
 
 // It's never 0, so a line that's blank or has been voided is never taken for a record.
-fn checksum(bytes: [u8]) -> u64 { xxh.xxh64(bytes[..checksum_at]) | 1 }
+fn checksum(bytes: [u8]) -> u64 {
+  require bytes.size == line_size
+
+  xxh.xxh64(bytes[..checksum_at]) | 1
+}
 
 inline fn encode(record: Record) -> [u64; 8] {
   var words = [
