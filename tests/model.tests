@@ -62,7 +62,7 @@ pub fn random_step(edit rng: Rng, notes: Notes, max_size: Size) -> Step {
   Step { action: actions[rng.below(actions.size)], path: paths[rng.below(paths.size)], text }
 }
 
-fn link_at(pool: Pool, path: Str) -> Link {
+pub fn link_at(pool: Pool, path: Str) -> Link {
   from path
 
   (owner_path, name) = path.cut_last('/')
@@ -73,17 +73,24 @@ fn link_at(pool: Pool, path: Str) -> Link {
 
 pub fn perform(edit pool: Pool, step: Step) {
   link = link_at(pool, step.path)
-  placement: blockpool.Placement = match step.action {
-    :free => return pool.free(link)
-    :splice(field) => return pool.free(link, keeping: field)
+  match step.action {
+    :free => pool.free(link)
+    :splice(field) => pool.free(link, keeping: field)
+    :publish | :push(_) | :replace => {
+      reservation = pool.reserve(step.text.size)
+      pool.fill(reservation, step.text)
+      _ = pool.publish(take reservation, link, placement_for(step.action))
+    }
+  }
+}
+
+pub fn placement_for(action: Action) -> blockpool.Placement {
+  match action {
     :publish => :into_empty
     :push(field) => :before(field)
     :replace => :replacing
+    :free | :splice(_) => panic("the step isn't a publication")
   }
-
-  reservation = pool.reserve(step.text.size)
-  pool.fill(reservation, step.text)
-  _ = pool.publish(take reservation, link, placement)
 }
 
 // Returns what the links lead to. It also checks that this is exactly what's allocated: that no
