@@ -201,3 +201,29 @@ test "reservations that come and go keep their own sizes, and reuse their slots"
   expect sizes == List.filled_by(18, i => i + 1) and left == [0, 19]
   expect pool.drafts.size == 3 and pool.free_bytes() == new_pool().free_bytes()
 }
+
+test "notes from before and after a crash survive a large region's move to huge pages" {
+  set_time_limit(120s)
+  var pool = new_pool(65 << 20)
+  long = "x".repeat(1 << 20)
+  first = pool.add(notes, long)
+  pool = pool.restarted()
+  second = pool.add(:field(first, "next"), long + long[..100_000])
+
+  // This is the furthest note. It has no data, so only its publication writes there.
+  _ = pool.add(:field(second, "next"), "")
+  if each(false, true) { pool = pool.restarted() }
+  expect pool.region.has_small_pages
+
+  // Rewriting the first note flushes enough lines for the move, and goes no further.
+  for _ in 0..4 {
+    pool.free(notes, keeping: "next")
+    _ = pool.publish(pool.filled(long), notes, :before("next"))
+  }
+
+  expect not pool.region.has_small_pages
+  pool = pool.restarted()
+  expect pool.text_at(notes) == long and pool.read(second) == (long + long[..100_000]).bytes
+  expect pool.text_at(:field(second, "next")) == "" and pool.block_count == 3
+  expect pool.follow(:field(second, "next"))?.sequence == 3
+}

@@ -38,7 +38,7 @@ pub type Region {
   // What a program sees when it reads, including the stores that a crash could still lose.
   pub readonly bytes: List<u8>,
   blank_from: Size,  // The bytes from here on are zeros that have never been written.
-  has_small_pages: Bool,
+  internal readonly has_small_pages: Bool,
 
   // What's durable is `bytes`, with the undo log rolled back, and then the overwrites.
   undo: UndoLog,

@@ -182,3 +182,26 @@ test "so do many lines, written until the undo log has been compacted many times
   set_time_limit(120s)
   compare_with_plain(each(0..4), each(4096, 40_003), 1500)
 }
+
+test "a large region keeps each kind of write when it moves to huge pages" {
+  set_time_limit(120s)
+  var region = Region.new(small_pages_above + line_size)
+  far = region.bytes.size / line_size / 16
+  region.flush(0, far)
+  region.fence()
+
+  // Nothing is written beyond this word, so the move only keeps it if this write says to.
+  at = (far + 1) * line_size - word_size
+  match each(0..6) {
+    0 => region.store_word(at, 1)
+    1 => region.store(at, [1])
+    2 => region.write_word(at, 1)
+    3 => region.write_bits(8 * (at - line_size), 8 * at, true)
+    4 => region.persist_line(far, [1; 8])
+    else => region.persist_words(far - 1, 2, 16, (_, _) => 1)
+  }
+
+  region.store_word(0, 2)
+  expect not region.has_small_pages and region.bytes.size == small_pages_above + line_size
+  expect region.word(at) == 1 and region.word(0) == 2
+}
