@@ -118,6 +118,7 @@ pub fn Pool.free_bytes(self) -> Int { @space.lines * line_size }
 
 // Lets `steps` more stores, flushes and fences happen, and then cuts the region's power. The call
 // that fails with PowerLost may or may not have made its change, but it never makes part of it.
+// One that gets through its last fence succeeds, and is durable, even if the cut comes during it.
 pub fn Pool.cut_power_after(edit self, steps: Size) { @region.cut_power_after(steps) }
 
 // Sets aside a block for `size` bytes of data. This writes nothing to the region.

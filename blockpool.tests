@@ -87,6 +87,37 @@ test "every call fails once the power is off" {
   expect Pool.open(pool.region) fails PowerLost {}
 }
 
+test "a change succeeds, and is durable, just if the power lasts through its last fence" {
+  var pool = new_pool()
+  _ = pool.add(notes, "Old")
+  (wanted, fences) = each((some(copy "New"), 2), (none, 1))
+  var unnoticed_cuts = 0
+  for steps in 0..25 {
+    var trial = copy pool
+    trial.cut_power_after(steps)
+    has_returned = {
+      if wanted is some(text) {
+        _ = trial.publish(trial.filled(text), notes, :replacing)
+      } else {
+        trial.free(notes)
+      }
+
+      true
+    } catch PowerLost(_) {
+      false
+    }
+
+    expect has_returned == (trial.region.fences == pool.region.fences + fences)
+    expect trial.restarted().text_at(notes) == if has_returned { wanted } else { "Old" }
+    if has_returned and not trial.region.has_power {
+      unnoticed_cuts += 1
+      expect trial.follow(notes) fails PowerLost {}
+    }
+  }
+
+  expect unnoticed_cuts > 0
+}
+
 test "opening doesn't look at the notes" {
   var pool = new_pool()
   first = pool.add(notes, "First")
