@@ -201,7 +201,7 @@ pub fn Pool.free(edit self, link: Link, keeping: Str? = none) fails Refusal | Da
 }
 
 // Returns the block that a link leads to, or none if it's empty.
-pub inline fn Pool.follow(self, link: Link) -> Block? fails Refusal | Damaged | PowerLost {
+pub fn Pool.follow(self, link: Link) -> Block? fails Refusal | Damaged | PowerLost {
   link_at = @locate(link)
 
   // The caller is likely to read the block, and then to follow or free what it owns.

@@ -1,0 +1,16 @@
+#!/bin/sh
+# Makes a project of README.md's example, and checks that it runs, and that its author isn't warned
+# of guards in this package. A `pub inline` function hands its own on to each caller.
+set -eu
+package=$PWD
+project=$(mktemp -d)
+trap 'rm -rf "$project"' EXIT
+cd "$project"
+
+stet new . tool empty
+stet add "$package" lab/blockpool
+sed -n '/^```stet/,/^```$/p' "$package/README.md" | grep -v '^```' > src/main.stet
+report=$(stet check 2>&1)
+echo "$report"
+case $report in *"unproved guard"*) exit 1 ;; esac
+test "$(stet run)" = "Sample A is inert"
