@@ -8,6 +8,10 @@ pub data Part { at: Size, size: Size, from: Size }
 pub fn Part.first_line(self) -> Size { @at / line_size }
 pub fn Part.end_line(self) -> Size { (@at + @size).ceil_div(line_size) }
 
+pub spec fn Part.covers(self, line: Int) -> Bool {
+  @at < (line + 1) * line_size and line * line_size < @at + @size
+}
+
 // Returns the piece of a part that's in those of its lines. The region's last line may be short.
 pub fn Part.narrowed(self, first: Size, end: Size) -> Part {
   at = first * line_size
@@ -50,4 +54,12 @@ pub fn lines_of(image: [u8], first: Size, end: Size) -> [u8] {
   require first <= end, first * line_size <= image.size
 
   image[first * line_size..min(end * line_size, image.size)]
+}
+
+// Whether a copy of the image's lines from `first` on has this line just as the image does.
+pub spec fn is_copied(image: [u8], line: Int, copied: [u8], first: Int) -> Bool {
+  end = min((line + 1) * line_size, image.size)
+  0 <= first <= line
+    and end == min((line + 1) * line_size, first * line_size + copied.size)
+    and every at in line * line_size..end { copied[at - first * line_size] == image[at] }
 }
