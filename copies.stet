@@ -20,6 +20,15 @@ pub fn Part.narrowed(self, first: Size, end: Size) -> Part {
 
 pub type Copies { pub readonly parts: List<Part> = [], pub readonly buffer: List<u8> = [] }
 
+pub spec fn Copies.covers(self, line: Int) -> Bool {
+  any part in @parts { part.covers(line) }
+}
+
+// Whether two images differ only in lines that have a copy here.
+pub spec fn Copies.covers_changes(self, was: [u8], now: [u8]) -> Bool {
+  now.size == was.size and every at in 0..now.size { now[at] == was[at] or @covers(at / line_size) }
+}
+
 pub fn Copies.new() -> Copies { Copies {} }
 
 pub inline fn Copies.add(edit self, at: Size, bytes: [u8]) {

@@ -3,7 +3,7 @@
 // A store only reaches the cache. It's certain to survive a crash once its line has been flushed
 // and a fence has followed. Until then each aligned word of it may survive or vanish, since a real
 // cache writes lines back whenever it likes.
-part shortcuts
+part durability, shortcuts
 
 import random
 
@@ -161,9 +161,15 @@ fn Region.take_step(edit self) -> Bool {
 
 // Returns the numbers of the lines whose latest stores a crash could lose.
 pub fn Region.lines_at_risk(self) -> List<Int> {
+  claim every line in result { not @is_durable(line) }
+
   var lines = List<Int>()
   @undo.each_original((at, original) => {
+    invariant every line in lines { @undo.has(line) }
+
     for offset in 0..original.size by line_size {
+      invariant every line in lines { @undo.has(line) }
+
       end = min(offset + line_size, original.size)
       if original[offset..end] != @bytes[at + offset..at + end] {
         lines.push((at + offset) / line_size)
@@ -174,6 +180,8 @@ pub fn Region.lines_at_risk(self) -> List<Int> {
   // For a line that's been overwritten, what's durable is in its oldest overwrite instead.
   var differs = Map<Int, Bool>()
   for Overwrite { line, before } in reverse @overwrites {
+    invariant every other, _ in differs { not @is_durable(other) }
+
     differs[line] = before[..] != lines_of(@bytes, line, line + 1)
   }
 
@@ -186,6 +194,10 @@ pub fn Region.lines_at_risk(self) -> List<Int> {
 // Returns the region that a program would find if the machine crashed now and started again. If the
 // caller has finished with this region, its memory is reused, and nothing large is copied.
 pub fn Region.after_crash(take self, crash: Crash) -> Region {
+  // No crash changes a durable line.
+  claim (old self).survives_in(result.bytes)
+  claim result.has_power, every line: Int { result.is_durable(line) }
+
   match crash {
     :keep_all => {}
     :lose_all => _ = @roll_back()
@@ -210,9 +222,17 @@ pub fn Region.after_crash(take self, crash: Crash) -> Region {
 
 // A line that's back to what's durable isn't at risk, but a flush may have caught it in between.
 fn Region.lines_that_may_tear(self) -> List<Int> {
+  claim every line in result { not @is_durable(line) }
+
   var lines = @lines_at_risk() + @overwrites.map(overwrite => Int(overwrite.line))
   for flush in @unfenced.parts {
-    for line in flush.first_line()..flush.end_line() { lines.push(line) }
+    invariant every line in lines { not @is_durable(line) }
+
+    for line in flush.first_line()..flush.end_line() {
+      invariant every other in lines { not @is_durable(other) }
+
+      lines.push(line)
+    }
   }
 
   lines.sort()
@@ -221,8 +241,16 @@ fn Region.lines_that_may_tear(self) -> List<Int> {
 }
 
 fn Region.copy_lines(self, lines: [Int]) -> Copies {
+  claim every line: Int {
+    if result.covers(line) { lines.has(line) }
+  }
+
   var copied = Copies.new()
   for line in lines {
+    invariant every other: Int {
+      if copied.covers(other) { lines.has(other) }
+    }
+
     copied.add(line * line_size, lines_of(@bytes, line, line + 1))
   }
 
@@ -231,22 +259,50 @@ fn Region.copy_lines(self, lines: [Int]) -> Copies {
 
 // Leaves only what's durable in `bytes`. Returns the overwrites' lines as they were flushed.
 fn Region.roll_back(edit self) -> Copies {
-  @undo.each_original((at, original) => @bytes[at..at + original.size].copy_from(original))
+  claim (old self).survives_in(@bytes)
+  claim every line: Int {
+    if result.covers(line) { not @is_durable(line) }
+  }
+
+  @undo.each_original((at, original) => {
+    invariant (old self).survives_in(@bytes)
+
+    @bytes[at..at + original.size].copy_from(original)
+  })
+
   var newest_first = List<(Size, List<u8>)>(), flushed = Copies.new()
   for Overwrite { line, before } in reverse @overwrites {
+    invariant (old self).survives_in(@bytes)
+    invariant every (at, bytes) in newest_first {
+      at % line_size == 0 and bytes.size == line_size and not @is_durable(at / line_size)
+    }
+
     edit place = @bytes.chunk(line, line_size)
     newest_first.push((line * line_size, copy place))
     place.copy_from(before)
   }
 
-  for (at, bytes) in reverse newest_first { flushed.add(at, bytes) }
+  for (at, bytes) in reverse newest_first {
+    invariant every line: Int {
+      if flushed.covers(line) { not @is_durable(line) }
+    }
+
+    flushed.add(at, bytes)
+  }
+
   flushed
 }
 
 // Copies each word that differs into the image, if `survives` says so.
 fn write_back(edit image: [u8], newer: Copies, survives: fn() -> Bool) {
+  claim newer.covers_changes(old image, image)
+
   for part in newer.parts {
+    invariant newer.covers_changes(old image, image)
+
     for offset in 0..part.size by word_size {
+      invariant newer.covers_changes(old image, image)
+
       word = newer.bytes_of(part)[offset..min(offset + word_size, part.size)]
       edit place = image[part.at + offset..][..word.size]
       if place != word and survives() { place.copy_from(word) }
