@@ -37,7 +37,7 @@ type Overwrite { line: Size, before: [u8; line_size] }
 pub type Region {
   // What a program sees when it reads, including the stores that a crash could still lose.
   pub readonly bytes: List<u8>,
-  blank_from: Size,  // The bytes from here on are zeros that have never been written.
+  blank_from: Size,  // The lines from this offset on have never been written or flushed.
   internal readonly has_small_pages: Bool,
 
   // What's durable is `bytes`, with the undo log rolled back, and then the overwrites.
@@ -54,6 +54,9 @@ pub type Region {
   pub readonly flushes: Int = 0,
   pub readonly fences: Int = 0,
 }
+  // The blank bytes are zeros, and would be after any crash.
+  claim every at in @blank_from..@bytes.size { @bytes[at] == 0 }
+  claim every at in @blank_from..@bytes.size { @is_durable(at / line_size) }
 
 // Makes a region of `size` bytes, all zero.
 pub fn Region.new(size: Size) -> Region {
@@ -64,6 +67,8 @@ pub fn Region.new(size: Size) -> Region {
 pub fn Region.from_bytes(image: [u8]) -> Region { Region.holding(image, image.size, false) }
 
 fn Region.holding(take bytes: List<u8>, blank_from: Size, has_small_pages: Bool) -> Region {
+  proved require every at in blank_from..bytes.size { bytes[at] == 0 }
+
   Region { undo: UndoLog.new(bytes.size), bytes, blank_from, has_small_pages }
 }
 
@@ -90,17 +95,23 @@ pub fn Region.store(edit self, at: Int, bytes: [u8]) {
 }
 
 inline fn Region.prepare_to_store(edit self, at: Size, end: Size) {
-  @wrote_up_to(end)
+  proved require at < end
+
   (first, last) = (at / line_size, (end - 1) / line_size)
+  @use_lines_before(last + 1)
   if first != last or not @undo.is_dirty(first) { @make_dirty(first, last + 1) }
 }
 
 fn Region.make_dirty(edit self, first: Size, end: Size) {
+  proved require @blank_from >= min(end * line_size, @bytes.size)
+
   @undo.make_dirty(@bytes, first, end)
   if @has_small_pages and @is_well_used() { @move_to_huge_pages() }
 }
 
-fn Region.wrote_up_to(edit self, end: Size) { @blank_from = max(@blank_from, end) }
+fn Region.use_lines_before(edit self, end: Size) {
+  @blank_from = max(@blank_from, min(end * line_size, @bytes.size))
+}
 
 // Neither one store far into the region, nor many near its start, would make the move worthwhile.
 fn Region.is_well_used(self) -> Bool {
@@ -110,6 +121,8 @@ fn Region.is_well_used(self) -> Bool {
 // Scattered reads are about a fifth faster in huge pages, which a list gets if its room is
 // reserved. But then the blank bytes take memory too, so a region doesn't start that way.
 fn Region.move_to_huge_pages(edit self) {
+  claim @bytes == old @bytes
+
   size = @bytes.size
   var moved = List<u8>()
   moved.reserve_exact(size)
@@ -129,6 +142,7 @@ pub fn Region.flush(edit self, first: Int, count: Int = 1) {
   claim @flushes == old @flushes + if @has_power { count } else { 0 }
 
   if not @take_step() { return }
+  @use_lines_before(first + count)
   @unfenced.add(first * line_size, lines_of(@bytes, first, first + count))
   @flushes += count
 }

@@ -22,6 +22,7 @@ internal inline fn Region.persist_words(
 
   at = first * line_size
   if @take_shortcut(words + 2) {
+    @use_lines_before(first + count)
     for i in 0..words {
       value = word(@bytes, i)
       @bytes.store_le64(at + i * word_size, value)
@@ -42,6 +43,7 @@ internal inline fn Region.persist_line(edit self, line: Size, words: [u64; 8]) f
   claim if succeeds { @flushes == old @flushes + 1 and @fences == old @fences + 1 }
 
   if @take_shortcut(3) {
+    @use_lines_before(line + 1)
     for i in 0..8 {
       @bytes.store_le64(line * line_size + i * word_size, words[i])
     }
@@ -125,7 +127,6 @@ inline fn Region.take_shortcut(edit self, steps: Size) -> Bool {
 
 // Does what a flush of these lines and a fence would.
 inline fn Region.finish_persisting(edit self, first: Size, count: Size) {
-  @wrote_up_to((first + count) * line_size)
   @undo.make_clean(first, first + count)
   @overwrites.clear()
   @flushes += count
@@ -133,7 +134,7 @@ inline fn Region.finish_persisting(edit self, first: Size, count: Size) {
 }
 
 inline fn Region.start_overwrite(edit self, line: Size) {
-  @wrote_up_to((line + 1) * line_size)
+  @use_lines_before(line + 1)
   @overwrites.push(Overwrite { line, before: copy @bytes[line * line_size..][..line_size] })
   @flushes += 1
 }
