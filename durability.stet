@@ -15,3 +15,101 @@ pub spec fn Region.survives_in(self, image: [u8]) -> Bool {
     if @is_durable(at / line_size) { image[at] == @bytes[at] }
   }
 }
+
+// Whether the line has been flushed since it was last written, so that it needs at most a fence.
+pub spec fn Region.is_flushed(self, line: Int) -> Bool {
+  ends_clean(@bytes, @unfenced, @unfenced.parts.size, line, not @undo.has(line))
+}
+
+// Whether the line is clean once a fence has gone through the first `count` flushes.
+spec fn ends_clean(image: [u8], flushes: Copies, count: Int, line: Int, was_clean: Bool) -> Bool {
+  claim flushes.covers(line) or result == was_clean
+
+  flush = flushes.parts.get(count - 1) else return was_clean
+  if not flush.covers(line) {
+    return ends_clean(image, flushes, count - 1, line, was_clean)
+  }
+
+  flush.from + flush.size <= flushes.buffer.size
+    and is_copied(
+      image,
+      line,
+      flushes.buffer[flush.from..flush.from + flush.size],
+      flush.at / line_size,
+    )
+}
+
+// Each flush starts on a line, and has its bytes.
+spec fn are_flushes(flushes: Copies) -> Bool {
+  every flush in flushes.parts {
+    flush.at % line_size == 0 and flush.size > 0 and flush.from + flush.size <= flushes.buffer.size
+  }
+}
+
+pub spec fn Region.is_as_safe(self, was: Region, line: Int) -> Bool {
+  (@is_durable(line) or not was.is_durable(line))
+    and (@is_flushed(line) or not was.is_flushed(line))
+}
+
+// Whether the line has any of the bytes from `from` up to `to`.
+pub spec fn is_touched(line: Int, from: Int, to: Int) -> Bool {
+  from < (line + 1) * line_size and line * line_size < to
+}
+
+pub spec fn is_same_outside(now: [u8], was: [u8], from: Int, to: Int) -> Bool {
+  now.size == was.size and every at in 0..now.size { from <= at < to or now[at] == was[at] }
+}
+
+// Whether no other byte has changed, and no other line has been put at risk.
+pub spec fn Region.only_wrote(self, was: Region, from: Int, to: Int) -> Bool {
+  is_same_outside(@bytes, was.bytes, from, to)
+    and (was.has_power or not @has_power)
+    and every line: Int { is_touched(line, from, to) or @is_as_safe(was, line) }
+}
+
+// Whether every line that had been flushed is now durable.
+pub spec fn Region.has_fenced(self, was: Region) -> Bool {
+  every line: Int {
+    if was.is_flushed(line) { @is_durable(line) }
+  }
+}
+
+// Only a line's own bytes and flushes decide whether it ends clean.
+proof fn still_ends_clean(was: Region, now: Region, count: Int, line: Int) {
+  require 0 <= count <= now.unfenced.parts.size
+  require leaves_alone(was, now, line)
+  require ends_clean(
+    was.bytes,
+    was.unfenced,
+    min(count, was.unfenced.parts.size),
+    line,
+    not was.undo.has(line),
+  )
+
+  claim ends_clean(now.bytes, now.unfenced, count, line, not now.undo.has(line))
+
+  if count > 0 and not now.unfenced.parts[count - 1].covers(line) {
+    still_ends_clean(was, now, count - 1, line)
+  }
+}
+
+spec fn leaves_alone(was: Region, now: Region, line: Int) -> Bool {
+  now.bytes.size == was.bytes.size
+    and (every at in 0..now.bytes.size { at / line_size != line or now.bytes[at] == was.bytes[at] })
+    and (was.undo.has(line) or not now.undo.has(line))
+    and was.unfenced.parts.is_prefix_of(now.unfenced.parts)
+    and was.unfenced.buffer.is_prefix_of(now.unfenced.buffer)
+    and every i in was.unfenced.parts.size..now.unfenced.parts.size {
+      not now.unfenced.parts[i].covers(line)
+    }
+}
+
+proof fn others_stay_flushed(was: Region, now: Region, from: Int, to: Int) {
+  require every line: Int { is_touched(line, from, to) or leaves_alone(was, now, line) }
+
+  claim every line: Int {
+    if was.is_flushed(line) and not is_touched(line, from, to) { now.is_flushed(line) }
+  } by {
+    still_ends_clean(was, now, now.unfenced.parts.size, line)
+  }
+}

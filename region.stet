@@ -7,7 +7,7 @@ part durability, shortcuts
 
 import random
 
-import ./copies { Copies, lines_of }
+import ./copies { Copies, is_copied, lines_of }
 import ./undo_log { UndoLog }
 
 pub const line_size = copies.line_size
@@ -57,6 +57,7 @@ pub type Region {
   // The blank bytes are zeros, and would be after any crash.
   claim every at in @blank_from..@bytes.size { @bytes[at] == 0 }
   claim every at in @blank_from..@bytes.size { @is_durable(at / line_size) }
+  claim are_flushes(@unfenced)
 
 // Makes a region of `size` bytes, all zero.
 pub fn Region.new(size: Size) -> Region {
@@ -81,17 +82,25 @@ pub fn Region.word(self, at: Int) -> u64 {
 pub fn Region.store_word(edit self, at: Int, value: u64) {
   require 0 <= at <= @bytes.size - word_size
 
+  claim if @has_power { @bytes.load_le64(at) == value }
+  claim @only_wrote(old self, at, at + word_size)
+
   if not @take_step() { return }
   @prepare_to_store(at, at + word_size)
   @bytes.store_le64(at, value)
+  proof others_stay_flushed(old self, self, at, at + word_size)
 }
 
 pub fn Region.store(edit self, at: Int, bytes: [u8]) {
   require 0 <= at <= @bytes.size - bytes.size
 
+  claim if @has_power { @bytes[at..at + bytes.size] == bytes }
+  claim @only_wrote(old self, at, at + bytes.size)
+
   if not @take_step() or bytes.is_empty() { return }
   @prepare_to_store(at, at + bytes.size)
   @bytes[at..at + bytes.size].copy_from(bytes)
+  proof others_stay_flushed(old self, self, at, at + bytes.size)
 }
 
 inline fn Region.prepare_to_store(edit self, at: Size, end: Size) {
@@ -140,20 +149,35 @@ pub fn Region.flush(edit self, first: Int, count: Int = 1) {
   require 0 <= first, 1 <= count, (first + count - 1) * line_size < @bytes.size
 
   claim @flushes == old @flushes + if @has_power { count } else { 0 }
+  claim if @has_power {
+    every line in first..first + count { @is_flushed(line) }
+  }
+
+  claim every line: Int { first <= line < first + count or @is_as_safe(old self, line) }
 
   if not @take_step() { return }
   @use_lines_before(first + count)
   @unfenced.add(first * line_size, lines_of(@bytes, first, first + count))
   @flushes += count
+  proof others_stay_flushed(old self, self, first * line_size, (first + count) * line_size)
 }
 
 // Makes every earlier flush durable. Stores and flushes are ignored once the power is off, and this
 // is where a program finds out.
 pub fn Region.fence(edit self) fails PowerLost {
   claim @fences == old @fences + if succeeds { 1 } else { 0 }
+  claim if succeeds { @has_fenced(old self) }
+  claim every line: Int { @is_as_safe(old self, line) }
+  claim succeeds == @has_power
 
   if not @take_step() { fail PowerLost {} }
-  for flush in @unfenced.parts {
+  for done, flush in @unfenced.parts {
+    invariant every line: Int {
+      if ends_clean(@bytes, @unfenced, done, line, not (old self).undo.has(line)) {
+        not @undo.has(line)
+      }
+    }
+
     @undo.make_durable(@bytes, flush.first_line(), flush.end_line(), @unfenced.bytes_of(flush))
   }
 

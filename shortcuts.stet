@@ -20,10 +20,24 @@ internal inline fn Region.persist_words(
     @flushes == old @flushes + count and @fences == old @fences + 1
   }
 
+  claim if succeeds {
+    @has_fenced(old self) and every line in first..first + count { @is_durable(line) }
+  }
+
+  claim is_same_outside(
+    @bytes,
+    old @bytes,
+    first * line_size,
+    first * line_size + words * word_size,
+  )
+  claim succeeds == @has_power
+
   at = first * line_size
   if @take_shortcut(words + 2) {
     @use_lines_before(first + count)
     for i in 0..words {
+      invariant is_same_outside(@bytes, old @bytes, at, at + words * word_size)
+
       value = word(@bytes, i)
       @bytes.store_le64(at + i * word_size, value)
     }
@@ -31,7 +45,12 @@ internal inline fn Region.persist_words(
     return @finish_persisting(first, count)
   }
 
-  for i in 0..words { @store_word(at + i * word_size, word(@bytes, i)) }
+  for i in 0..words {
+    invariant @only_wrote(old self, at, at + words * word_size)
+
+    @store_word(at + i * word_size, word(@bytes, i))
+  }
+
   @flush(first, count)
   @fence()
 }
@@ -41,6 +60,13 @@ internal inline fn Region.persist_line(edit self, line: Size, words: [u64; 8]) f
   require (line + 1) * line_size <= @bytes.size
 
   claim if succeeds { @flushes == old @flushes + 1 and @fences == old @fences + 1 }
+  claim if succeeds { @has_fenced(old self) and @is_durable(line) }
+  claim if succeeds {
+    every i in 0..8 { @word(line * line_size + i * word_size) == words[i] }
+  }
+
+  claim @only_wrote(old self, line * line_size, (line + 1) * line_size)
+  claim succeeds == @has_power
 
   if @take_shortcut(3) {
     @use_lines_before(line + 1)
@@ -57,6 +83,8 @@ internal inline fn Region.persist_line(edit self, line: Size, words: [u64; 8]) f
 }
 
 pub fn line_bytes(words: [u64; 8]) -> [u8; line_size] {
+  claim every i in 0..8 { result.load_le64(i * word_size) == words[i] }
+
   var bytes = [u8(0); line_size]
   for i in 0..8 { bytes.store_le64(i * word_size, words[i]) }
   bytes
@@ -65,6 +93,9 @@ pub fn line_bytes(words: [u64; 8]) -> [u8; line_size] {
 // Stores an aligned word, and flushes its line.
 internal inline fn Region.write_word(edit self, at: Size, value: u64) {
   require at % word_size == 0, (at / line_size + 1) * line_size <= @bytes.size
+
+  claim if @has_power { @word(at) == value and @is_flushed(at / line_size) }
+  claim @only_wrote(old self, at, at + word_size)
 
   line = at / line_size
   if not @undo.is_dirty(line) and @take_shortcut(2) {
@@ -79,6 +110,18 @@ internal inline fn Region.write_word(edit self, at: Size, value: u64) {
 // Sets or clears two of the region's bits, with a store for each, and flushes their line or lines.
 internal fn Region.write_bits(edit self, first: Size, last: Size, is_set: Bool) {
   require first <= last, (last / bits_per_line + 1) * line_size <= @bytes.size
+
+  claim if @has_power {
+    @is_flushed(first / bits_per_line) and @is_flushed(last / bits_per_line)
+  }
+
+  claim if @has_power {
+    every line: Int {
+      if (old self).is_flushed(line) { @is_flushed(line) }
+    }
+  }
+
+  claim @only_wrote(old self, first / 64 * word_size, (last / 64 + 1) * word_size)
 
   (first_line, last_line) = (first / bits_per_line, last / bits_per_line)
   if not @undo.is_dirty(first_line)
