@@ -274,6 +274,10 @@ fn Pool.save_block(edit self, draft: Draft, plan: Publication) {
     Region.persist_words(first: draft.first, count: (old self).lines_for(draft.size)) returned _
   }
 
+  claim if succeeds {
+    every line in draft.first..draft.first + @lines_for(draft.size) { @region.is_durable(line) }
+  }
+
   (lines, words) = (@lines_for(draft.size), @data_offset() / word_size)
   @region.persist_words(draft.first, lines, words, (image, position) => {
     offset = position * word_size
@@ -290,6 +294,10 @@ fn Publication.inherited_link(self, image: [u8], field: Int) -> u64 {
 }
 
 fn Pool.commit(edit self, record: Record) {
+  proved require every line in record.allocated.first..record.allocated.end() {
+    @region.is_durable(line)
+  }
+
   redo.commit(edit @region, @layout, record)
   @last_sequence = record.sequence
   if record.allocated != no_block { @block_count += 1 }

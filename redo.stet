@@ -36,8 +36,15 @@ pub spec fn Record.blocks_changed(self) -> Int {
 // Makes the change. If this returns, it will survive any crash. The record has to have the next
 // number in the sequence, and a block that it allocates has to be durable already.
 pub fn commit(edit region: Region, layout: Layout, record: Record) fails PowerLost {
-  claim before apply(_, _, _) {
+  proved require every line in record.allocated.first..record.allocated.end() {
+    region.is_durable(line)
+  }
+
+  // Nothing is applied until the record is durable, along with all that was flushed before it.
+  claim before apply(saved, _, _) {
     Region.persist_line(line: line_for(record.sequence)) returned _
+      and saved.is_durable(line_for(record.sequence))
+      and saved.has_fenced(old region)
   }
 
   claim region.flushes <= old region.flushes + 2 + 2 * record.blocks_changed()
