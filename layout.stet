@@ -48,13 +48,18 @@ pub Damaged is Shown {
   fn text(self) -> Text { "the pool has a damaged {@name}" }
 }
 
-pub data Layout {
-  schema: Schema,
-  roots_at: Size,
-  bitmap_line: Size,
-  first_block_line: Size,
-  line_count: Size,
+pub type Layout {
+  pub readonly schema: Schema,
+  pub readonly roots_at: Size,
+  pub readonly bitmap_line: Size,
+  pub readonly first_block_line: Size,
+  pub readonly line_count: Size,
 }
+  // The areas come in order, and the bitmap has room for every line.
+  claim schema_at <= @roots_at
+  claim @roots_at + @schema.roots.size * word_size <= @bitmap_line * line_size
+  claim (@first_block_line - @bitmap_line) * lines_per_bitmap_line >= @line_count
+  claim @first_block_line < @line_count
 
 // Whether there's at least one of these lines, and they're all in the area for blocks.
 pub fn Layout.has_block_lines(self, first: Int, lines: Int) -> Bool {
@@ -63,12 +68,7 @@ pub fn Layout.has_block_lines(self, first: Int, lines: Int) -> Bool {
 
 fn lay_out(take schema: Schema, schema_size: Size, region_size: Size) -> Layout? {
   claim if result is some(layout) {
-    schema_at + schema_size <= layout.roots_at
-      and layout.roots_at + layout.schema.roots.size * word_size <= layout.bitmap_line * line_size
-      and (layout.first_block_line - layout.bitmap_line) * lines_per_bitmap_line
-        >= layout.line_count
-      and layout.first_block_line < layout.line_count
-      and layout.line_count * line_size <= region_size
+    schema_at + schema_size <= layout.roots_at and layout.line_count * line_size <= region_size
   }
 
   line_count = region_size / line_size

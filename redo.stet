@@ -7,16 +7,15 @@
 //
 // The older record may write a link in a block that the newer one freed. That's harmless too, since
 // publishing those lines again takes a third record, which overwrites the older one.
-import xxh
-
 import ./bitmap
 import ./free_space { Extent }
 import ./layout { Damaged, Layout, first_record_line }
 import ./record_hash { hash_seven_words }
-import ./region { PowerLost, Region, line_size, word_size }
+import ./region { PowerLost, Region, line_size, line_words, same_words, word_size }
 
 // A record's line has seven words, and then a checksum that shows whether it was written whole.
-const checksum_at = 7 * word_size
+const checksum_word = 7
+const checksum_at = checksum_word * word_size
 
 // Stands for no block, in a link or a record. Line 0 is the header.
 pub const no_block = Extent { first: 0, lines: 0 }
@@ -33,6 +32,13 @@ pub spec fn Record.blocks_changed(self) -> Int {
   Int(@allocated != no_block) + Int(@freed != no_block)
 }
 
+// The record that recovery would find in one of the two lines.
+pub spec fn record_in(image: [u8], line: Int) -> Record? {
+  if not (0 <= line < image.size / line_size) { return none }
+  words = line_words(image, line)
+  if is_whole(words) { decode(words) } else { none }
+}
+
 // Makes the change. If this returns, it will survive any crash. The record has to have the next
 // number in the sequence, and a block that it allocates has to be durable already.
 pub fn commit(edit region: Region, layout: Layout, record: Record) fails PowerLost {
@@ -44,26 +50,34 @@ pub fn commit(edit region: Region, layout: Layout, record: Record) fails PowerLo
   claim before apply(saved, _, _) {
     Region.persist_line(line: line_for(record.sequence)) returned _
       and saved.is_durable(line_for(record.sequence))
+      and record_in(saved.bytes, line_for(record.sequence)) == record
       and saved.has_fenced(old region)
+  }
+
+  claim if succeeds and record.fits(layout) {
+    region.is_durable(line_for(record.sequence))
+      and record_in(region.bytes, line_for(record.sequence)) == record
   }
 
   claim region.flushes <= old region.flushes + 2 + 2 * record.blocks_changed()
   claim region.fences <= old region.fences + 1
 
   region.persist_line(line_for(record.sequence), encode(record))
+  spec saved = region.bytes
   apply(edit region, layout, record)
+  proof if record.fits(layout) { same_words(saved, region.bytes, line_for(record.sequence)) }
 }
 
 // Finishes the changes whose records are whole, and returns the last one's number, or 0.
 pub fn replay(edit region: Region, layout: Layout) -> Size fails Damaged | PowerLost {
   var records = List<Record>(), torn_lines = List<Int>()
   for line in first_record_line..first_record_line + 2 {
-    bytes = region.bytes[line * line_size..(line + 1) * line_size]
-    if bytes.load_le64(checksum_at) == checksum(bytes) {
-      record = decode(bytes) else fail Damaged.record
+    words = line_words(region.bytes, line)
+    if is_whole(words) {
+      record = decode(words) else fail Damaged.record
       if line_for(record.sequence) != line or not record.fits(layout) { fail Damaged.record }
       records.push(record)
-    } else if bytes.load_le64(checksum_at) != 0 {
+    } else if words[checksum_word] != 0 {
       torn_lines.push(line)
     }
   }
@@ -84,6 +98,12 @@ pub fn replay(edit region: Region, layout: Layout) -> Size fails Damaged | Power
 }
 
 fn apply(edit region: Region, layout: Layout, record: Record) {
+  claim if record.fits(layout) {
+    region.only_wrote(old region, layout.roots_at, region.bytes.size)
+  }
+
+  claim region.flushes <= old region.flushes + 1 + 2 * record.blocks_changed()
+
   region.write_word(record.link_at, u64(record.target))
   if record.allocated != no_block { bitmap.mark(edit region, layout, record.allocated, true) }
   if record.freed != no_block { bitmap.mark(edit region, layout, record.freed, false) }
@@ -92,13 +112,18 @@ fn apply(edit region: Region, layout: Layout, record: Record) {
 fn line_for(sequence: Size) -> Int { first_record_line + sequence % 2 }
 
 // It's never 0, so a line that's blank or has been voided is never taken for a record.
-fn checksum(bytes: [u8]) -> u64 {
-  require bytes.size == line_size
+inline fn checksum(words: [u64; 8]) -> u64 {
+  claim result != 0
 
-  xxh.xxh64(bytes[..checksum_at]) | 1
+  hash_seven_words(words) | 1
 }
 
+fn is_whole(words: [u64; 8]) -> Bool { words[checksum_word] == checksum(words) }
+
 inline fn encode(record: Record) -> [u64; 8] {
+  // A record reads back as it was written.
+  claim is_whole(result), decode(result) == record
+
   var words = [
     u64(record.sequence),
     u64(record.link_at),
@@ -110,21 +135,19 @@ inline fn encode(record: Record) -> [u64; 8] {
     0,
   ]
 
-  words[7] = hash_seven_words(words) | 1
+  words[checksum_word] = checksum(words)
   words
 }
 
-fn decode(bytes: [u8]) -> Record? {
+fn decode(words: [u64; 8]) -> Record? {
   Record {
-    sequence: try size_at(bytes, 0),
-    link_at: try size_at(bytes, 8),
-    target: try size_at(bytes, 16),
-    allocated: Extent { first: try size_at(bytes, 24), lines: try size_at(bytes, 32) },
-    freed: Extent { first: try size_at(bytes, 40), lines: try size_at(bytes, 48) },
+    sequence: try Size.of(words[0]),
+    link_at: try Size.of(words[1]),
+    target: try Size.of(words[2]),
+    allocated: Extent { first: try Size.of(words[3]), lines: try Size.of(words[4]) },
+    freed: Extent { first: try Size.of(words[5]), lines: try Size.of(words[6]) },
   }
 }
-
-fn size_at(bytes: [u8], at: Int) -> Size? { Size.of(try bytes.le_i64(at)) }
 
 // Whether the record would write only where a link or a block's bits can be.
 fn Record.fits(self, layout: Layout) -> Bool {

@@ -1,3 +1,5 @@
+import xxh
+
 import ./layout { Schema, format }
 import ./region { line_bytes }
 
@@ -28,7 +30,7 @@ fn plain_encode(record: Record) -> [u8; line_size] {
   bytes.store_le64(32, u64(record.allocated.lines))
   bytes.store_le64(40, u64(record.freed.first))
   bytes.store_le64(48, u64(record.freed.lines))
-  bytes.store_le64(checksum_at, checksum(bytes))
+  bytes.store_le64(checksum_at, xxh.xxh64(bytes[..checksum_at]) | 1)
   bytes
 }
 
@@ -42,7 +44,7 @@ test "a record reads back" (sequence: Size, link_at: Size, target: Size, sizes: 
   }
 
   expect line_bytes(encode(record)) == plain_encode(record)
-  expect decode(line_bytes(encode(record))) == record
+  expect decode(line_words(plain_encode(record), 0)) == record
 }
 
 test "a commit is replayed if its link and bits were lost" {

@@ -60,6 +60,7 @@ internal inline fn Region.persist_line(edit self, line: Size, words: [u64; 8]) f
   require (line + 1) * line_size <= @bytes.size
 
   claim if succeeds { @flushes == old @flushes + 1 and @fences == old @fences + 1 }
+  claim if fails { @flushes <= old @flushes + 1 and @fences == old @fences }
   claim if succeeds { @has_fenced(old self) and @is_durable(line) }
   claim if succeeds {
     every i in 0..8 { @word(line * line_size + i * word_size) == words[i] }
@@ -88,6 +89,25 @@ pub fn line_bytes(words: [u64; 8]) -> [u8; line_size] {
   var bytes = [u8(0); line_size]
   for i in 0..8 { bytes.store_le64(i * word_size, words[i]) }
   bytes
+}
+
+pub fn line_words(image: [u8], line: Int) -> [u64; 8] {
+  require 0 <= line < image.size / line_size
+
+  claim every i in 0..8 {
+    result[i] == image.load_le64(line * line_size + i * word_size)
+  }
+
+  var words = [u64(0); 8]
+  for i in 0..8 { words[i] = image.load_le64(line * line_size + i * word_size) }
+  words
+}
+
+pub proof fn same_words(a: [u8], b: [u8], line: Int) {
+  require a.size == b.size, 0 <= line < a.size / line_size
+  require every at in line * line_size..(line + 1) * line_size { a[at] == b[at] }
+
+  claim line_words(a, line) == line_words(b, line)
 }
 
 // Stores an aligned word, and flushes its line.
