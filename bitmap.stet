@@ -5,10 +5,17 @@
 // bitmap alone gives every block's size.
 import ./free_space { Extent, FreeSpace }
 import ./layout { Damaged, Layout, lines_per_bitmap_line }
-import ./region { Region, bits_per_line, has_bit, line_size, word_size }
+import ./memory { has_bit }
+import ./region { Region, bits_per_line, line_size, word_size }
 
 fn start_bit(extent: Extent) -> Int { 2 * extent.first }
 fn end_bit(extent: Extent) -> Int { 2 * extent.end() - 1 }
+
+// Whether that bit of the region is one of the two that mark the block.
+pub spec fn is_mark(layout: Layout, extent: Extent, bit: Int) -> Bool {
+  position = bit - layout.bitmap_line * bits_per_line
+  position == 2 * extent.first or position == 2 * (extent.first + extent.lines) - 1
+}
 
 // Returns the part of a region's bytes that is its bitmap.
 pub fn bitmap_of(image: [u8], layout: Layout) -> [u8] {

@@ -56,10 +56,6 @@ pub spec fn is_touched(line: Int, from: Int, to: Int) -> Bool {
   from < (line + 1) * line_size and line * line_size < to
 }
 
-pub spec fn is_same_outside(now: [u8], was: [u8], from: Int, to: Int) -> Bool {
-  now.size == was.size and every at in 0..now.size { from <= at < to or now[at] == was[at] }
-}
-
 // Whether no other byte has changed, and no other line has been put at risk.
 pub spec fn Region.only_wrote(self, was: Region, from: Int, to: Int) -> Bool {
   is_same_outside(@bytes, was.bytes, from, to)

@@ -10,8 +10,9 @@
 import ./bitmap
 import ./free_space { Extent }
 import ./layout { Damaged, Layout, first_record_line }
+import ./memory { bit_of, bits_of_word, line_words, same_words }
 import ./record_hash { hash_seven_words }
-import ./region { PowerLost, Region, line_size, line_words, same_words, word_size }
+import ./region { PowerLost, Region, line_size, word_size }
 
 // A record's line has seven words, and then a checksum that shows whether it was written whole.
 const checksum_word = 7
@@ -30,6 +31,13 @@ pub data Record {
 
 pub spec fn Record.blocks_changed(self) -> Int {
   Int(@allocated != no_block) + Int(@freed != no_block)
+}
+
+// What a bit of the region is once the record has been applied.
+spec fn Record.applied(self, layout: Layout, bit: Int, was_set: Bool) -> Bool {
+  if @freed != no_block and bitmap.is_mark(layout, @freed, bit) { return false }
+  if @allocated != no_block and bitmap.is_mark(layout, @allocated, bit) { return true }
+  if 0 <= bit - 8 * @link_at < 64 { has_bit(u64(@target), bit - 8 * @link_at) } else { was_set }
 }
 
 // The record that recovery would find in one of the two lines.
@@ -103,8 +111,20 @@ fn apply(edit region: Region, layout: Layout, record: Record) {
   }
 
   claim region.flushes <= old region.flushes + 1 + 2 * record.blocks_changed()
+  claim if region.has_power {
+    every bit in 0..8 * region.bytes.size {
+      bit_of(region.bytes, bit) == record.applied(layout, bit, bit_of(old region.bytes, bit))
+    }
+  }
+
+  claim if region.has_power {
+    every line: Int {
+      if (old region).is_flushed(line) { region.is_flushed(line) }
+    }
+  }
 
   region.write_word(record.link_at, u64(record.target))
+  proof bits_of_word(region.bytes, record.link_at)
   if record.allocated != no_block { bitmap.mark(edit region, layout, record.allocated, true) }
   if record.freed != no_block { bitmap.mark(edit region, layout, record.freed, false) }
 }

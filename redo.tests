@@ -1,7 +1,7 @@
 import xxh
 
 import ./layout { Schema, format }
-import ./region { line_bytes }
+import ./memory { line_bytes }
 
 const block = Extent { first: 10, lines: 3 }
 

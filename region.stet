@@ -8,10 +8,11 @@ part durability, shortcuts
 import random
 
 import ./copies { Copies, is_copied, lines_of }
+import ./memory { has_bits_written, is_same_outside, line_bytes, storing_a_bit, with_bit }
 import ./undo_log { UndoLog }
 
 pub const line_size = copies.line_size
-pub const word_size = 8
+pub const word_size = memory.word_size
 pub const bits_per_line = line_size * 8
 
 // Stet leaves a list of zeros that's longer than this in small pages of memory.

@@ -83,33 +83,6 @@ internal inline fn Region.persist_line(edit self, line: Size, words: [u64; 8]) f
   @fence()
 }
 
-pub fn line_bytes(words: [u64; 8]) -> [u8; line_size] {
-  claim every i in 0..8 { result.load_le64(i * word_size) == words[i] }
-
-  var bytes = [u8(0); line_size]
-  for i in 0..8 { bytes.store_le64(i * word_size, words[i]) }
-  bytes
-}
-
-pub fn line_words(image: [u8], line: Int) -> [u64; 8] {
-  require 0 <= line < image.size / line_size
-
-  claim every i in 0..8 {
-    result[i] == image.load_le64(line * line_size + i * word_size)
-  }
-
-  var words = [u64(0); 8]
-  for i in 0..8 { words[i] = image.load_le64(line * line_size + i * word_size) }
-  words
-}
-
-pub proof fn same_words(a: [u8], b: [u8], line: Int) {
-  require a.size == b.size, 0 <= line < a.size / line_size
-  require every at in line * line_size..(line + 1) * line_size { a[at] == b[at] }
-
-  claim line_words(a, line) == line_words(b, line)
-}
-
 // Stores an aligned word, and flushes its line.
 internal inline fn Region.write_word(edit self, at: Size, value: u64) {
   require at % word_size == 0, (at / line_size + 1) * line_size <= @bytes.size
@@ -131,6 +104,7 @@ internal inline fn Region.write_word(edit self, at: Size, value: u64) {
 internal fn Region.write_bits(edit self, first: Size, last: Size, is_set: Bool) {
   require first <= last, (last / bits_per_line + 1) * line_size <= @bytes.size
 
+  claim if @has_power { has_bits_written(@bytes, old @bytes, first, last, is_set) }
   claim if @has_power {
     @is_flushed(first / bits_per_line) and @is_flushed(last / bits_per_line)
   }
@@ -150,33 +124,27 @@ internal fn Region.write_bits(edit self, first: Size, last: Size, is_set: Bool) 
     @start_overwrite(first_line)
     if last_line != first_line { @start_overwrite(last_line) }
     @bytes.store_le64(first / 64 * word_size, @word_with_bit(first, is_set))
-    return @bytes.store_le64(last / 64 * word_size, @word_with_bit(last, is_set))
+    spec halfway = @bytes
+    @bytes.store_le64(last / 64 * word_size, @word_with_bit(last, is_set))
+    proof storing_a_bit(halfway, old @bytes, first, is_set)
+    proof storing_a_bit(@bytes, halfway, last, is_set)
+    return
   }
 
   @store_word(first / 64 * word_size, @word_with_bit(first, is_set))
+  spec halfway = @bytes
   @store_word(last / 64 * word_size, @word_with_bit(last, is_set))
+  proof if @has_power {
+    storing_a_bit(halfway, old @bytes, first, is_set)
+    storing_a_bit(@bytes, halfway, last, is_set)
+  }
+
   @flush(first_line)
   if last_line != first_line { @flush(last_line) }
 }
 
 fn Region.word_with_bit(self, bit: Size, is_set: Bool) -> u64 {
   with_bit(@word(bit / 64 * word_size), bit % 64, is_set)
-}
-
-fn with_bit(word: u64, bit: Int, is_set: Bool) -> u64 {
-  require 0 <= bit < 64
-
-  claim every other in 0..64 {
-    has_bit(result, other) == if other == bit { is_set } else { has_bit(word, other) }
-  }
-
-  if is_set { word | (u64(1) << bit) } else { word & ~(u64(1) << bit) }
-}
-
-pub fn has_bit(word: u64, bit: Int) -> Bool {
-  require 0 <= bit < 64
-
-  ((word >> bit) & 1) == 1
 }
 
 // Takes all of the steps or none. There's no shortcut after a plain flush, which has to be fenced
