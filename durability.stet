@@ -63,6 +63,13 @@ pub spec fn Region.only_wrote(self, was: Region, from: Int, to: Int) -> Bool {
     and every line: Int { is_touched(line, from, to) or @is_as_safe(was, line) }
 }
 
+// Whether all that's been written since has been flushed too, unless the power has been cut.
+pub spec fn Region.stays_flushed(self, was: Region) -> Bool {
+  not @has_power or every line: Int {
+    if was.is_flushed(line) { @is_flushed(line) }
+  }
+}
+
 // Whether every line that had been flushed is now durable.
 pub spec fn Region.has_fenced(self, was: Region) -> Bool {
   every line: Int {

@@ -91,3 +91,13 @@ pub proof fn storing_a_bit(now: [u8], was: [u8], bit: Size, is_set: Bool) {
   bits_of_word(now, at)
   bits_of_word(was, at)
 }
+
+pub proof fn same_bits(a: [u8], b: [u8]) {
+  require a.size == b.size, every bit in 0..8 * a.size { bit_of(a, bit) == bit_of(b, bit) }
+
+  claim a == b
+
+  prove every at in 0..a.size { a[at] == b[at] } by {
+    prove every bit in 0..8 { bit_of(a, 8 * at + bit) == bit_of(b, 8 * at + bit) }
+  }
+}

@@ -7,16 +7,20 @@
 //
 // The older record may write a link in a block that the newer one freed. That's harmless too, since
 // publishing those lines again takes a third record, which overwrites the older one.
+part redo_terms
+
 import ./bitmap
 import ./free_space { Extent }
 import ./layout { Damaged, Layout, first_record_line }
-import ./memory { bit_of, bits_of_word, line_words, same_words }
+import ./memory { bit_of, bits_of_word, line_words, same_bits, same_words }
 import ./record_hash { hash_seven_words }
 import ./region { PowerLost, Region, line_size, word_size }
 
 // A record's line has seven words, and then a checksum that shows whether it was written whole.
 const checksum_word = 7
 const checksum_at = checksum_word * word_size
+
+const log_end = (first_record_line + 2) * line_size
 
 // Stands for no block, in a link or a record. Line 0 is the header.
 pub const no_block = Extent { first: 0, lines: 0 }
@@ -31,20 +35,6 @@ pub data Record {
 
 pub spec fn Record.blocks_changed(self) -> Int {
   Int(@allocated != no_block) + Int(@freed != no_block)
-}
-
-// What a bit of the region is once the record has been applied.
-spec fn Record.applied(self, layout: Layout, bit: Int, was_set: Bool) -> Bool {
-  if @freed != no_block and bitmap.is_mark(layout, @freed, bit) { return false }
-  if @allocated != no_block and bitmap.is_mark(layout, @allocated, bit) { return true }
-  if 0 <= bit - 8 * @link_at < 64 { has_bit(u64(@target), bit - 8 * @link_at) } else { was_set }
-}
-
-// The record that recovery would find in one of the two lines.
-pub spec fn record_in(image: [u8], line: Int) -> Record? {
-  if not (0 <= line < image.size / line_size) { return none }
-  words = line_words(image, line)
-  if is_whole(words) { decode(words) } else { none }
 }
 
 // Makes the change. If this returns, it will survive any crash. The record has to have the next
@@ -78,31 +68,108 @@ pub fn commit(edit region: Region, layout: Layout, record: Record) fails PowerLo
 
 // Finishes the changes whose records are whole, and returns the last one's number, or 0.
 pub fn replay(edit region: Region, layout: Layout) -> Size fails Damaged | PowerLost {
-  var records = List<Record>(), torn_lines = List<Int>()
-  for line in first_record_line..first_record_line + 2 {
-    words = line_words(region.bytes, line)
-    if is_whole(words) {
-      record = decode(words) else fail Damaged.record
-      if line_for(record.sequence) != line or not record.fits(layout) { fail Damaged.record }
-      records.push(record)
-    } else if words[checksum_word] != 0 {
-      torn_lines.push(line)
-    }
+  spec found = records_in(old region.bytes)
+
+  claim (fails Damaged(_)) == not is_sound(old region.bytes, layout)
+  claim if succeeds {
+    records_in(region.bytes) == found and result == (found.last()?.sequence else 0)
   }
 
-  records.sort_by(record => record.sequence)
-  if records is [older, newer] and older.sequence + 1 != newer.sequence { fail Damaged.record }
-  for record in records { apply(edit region, layout, record) }
-
-  // The next record will go where the torn one is, with the same number. If a crash tore that one
-  // too, its words could complete the first, whose block may have been overwritten by then.
-  for line in torn_lines {
-    region.store_word(line * line_size + checksum_at, 0)
-    region.flush(line)
+  // Replaying once leaves nothing for a second time to change.
+  claim if succeeds {
+    is_recovered(region.bytes, layout) and region.has_fenced(old region)
   }
 
+  claim if succeeds and is_recovered(old region.bytes, layout) { region.bytes == old region.bytes }
+
+  records = whole_records(region.bytes, layout)
+  apply_all(edit region, layout, records)
+  spec applied = region.bytes
+  proof same_log(old region.bytes, applied)
+  void_if_torn(edit region, first_record_line)
+  void_if_torn(edit region, first_record_line + 1)
   region.fence()
+  prove has_same_records(region.bytes, old region.bytes)
+  prove records_in(region.bytes) == records
+  prove is_sound(region.bytes, layout)
+  proof stay_applied(records, layout, applied, region.bytes)
   records.last()?.sequence else 0
+}
+
+fn whole_records(image: [u8], layout: Layout) -> List<Record> fails Damaged {
+  require log_end <= image.size
+
+  claim succeeds == is_sound(image, layout)
+  claim if succeeds {
+    result == records_in(image) and every record in result { record.fits(layout) }
+  }
+
+  match (
+    read_record(image, layout, first_record_line),
+    read_record(image, layout, first_record_line + 1),
+  ) {
+    (none, none) => []
+    (some(only), none) | (none, some(only)) => [only]
+    (some(even), some(odd)) if even.sequence + 1 == odd.sequence => [even, odd]
+    (some(even), some(odd)) if odd.sequence + 1 == even.sequence => [odd, even]
+    else => fail Damaged.record
+  }
+}
+
+fn read_record(image: [u8], layout: Layout, line: Int) -> Record? fails Damaged {
+  claim succeeds == is_sound_line(image, layout, line)
+  claim if succeeds { result == record_in(image, line) }
+
+  words = line_words(image, line)
+  if not is_whole(words) { return none }
+  record = decode(words) else fail Damaged.record
+  if line_for(record.sequence) != line or not record.fits(layout) { fail Damaged.record }
+  record
+}
+
+fn apply_all(edit region: Region, layout: Layout, records: [Record]) {
+  proved require every record in records { record.fits(layout) }
+
+  claim region.only_wrote(old region, layout.roots_at, region.bytes.size)
+  claim region.stays_flushed(old region)
+  claim if region.has_power { are_applied(records, layout, region.bytes) }
+  claim if region.has_power and are_applied(records, layout, old region.bytes) {
+    region.bytes == old region.bytes
+  }
+
+  for done, record in records {
+    invariant region.only_wrote(old region, layout.roots_at, region.bytes.size)
+    invariant region.stays_flushed(old region)
+    invariant if region.has_power {
+      is_replay(records[..done], layout, old region.bytes, region.bytes)
+    }
+
+    apply(edit region, layout, record)
+  }
+
+  proof if region.has_power {
+    replaying_settles(records, layout, old region.bytes, region.bytes)
+  }
+}
+
+// The next record will go where the torn one is, with the same number. If a crash tore that one
+// too, its words could complete the first, whose block may have been overwritten by then.
+fn void_if_torn(edit region: Region, line: Int) {
+  require log_end <= region.bytes.size, first_record_line <= line <= first_record_line + 1
+
+  claim region.only_wrote(old region, line * line_size, (line + 1) * line_size)
+  claim region.stays_flushed(old region)
+  claim if region.has_power {
+    not is_torn(line_words(region.bytes, line)) and has_same_records(region.bytes, old region.bytes)
+  }
+
+  claim line_words(region.bytes, other_line(line)) == line_words(old region.bytes, other_line(line))
+  claim is_torn(line_words(old region.bytes, line)) or region.bytes == old region.bytes
+
+  if not is_torn(line_words(region.bytes, line)) { return }
+  region.store_word(line * line_size + checksum_at, 0)
+  region.flush(line)
+  proof same_words(region.bytes, old region.bytes, other_line(line))
 }
 
 fn apply(edit region: Region, layout: Layout, record: Record) {
@@ -117,11 +184,7 @@ fn apply(edit region: Region, layout: Layout, record: Record) {
     }
   }
 
-  claim if region.has_power {
-    every line: Int {
-      if (old region).is_flushed(line) { region.is_flushed(line) }
-    }
-  }
+  claim region.stays_flushed(old region)
 
   region.write_word(record.link_at, u64(record.target))
   proof bits_of_word(region.bytes, record.link_at)
@@ -139,6 +202,8 @@ inline fn checksum(words: [u64; 8]) -> u64 {
 }
 
 fn is_whole(words: [u64; 8]) -> Bool { words[checksum_word] == checksum(words) }
+
+fn is_torn(words: [u64; 8]) -> Bool { words[checksum_word] != 0 and not is_whole(words) }
 
 inline fn encode(record: Record) -> [u64; 8] {
   // A record reads back as it was written.

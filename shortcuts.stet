@@ -109,11 +109,7 @@ internal fn Region.write_bits(edit self, first: Size, last: Size, is_set: Bool) 
     @is_flushed(first / bits_per_line) and @is_flushed(last / bits_per_line)
   }
 
-  claim if @has_power {
-    every line: Int {
-      if (old self).is_flushed(line) { @is_flushed(line) }
-    }
-  }
+  claim @stays_flushed(old self)
 
   claim @only_wrote(old self, first / 64 * word_size, (last / 64 + 1) * word_size)
 

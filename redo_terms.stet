@@ -1,0 +1,125 @@
+// The words in which redo.stet's claims describe the two record lines, and what they lead to.
+part of redo
+
+// The record that recovery would find in one of the two lines.
+pub spec fn record_in(image: [u8], line: Int) -> Record? {
+  if has_whole_line(image, line) { decode(line_words(image, line)) } else { none }
+}
+
+// The records that it would find in both, oldest first.
+pub spec fn records_in(image: [u8]) -> [Record] {
+  match (record_in(image, first_record_line), record_in(image, first_record_line + 1)) {
+    (none, none) => []
+    (some(only), none) | (none, some(only)) => [only]
+    (some(a), some(b)) => if a.sequence < b.sequence { [a, b] } else { [b, a] }
+  }
+}
+
+// Whether each whole record makes sense, and they're numbered one after the other.
+pub spec fn is_sound(image: [u8], layout: Layout) -> Bool {
+  log_end <= image.size
+    and is_sound_line(image, layout, first_record_line)
+    and is_sound_line(image, layout, first_record_line + 1)
+    and if records_in(image) is [older, newer] { older.sequence + 1 == newer.sequence }
+}
+
+spec fn is_sound_line(image: [u8], layout: Layout, line: Int) -> Bool {
+  record = record_in(image, line) else return not has_whole_line(image, line)
+  line_for(record.sequence) == line and record.fits(layout)
+}
+
+spec fn has_whole_line(image: [u8], line: Int) -> Bool {
+  0 <= line < image.size / line_size and is_whole(line_words(image, line))
+}
+
+// Whether no record is torn, and those that are whole have been applied.
+pub spec fn is_recovered(image: [u8], layout: Layout) -> Bool {
+  is_sound(image, layout)
+    and not is_torn(line_words(image, first_record_line))
+    and not is_torn(line_words(image, first_record_line + 1))
+    and are_applied(records_in(image), layout, image)
+}
+
+pub spec fn are_applied(records: [Record], layout: Layout, image: [u8]) -> Bool {
+  is_replay(records, layout, image, image)
+}
+
+// Whether applying the records in order turns one image into the other.
+spec fn is_replay(records: [Record], layout: Layout, was: [u8], now: [u8]) -> Bool {
+  every bit in 0..8 * now.size {
+    bit_of(now, bit) == replayed(records, layout, bit, bit_of(was, bit))
+  }
+}
+
+spec fn replayed(records: [Record], layout: Layout, bit: Int, was_set: Bool) -> Bool {
+  last = records.last() else return was_set
+  last.applied(layout, bit, replayed(records[..records.size - 1], layout, bit, was_set))
+}
+
+// What a bit of the region is once the record has been applied.
+spec fn Record.applied(self, layout: Layout, bit: Int, was_set: Bool) -> Bool {
+  if @freed != no_block and bitmap.is_mark(layout, @freed, bit) { return false }
+  if @allocated != no_block and bitmap.is_mark(layout, @allocated, bit) { return true }
+  if 0 <= bit - 8 * @link_at < 64 { has_bit(u64(@target), bit - 8 * @link_at) } else { was_set }
+}
+
+spec fn other_line(line: Int) -> Int { 2 * first_record_line + 1 - line }
+
+spec fn has_same_records(a: [u8], b: [u8]) -> Bool {
+  every line in first_record_line..first_record_line + 2 {
+    has_whole_line(a, line) == has_whole_line(b, line) and record_in(a, line) == record_in(b, line)
+  }
+}
+
+proof fn replaying_settles(records: [Record], layout: Layout, was: [u8], now: [u8]) {
+  require was.size == now.size, is_replay(records, layout, was, now)
+
+  claim are_applied(records, layout, now)
+  claim if are_applied(records, layout, was) { now == was } by { same_bits(now, was) }
+
+  prove every bit in 0..8 * now.size {
+    bit_of(now, bit) == replayed(records, layout, bit, bit_of(now, bit))
+  } by {
+    replaying_twice(records, layout, bit, bit_of(was, bit))
+  }
+}
+
+// Each bit is either left alone, or given a value that doesn't depend on what it was.
+proof fn replaying_twice(records: [Record], layout: Layout, bit: Int, was_set: Bool) {
+  spec once = replayed(records, layout, bit, was_set)
+
+  claim replayed(records, layout, bit, once) == once
+}
+
+pub proof fn same_log(a: [u8], b: [u8]) {
+  require log_end <= a.size,
+    a.size == b.size,
+    every at in first_record_line * line_size..log_end { a[at] == b[at] }
+
+  claim has_same_records(a, b)
+  claim every line in first_record_line..first_record_line + 2 {
+    line_words(a, line) == line_words(b, line)
+  }
+
+  same_words(a, b, first_record_line)
+  same_words(a, b, first_record_line + 1)
+}
+
+proof fn stay_applied(records: [Record], layout: Layout, was: [u8], now: [u8]) {
+  require every record in records { record.fits(layout) }
+  require are_applied(records, layout, was), memory.is_same_outside(now, was, 0, log_end)
+
+  claim are_applied(records, layout, now)
+
+  prove every bit in 0..8 * log_end {
+    replayed(records, layout, bit, bit_of(now, bit)) == bit_of(now, bit)
+  } by {
+    log_is_spared(records, layout, bit, bit_of(now, bit))
+  }
+}
+
+proof fn log_is_spared(records: [Record], layout: Layout, bit: Int, was_set: Bool) {
+  require bit < 8 * log_end, every record in records { record.fits(layout) }
+
+  claim replayed(records, layout, bit, was_set) == was_set
+}
