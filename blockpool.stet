@@ -294,9 +294,7 @@ fn Publication.inherited_link(self, image: [u8], field: Int) -> u64 {
 }
 
 fn Pool.commit(edit self, record: Record) {
-  proved require every line in record.allocated.first..record.allocated.end() {
-    @region.is_durable(line)
-  }
+  proved require record.has_durable_block(@region)
 
   redo.commit(edit @region, @layout, record)
   @last_sequence = record.sequence

@@ -160,3 +160,17 @@ fn decode_schema(encoded: [u8]) -> Schema {
 
   schema
 }
+
+// The layout depends only on the header and the schema.
+pub proof fn same_layout(a: [u8], b: [u8], layout: Layout) {
+  require Layout.read(a) returns found and identical(found, layout)
+  require has_same_header(a, b, layout)
+
+  claim Layout.read(b) returns found and identical(found, layout)
+}
+
+pub spec fn has_same_header(a: [u8], b: [u8], layout: Layout) -> Bool {
+  a.size == b.size and every at in 0..a.size {
+    if at < line_size or schema_at <= at < layout.roots_at { a[at] == b[at] }
+  }
+}

@@ -11,7 +11,7 @@ part redo_terms
 
 import ./bitmap
 import ./free_space { Extent }
-import ./layout { Damaged, Layout, first_record_line }
+import ./layout { Damaged, Layout, first_record_line, has_same_header }
 import ./memory { bit_of, bits_of_word, line_words, same_bits, same_words }
 import ./record_hash { hash_seven_words }
 import ./region { PowerLost, Region, line_size, word_size }
@@ -37,12 +37,14 @@ pub spec fn Record.blocks_changed(self) -> Int {
   Int(@allocated != no_block) + Int(@freed != no_block)
 }
 
+pub spec fn Record.has_durable_block(self, region: Region) -> Bool {
+  every line in @allocated.first..@allocated.end() { region.is_durable(line) }
+}
+
 // Makes the change. If this returns, it will survive any crash. The record has to have the next
 // number in the sequence, and a block that it allocates has to be durable already.
 pub fn commit(edit region: Region, layout: Layout, record: Record) fails PowerLost {
-  proved require every line in record.allocated.first..record.allocated.end() {
-    region.is_durable(line)
-  }
+  proved require record.has_durable_block(region)
 
   // Nothing is applied until the record is durable, along with all that was flushed before it.
   claim before apply(saved, _, _) {
@@ -57,19 +59,29 @@ pub fn commit(edit region: Region, layout: Layout, record: Record) fails PowerLo
       and record_in(region.bytes, line_for(record.sequence)) == record
   }
 
+  claim if succeeds and record.fits(layout) and has_log(old region, layout, record.sequence - 1) {
+    has_log(region, layout, record.sequence)
+      and records_in(region.bytes) == records_in(old region.bytes).last_items(1) + [record]
+  }
+
+  claim if succeeds { region.stays_flushed(old region) }
   claim region.flushes <= old region.flushes + 2 + 2 * record.blocks_changed()
   claim region.fences <= old region.fences + 1
 
   region.persist_line(line_for(record.sequence), encode(record))
   spec saved = region.bytes
   apply(edit region, layout, record)
-  proof if record.fits(layout) { same_words(saved, region.bytes, line_for(record.sequence)) }
+  proof if record.fits(layout) {
+    same_words(saved, region.bytes, line_for(record.sequence))
+    same_words(old region.bytes, region.bytes, other_line(line_for(record.sequence)))
+  }
 }
 
 // Finishes the changes whose records are whole, and returns the last one's number, or 0.
 pub fn replay(edit region: Region, layout: Layout) -> Size fails Damaged | PowerLost {
   spec found = records_in(old region.bytes)
 
+  claim has_same_header(old region.bytes, region.bytes, layout)
   claim (fails Damaged(_)) == not is_sound(old region.bytes, layout)
   claim if succeeds {
     records_in(region.bytes) == found and result == (found.last()?.sequence else 0)
@@ -235,7 +247,7 @@ fn decode(words: [u64; 8]) -> Record? {
 }
 
 // Whether the record would write only where a link or a block's bits can be.
-fn Record.fits(self, layout: Layout) -> Bool {
+pub fn Record.fits(self, layout: Layout) -> Bool {
   is_root = 0 <= @link_at - layout.roots_at < layout.schema.roots.size * word_size
   @link_at % word_size == 0
     and (is_root or layout.has_block_lines(@link_at / line_size, 1))

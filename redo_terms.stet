@@ -23,6 +23,14 @@ pub spec fn is_sound(image: [u8], layout: Layout) -> Bool {
     and if records_in(image) is [older, newer] { older.sequence + 1 == newer.sequence }
 }
 
+// Whether the records are sound and durable, and the newest has that number, which is 0 for none.
+pub spec fn has_log(region: Region, layout: Layout, sequence: Int) -> Bool {
+  is_sound(region.bytes, layout)
+    and (records_in(region.bytes).last()?.sequence else 0) == sequence
+    and region.is_durable(first_record_line)
+    and region.is_durable(first_record_line + 1)
+}
+
 spec fn is_sound_line(image: [u8], layout: Layout, line: Int) -> Bool {
   record = record_in(image, line) else return not has_whole_line(image, line)
   line_for(record.sequence) == line and record.fits(layout)
@@ -122,4 +130,14 @@ proof fn log_is_spared(records: [Record], layout: Layout, bit: Int, was_set: Boo
   require bit < 8 * log_end, every record in records { record.fits(layout) }
 
   claim replayed(records, layout, bit, was_set) == was_set
+}
+
+pub proof fn last_is_applied(records: [Record], last: Record, layout: Layout, image: [u8]) {
+  require records.last() == last, are_applied(records, layout, image)
+
+  claim are_applied([last], layout, image)
+
+  prove every bit in 0..8 * image.size {
+    bit_of(image, bit) == last.applied(layout, bit, bit_of(image, bit))
+  }
 }

@@ -1,0 +1,39 @@
+// Rules about several calls, each stated on a function that makes them. Nothing imports this file.
+import ./blockpool { recover }
+import ./layout { Damaged, Layout, NotFormatted, same_layout }
+import ./redo { Record }
+import ./region { Crash, Region }
+
+// Once a crashed region has been recovered, another crash and another recovery change no byte, and
+// find no damage.
+pub fn recover_twice(take region: Region, first: Crash, second: Crash) -> Bool {
+  claim if succeeds { result }
+  claim never fails Damaged(_), not fails NotFormatted(_)
+
+  region = region.after_crash(first)
+  spec crashed = region.bytes
+  recover(edit region) catch _ { return true }
+  once = copy region.bytes
+  proof same_layout(crashed, once, Layout.read(crashed))
+
+  region = region.after_crash(second)
+  prove region.bytes == once
+  recover(edit region)
+  region.bytes == once
+}
+
+// If a commit has returned, then whatever a crash does, the replay finds it last and applies it.
+pub fn commit_and_crash(edit region: Region, layout: Layout, record: Record, crash: Crash) {
+  proved require record.fits(layout), redo.has_log(region, layout, record.sequence - 1)
+  proved require record.has_durable_block(region)
+
+  claim if succeeds { redo.are_applied([record], layout, region.bytes) }
+  claim never fails Damaged(_)
+
+  redo.commit(edit region, layout, record)
+  spec committed = region.bytes
+  region = region.after_crash(crash)
+  proof redo.same_log(committed, region.bytes)
+  _ = redo.replay(edit region, layout)
+  proof redo.last_is_applied(redo.records_in(region.bytes), record, layout, region.bytes)
+}
