@@ -2,6 +2,7 @@
 //
 // Free lines are kept as runs, and runs that touch are always merged. Each run is on the list for
 // its size class, and a bit mask says which lists have any, so a search needn't visit them all.
+part free_space_rules
 
 // Sizes below 16 lines have a class each. After that there are 8 classes for each doubling.
 const class_count = 448
@@ -13,6 +14,8 @@ pub data Extent { first: Size, lines: Size }
 
 pub fn Extent.end(self) -> Int { @first + @lines }
 
+pub spec fn Extent.has(self, line: Int) -> Bool { @first <= line < @first + @lines }
+
 // A position in `FreeSpace.runs`. The run at `no_run` is a dummy, which ends every list and absorbs
 // the writes to a neighbor that isn't there.
 type RunId = u32
@@ -21,7 +24,7 @@ const no_run: RunId = 0
 
 type Run {
   first: Size = 0,
-  lines: Size = 0,
+  lines: Size = 0,  // It's 0 in a spare run.
 
   // Its neighbors on the list for its class.
   previous: RunId = no_run,
@@ -58,15 +61,35 @@ pub type FreeSpace {
   // The latest release. It's merged by the next call, when its zones have reached the cache.
   unmerged: Extent? = none,
 }
+  claim are_spare(@runs, @spare_runs)
+  claim are_listed_by_class(@runs, @heads)
+  claim are_in_use(@classes_in_use, @heads)
+  claim are_listed_by_start(@runs, @zones)
+  claim are_listed_by_end(@runs, @zones)
+  claim if @unmerged is some(extent) { extent.lines >= 1 }
+
+pub spec fn FreeSpace.has(self, line: Int) -> Bool {
+  is_in_run(@runs, line) or (@unmerged is some(extent) and extent.has(line))
+}
 
 // Starts with nothing free, for a region of `line_count` lines.
 pub fn FreeSpace.new(line_count: Size) -> FreeSpace {
+  claim every line: Int { not result.has(line) }
+
   FreeSpace { zones: List.filled(line_count / zone_size + 1, Zone {}) }
 }
 
 // Takes that many consecutive lines. Returns none only if no run is long enough.
 pub fn FreeSpace.allocate(edit self, lines: Size) -> Extent? {
   require lines >= 1
+
+  claim if result is some(extent) {
+    extent.lines == lines and every line in extent.first..extent.end() { (old self).has(line) }
+  }
+
+  claim if result is none {
+    every line: Int { @has(line) == (old self).has(line) }
+  }
 
   @merge_latest()
   id = try @find_run(lines)
@@ -81,6 +104,8 @@ pub fn FreeSpace.allocate(edit self, lines: Size) -> Extent? {
 pub fn FreeSpace.release(edit self, extent: Extent) {
   require extent.first >= 1, extent.lines >= 1
 
+  claim every line: Int { @has(line) == ((old self).has(line) or extent.has(line)) }
+
   @zones.prefetch((extent.first - 1) / zone_size)
   @zones.prefetch(extent.end() / zone_size)
   @merge_latest()
@@ -89,21 +114,39 @@ pub fn FreeSpace.release(edit self, extent: Extent) {
 }
 
 inline fn FreeSpace.merge_latest(edit self) {
+  claim @unmerged is none, every line: Int { @has(line) == (old self).has(line) }
+
   if @unmerged.take() is some(extent) { @merge(extent) }
 }
 
 fn FreeSpace.merge(edit self, extent: Extent) {
+  proved require extent.lines >= 1
+
+  claim every line: Int {
+    is_in_run(@runs, line) == (is_in_run(old @runs, line) or extent.has(line))
+  }
+
   var first: Size = extent.first, end: Size = extent.end()
   if @is_edge(first - 1) {
     var before = @zones[(first - 1) / zone_size].ending
-    while @runs[before].last() != first - 1 { before = @runs[before].next_ending }
+    while @runs[before].last() != first - 1 {
+      invariant is_link(@runs, before)
+
+      before = @runs[before].next_ending
+    }
+
     first = @runs[before].first
     @remove_run(before)
   }
 
   if @is_edge(end) {
     var after = @zones[end / zone_size].starting
-    while @runs[after].first != end { after = @runs[after].next_starting }
+    while @runs[after].first != end {
+      invariant is_link(@runs, after)
+
+      after = @runs[after].next_starting
+    }
+
     end += @runs[after].lines
     @remove_run(after)
   }
@@ -121,10 +164,17 @@ fn class_of(lines: Size) -> Class {
 }
 
 fn FreeSpace.find_run(self, lines: Size) -> RunId? {
+  proved require lines >= 1
+
+  claim if result is some(id) { is_run(@runs, id) and @runs[id].lines >= lines }
+
   class = class_of(lines)
   var id = @heads[class]
   if @runs[id].lines >= lines { return id }
-  if @next_class_in_use(class) is some(larger) { return @heads[larger] }
+  if @next_class_in_use(class) is some(larger) {
+    proof a_larger_class_always_fits(@runs[@heads[larger]].lines, lines)
+    return @heads[larger]
+  }
 
   // Space is short. Only now is it worth searching the one list whose runs may or may not fit.
   while id != no_run {
@@ -136,8 +186,14 @@ fn FreeSpace.find_run(self, lines: Size) -> RunId? {
 }
 
 fn FreeSpace.next_class_in_use(self, class: Class) -> Class? {
+  claim if result is some(larger) { larger > class and @heads[larger] != no_run }
+
   var wanted = ~u64(1) <<% (class % 64)
   for word in class / 64..@classes_in_use.size {
+    invariant every bit in 0..64 {
+      if has_bit(wanted, bit) { word * 64 + bit > class }
+    }
+
     found = @classes_in_use[word] & wanted
     if found != 0 { return word * 64 + found.trailing_zeros() }
     wanted = u64.max_value()
@@ -147,6 +203,12 @@ fn FreeSpace.next_class_in_use(self, class: Class) -> Class? {
 }
 
 fn FreeSpace.add_run(edit self, first: Size, lines: Size) {
+  proved require lines >= 1
+
+  claim every line: Int {
+    is_in_run(@runs, line) == (is_in_run(old @runs, line) or first <= line < first + lines)
+  }
+
   id = @spare_runs.pop() else {
     @runs.push(Run {})
     RunId(@runs.size - 1)
@@ -166,6 +228,13 @@ fn FreeSpace.add_run(edit self, first: Size, lines: Size) {
 }
 
 fn FreeSpace.remove_run(edit self, id: RunId) {
+  proved require is_run(@runs, id)
+
+  claim @runs.size == old @runs.size, @runs[id].lines == 0
+  claim every other in 0..@runs.size {
+    other == id or @runs[other].extent() == (old @runs)[other].extent()
+  }
+
   run = @runs[id]
   @runs[run.next].previous = run.previous
   if run.previous != no_run {
@@ -182,7 +251,12 @@ fn FreeSpace.remove_run(edit self, id: RunId) {
     start.starting = run.next_starting
   } else {
     var other = start.starting
-    while @runs[other].next_starting != id { other = @runs[other].next_starting }
+    while @runs[other].next_starting != id {
+      invariant is_link(@runs, other)
+
+      other = @runs[other].next_starting
+    }
+
     @runs[other].next_starting = run.next_starting
   }
 
@@ -192,10 +266,16 @@ fn FreeSpace.remove_run(edit self, id: RunId) {
     end.ending = run.next_ending
   } else {
     var other = end.ending
-    while @runs[other].next_ending != id { other = @runs[other].next_ending }
+    while @runs[other].next_ending != id {
+      invariant is_link(@runs, other)
+
+      other = @runs[other].next_ending
+    }
+
     @runs[other].next_ending = run.next_ending
   }
 
+  @runs[id].lines = 0
   @spare_runs.push(id)
 }
 
