@@ -69,3 +69,85 @@ proof fn skipping_clear_bits(bitmap: [u8], from: Int, to: Int) {
 
   if from < to { skipping_clear_bits(bitmap, from, to - 1) }
 }
+
+pub spec fn bitmap_in(image: [u8], layout: Layout) -> [u8] {
+  end = layout.first_block_line * line_size
+  if end <= image.size { image[layout.bitmap_line * line_size..end] } else { [] }
+}
+
+// An extent of no lines has no bits.
+spec fn is_edge(extent: Extent, bit: Int) -> Bool {
+  extent.lines > 0 and (bit == 2 * extent.first or bit == 2 * (extent.first + extent.lines) - 1)
+}
+
+spec fn is_within(extent: Extent, bit: Int) -> Bool {
+  2 * extent.first < bit < 2 * (extent.first + extent.lines)
+}
+
+// Whether the only change is that one block's bits are set, and another's are cleared.
+pub spec fn is_remarked(was: [u8], now: [u8], allocated: Extent, freed: Extent) -> Bool {
+  every bit in 0..8 * now.size {
+    bit_of(now, bit) == ((bit_of(was, bit) or is_edge(allocated, bit)) and not is_edge(freed, bit))
+  }
+}
+
+pub proof fn a_block_is_used(bitmap: [u8], layout: Layout, extent: Extent) {
+  require is_sound(bitmap, layout), has_block(bitmap, extent)
+
+  claim every bit in 2 * extent.first + 1..2 * extent.end() { is_inside(bitmap, bit) }
+  claim every line in extent.first..extent.end() { is_used(bitmap, line) }
+
+  skipping_clear_bits(bitmap, 2 * extent.first + 1, 2 * extent.end() - 1)
+}
+
+// Allocating unused lines and freeing a block change what's used by just those lines.
+pub proof fn remarking(was: [u8], now: [u8], layout: Layout, allocated: Extent, freed: Extent) {
+  require is_sound(was, layout), now.size == was.size, layout.line_count <= 4 * was.size
+  require is_remarked(was, now, allocated, freed)
+  require allocated.lines == 0 or layout.has_block_lines(allocated.first, allocated.lines)
+  require every line in allocated.first..allocated.end() { not is_used(was, line) }
+  require freed.lines == 0 or has_block(was, freed)
+
+  claim is_sound(now, layout)
+  claim every line in 0..layout.line_count {
+    is_used(now, line) == ((is_used(was, line) or allocated.has(line)) and not freed.has(line))
+  }
+
+  claim every line in freed.first..freed.end() { is_used(was, line) }
+
+  if freed.lines > 0 { a_block_is_used(was, layout, freed) }
+  prove every bit in 2 * allocated.first..2 * allocated.end() {
+    not bit_of(was, bit) and not is_inside(was, bit)
+  } by {
+    prove not is_used(was, bit / 2)
+  }
+
+  prove is_flipped(was, now, allocated, freed)
+  prove every bit in 0..=8 * now.size {
+    is_inside(now, bit)
+      == (is_inside(was, bit) != (is_within(allocated, bit) != is_within(freed, bit)))
+  } by {
+    flipping(was, now, allocated, freed, bit)
+  }
+}
+
+spec fn is_flipped(was: [u8], now: [u8], a: Extent, b: Extent) -> Bool {
+  every bit in 0..8 * now.size {
+    bit_of(now, bit) == (bit_of(was, bit) != (is_edge(a, bit) != is_edge(b, bit)))
+  }
+}
+
+proof fn flipping(was: [u8], now: [u8], a: Extent, b: Extent, bit: Int) {
+  require is_flipped(was, now, a, b), bit <= 8 * now.size
+  decreases bit
+
+  claim is_inside(now, bit) == (is_inside(was, bit) != (is_within(a, bit) != is_within(b, bit)))
+
+  if bit > 0 { flipping(was, now, a, b, bit - 1) }
+}
+
+pub proof fn bits_of_bitmap(image: [u8], layout: Layout) {
+  claim every bit in 0..8 * bitmap_in(image, layout).size {
+    bit_of(bitmap_in(image, layout), bit) == bit_of(image, layout.bitmap_line * bits_per_line + bit)
+  }
+}

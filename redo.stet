@@ -64,6 +64,12 @@ pub fn commit(edit region: Region, layout: Layout, record: Record) fails PowerLo
       and records_in(region.bytes) == records_in(old region.bytes).last_items(1) + [record]
   }
 
+  claim if region.has_power and record.fits(layout) {
+    record.has_marked(layout, old region.bytes, region.bytes)
+  }
+
+  claim if record.fits(layout) { record.spares_blocks(layout, old region.bytes, region.bytes) }
+  claim if region.has_power { succeeds and old region.has_power }
   claim if succeeds { region.stays_flushed(old region) }
   claim region.flushes <= old region.flushes + 2 + 2 * record.blocks_changed()
   claim region.fences <= old region.fences + 1
@@ -72,6 +78,10 @@ pub fn commit(edit region: Region, layout: Layout, record: Record) fails PowerLo
   spec saved = region.bytes
   apply(edit region, layout, record)
   proof if record.fits(layout) {
+    if region.has_power {
+      applying_marks(record, layout, old region.bytes, saved, region.bytes)
+    }
+
     same_words(saved, region.bytes, line_for(record.sequence))
     same_words(old region.bytes, region.bytes, other_line(line_for(record.sequence)))
   }
@@ -189,6 +199,7 @@ fn apply(edit region: Region, layout: Layout, record: Record) {
     region.only_wrote(old region, layout.roots_at, region.bytes.size)
   }
 
+  claim if record.fits(layout) { record.spares_blocks(layout, old region.bytes, region.bytes) }
   claim region.flushes <= old region.flushes + 1 + 2 * record.blocks_changed()
   claim if region.has_power {
     every bit in 0..8 * region.bytes.size {

@@ -71,6 +71,23 @@ spec fn Record.applied(self, layout: Layout, bit: Int, was_set: Bool) -> Bool {
   if 0 <= bit - 8 * @link_at < 64 { has_bit(u64(@target), bit - 8 * @link_at) } else { was_set }
 }
 
+// Whether the bitmap has changed just as the record says.
+pub spec fn Record.has_marked(self, layout: Layout, was: [u8], now: [u8]) -> Bool {
+  bitmap.is_remarked(
+    bitmap.bitmap_in(was, layout),
+    bitmap.bitmap_in(now, layout),
+    @allocated,
+    @freed,
+  )
+}
+
+// Whether nothing has changed in the area for blocks, except perhaps the record's link.
+pub spec fn Record.spares_blocks(self, layout: Layout, was: [u8], now: [u8]) -> Bool {
+  now.size == was.size and every at in layout.first_block_line * line_size..now.size {
+    0 <= at - @link_at < word_size or now[at] == was[at]
+  }
+}
+
 spec fn other_line(line: Int) -> Int { 2 * first_record_line + 1 - line }
 
 spec fn has_same_records(a: [u8], b: [u8]) -> Bool {
@@ -140,4 +157,16 @@ pub proof fn last_is_applied(records: [Record], last: Record, layout: Layout, im
   prove every bit in 0..8 * image.size {
     bit_of(image, bit) == last.applied(layout, bit, bit_of(image, bit))
   }
+}
+
+proof fn applying_marks(record: Record, layout: Layout, was: [u8], saved: [u8], now: [u8]) {
+  require record.fits(layout), memory.is_same_outside(saved, was, 0, log_end), now.size == was.size
+  require every bit in 0..8 * now.size {
+    bit_of(now, bit) == record.applied(layout, bit, bit_of(saved, bit))
+  }
+
+  claim record.has_marked(layout, was, now)
+
+  bitmap.bits_of_bitmap(was, layout)
+  bitmap.bits_of_bitmap(now, layout)
 }
