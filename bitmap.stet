@@ -146,5 +146,7 @@ pub fn scan(bitmap: [u8], layout: Layout) -> (FreeSpace, Int) fails Damaged {
 }
 
 fn release_gap(edit space: FreeSpace, first: Int, end: Int) {
+  proved require every line in first..end { not space.has(line) }
+
   if first < end { space.release(Extent { first, lines: end - first }) }
 }

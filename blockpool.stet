@@ -5,6 +5,8 @@
 
 pub module
 
+part ownership
+
 import ./bitmap
 import ./free_space { Extent, FreeSpace }
 import ./layout { Layout }
@@ -48,6 +50,7 @@ pub type Placement =
 // Space that's set aside but not yet durable. It has to be published or canceled, in the pool that
 // it came from. A crash frees it.
 pub unique type Reservation { first: Size, slot: Size } must finish
+  claim @first >= 1
 
 // Why a call was refused. A refused call changes no block and no link.
 pub type Refusal =
@@ -91,6 +94,19 @@ pub type Pool {
   last_sequence: Size,
   pub readonly block_count: Int,
 }
+  // No line is in two reservations, or is two of free, reserved and published.
+  claim @are_drafts_apart()
+  claim every line: Int { not (@space.has(line) and @is_reserved(line)) }
+  claim if @region.has_power {
+    every line: Int {
+      if @space.has(line) or @is_reserved(line) { not @is_published(line) }
+    }
+  }
+  claim every line: Int {
+    if @space.has(line) { @layout.has_block_lines(line, 1) }
+  }
+  claim @layout.line_count * line_size <= @region.bytes.size
+  claim if @region.has_power { bitmap.is_sound(@bits(), @layout) }
 
 // Makes the region an empty pool, whatever it held before.
 pub fn format(edit region: Region, schema: Schema) fails FormatError | PowerLost {
@@ -127,6 +143,14 @@ pub fn Pool.reserve(edit self, size: Size) -> Reservation fails Refusal | PowerL
 
   @check_power()
   extent = @space.allocate(@lines_for(size)) else fail Refusal.out_of_space
+  prove every draft in @drafts {
+    draft.first == 0 or draft.end(@layout) <= extent.first or extent.end() <= draft.first
+  } by {
+    shared = max(draft.first, extent.first)
+    prove not ((old self).space.has(shared) and (old self).is_reserved(shared))
+  }
+
+  prove (old self).space.has(extent.first), (old self).space.has(extent.end() - 1)
   @region.prefetch_to_write(extent.first)
   @prefetch_block(u64(extent.first), 1)
   slot = @spare_slots.pop() else {
@@ -148,10 +172,16 @@ pub fn Pool.unfilled(self, reservation: Reservation) -> Int {
 pub fn Pool.fill(edit self, reservation: Reservation, bytes: [u8]) {
   require bytes.size <= @unfilled(reservation)
 
+  // It changes no byte outside the reservation, and so no other note.
+  claim every at in 0..@region.bytes.size {
+    @region.bytes[at] == (old @region).bytes[at] or @holds(reservation, at / line_size)
+  }
+
   data_at = reservation.first * line_size + @data_offset()
   edit draft = @drafts[reservation.slot]
   @region.store(data_at + draft.filled, bytes)
   draft.filled += bytes.size
+  prove @bits() == (old self).bits()
 }
 
 // Returns a reservation to free space.
@@ -224,6 +254,12 @@ pub fn Pool.read(self, block: Block) -> [u8] fails Refusal | PowerLost {
 
 // Makes every check, and changes nothing.
 fn Pool.plan_publication(self, draft: Draft, link: Link, placement: Placement) -> Publication {
+  proved require @layout.has_block_lines(draft.first, @lines_for(draft.size))
+
+  claim if succeeds {
+    @can_commit(result.record) and result.record.allocated == @extent_of(draft.first, draft.size)
+  }
+
   link_at = @locate(link)
   @region.prefetch_to_write(link_at / line_size)
   if draft.filled < draft.size { fail Refusal.not_filled }
@@ -245,6 +281,8 @@ fn Pool.plan_publication(self, draft: Draft, link: Link, placement: Placement) -
 }
 
 fn Pool.plan_free(self, link: Link, keeping: Str?) -> Record {
+  claim if succeeds { @can_commit(result) and result.allocated == no_block }
+
   link_at = @locate(link)
   @region.prefetch_to_write(link_at / line_size)
   kept_field = keeping.map(name => position_of(@layout.schema.fields, name))
@@ -261,6 +299,10 @@ fn Pool.plan_free(self, link: Link, keeping: Str?) -> Record {
 
 // A block's own size is checked against the bitmap, so that a damaged one can't free its neighbors.
 fn Pool.extent_to_free(self, link_at: Int) -> Extent {
+  claim if succeeds {
+    @layout.has_block_lines(result.first, result.lines) and bitmap.has_block(@bits(), result)
+  }
+
   block = @target_of(link_at) else fail Refusal.empty_link
   @region.prefetch_to_write(block.first)  // Freed lines are the first to be reserved again.
   extent = @extent_of(block.first, block.size)
@@ -270,6 +312,9 @@ fn Pool.extent_to_free(self, link_at: Int) -> Extent {
 
 // Completes a new block and makes it durable, which has to happen before its record is written.
 fn Pool.save_block(edit self, draft: Draft, plan: Publication) {
+  proved require draft.first >= @layout.first_block_line
+
+  claim @bits() == (old self).bits()
   claim if succeeds {
     Region.persist_words(first: draft.first, count: (old self).lines_for(draft.size)) returned _
   }
@@ -295,8 +340,23 @@ fn Publication.inherited_link(self, image: [u8], field: Int) -> u64 {
 
 fn Pool.commit(edit self, record: Record) {
   proved require record.has_durable_block(@region)
+  proved require @can_commit(record), @is_set_aside(record.allocated)
 
   redo.commit(edit @region, @layout, record)
+  proof if @region.has_power {
+    bitmap.remarking(
+      (old self).bits(),
+      bitmap.bitmap_in(@region.bytes, @layout),
+      @layout,
+      record.allocated,
+      record.freed,
+    )
+  }
+
+  proof if record.freed != no_block {
+    bitmap.a_block_is_used((old self).bits(), @layout, record.freed)
+  }
+
   @last_sequence = record.sequence
   if record.allocated != no_block { @block_count += 1 }
   if record.freed != no_block {
@@ -306,6 +366,8 @@ fn Pool.commit(edit self, record: Record) {
 }
 
 fn Pool.close(edit self, take reservation: Reservation) -> Draft {
+  claim @is_set_aside(@extent_of(result.first, result.size))
+
   draft = @draft_for(reservation)
   Reservation { slot, .. } = take reservation
   @drafts[slot].first = 0
@@ -323,6 +385,8 @@ fn Pool.draft_for(self, reservation: Reservation) -> Draft {
 
 // Returns the offset of a link's word in the region.
 inline fn Pool.locate(self, link: Link) -> Int {
+  claim if succeeds { @region.has_power and redo.is_link(@layout, result) }
+
   @check_power()
   match link {
     :root(name) => @layout.roots_at + position_of(@layout.schema.roots, name) * word_size

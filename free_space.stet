@@ -61,12 +61,16 @@ pub type FreeSpace {
   // The latest release. It's merged by the next call, when its zones have reached the cache.
   unmerged: Extent? = none,
 }
+  // No line is free twice over, so none can be handed out twice.
+  claim are_apart(@runs)
+  claim if @unmerged is some(extent) {
+    extent.lines >= 1 and is_apart(@runs, extent.first, extent.lines)
+  }
   claim are_spare(@runs, @spare_runs)
   claim are_listed_by_class(@runs, @heads)
   claim are_in_use(@classes_in_use, @heads)
   claim are_listed_by_start(@runs, @zones)
   claim are_listed_by_end(@runs, @zones)
-  claim if @unmerged is some(extent) { extent.lines >= 1 }
 
 pub spec fn FreeSpace.has(self, line: Int) -> Bool {
   is_in_run(@runs, line) or (@unmerged is some(extent) and extent.has(line))
@@ -87,8 +91,8 @@ pub fn FreeSpace.allocate(edit self, lines: Size) -> Extent? {
     extent.lines == lines and every line in extent.first..extent.end() { (old self).has(line) }
   }
 
-  claim if result is none {
-    every line: Int { @has(line) == (old self).has(line) }
+  claim every line: Int {
+    @has(line) == ((old self).has(line) and not (result is some(extent) and extent.has(line)))
   }
 
   @merge_latest()
@@ -103,12 +107,20 @@ pub fn FreeSpace.allocate(edit self, lines: Size) -> Extent? {
 // Adds lines that aren't free now. Line 0 is never free, so there's always a line before them.
 pub fn FreeSpace.release(edit self, extent: Extent) {
   require extent.first >= 1, extent.lines >= 1
+  proved require every line in extent.first..extent.end() { not @has(line) }
 
   claim every line: Int { @has(line) == ((old self).has(line) or extent.has(line)) }
 
   @zones.prefetch((extent.first - 1) / zone_size)
   @zones.prefetch(extent.end() / zone_size)
   @merge_latest()
+  prove every run in @runs {
+    not (run.extent().has(max(run.first, extent.first))
+      and extent.has(max(run.first, extent.first)))
+  } by {
+    prove not (extent.has(max(run.first, extent.first)) and @has(max(run.first, extent.first)))
+  }
+
   @unmerged = extent
   @lines += extent.lines
 }
@@ -120,7 +132,7 @@ inline fn FreeSpace.merge_latest(edit self) {
 }
 
 fn FreeSpace.merge(edit self, extent: Extent) {
-  proved require extent.lines >= 1
+  proved require extent.lines >= 1, @unmerged is none, is_apart(@runs, extent.first, extent.lines)
 
   claim every line: Int {
     is_in_run(@runs, line) == (is_in_run(old @runs, line) or extent.has(line))
@@ -203,7 +215,7 @@ fn FreeSpace.next_class_in_use(self, class: Class) -> Class? {
 }
 
 fn FreeSpace.add_run(edit self, first: Size, lines: Size) {
-  proved require lines >= 1
+  proved require lines >= 1, @unmerged is none, is_apart(@runs, first, lines)
 
   claim every line: Int {
     is_in_run(@runs, line) == (is_in_run(old @runs, line) or first <= line < first + lines)

@@ -11,6 +11,24 @@ spec fn is_in_run(runs: [Run], line: Int) -> Bool {
   any id in 0..runs.size { runs[id].extent().has(line) }
 }
 
+spec fn is_apart(runs: [Run], first: Int, lines: Int) -> Bool {
+  every run in runs {
+    run.lines == 0 or run.first + run.lines <= first or first + lines <= run.first
+  }
+}
+
+spec fn are_apart(runs: [Run]) -> Bool {
+  every i, a in runs {
+    every j, b in runs {
+      i == j
+        or a.lines == 0
+        or b.lines == 0
+        or a.first + a.lines <= b.first
+        or b.first + b.lines <= a.first
+    }
+  }
+}
+
 // The dummy leads nowhere, and no spare run is in use or is listed twice.
 spec fn are_spare(runs: [Run], spares: [RunId]) -> Bool {
   runs.size >= 1

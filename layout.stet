@@ -56,7 +56,7 @@ pub type Layout {
   pub readonly line_count: Size,
 }
   // The areas come in order, and the bitmap has room for every line.
-  claim schema_at <= @roots_at
+  claim schema_at <= @roots_at, @roots_at % line_size == 0
   claim @roots_at + @schema.roots.size * word_size <= @bitmap_line * line_size
   claim (@first_block_line - @bitmap_line) * lines_per_bitmap_line >= @line_count
   claim @first_block_line < @line_count
@@ -111,6 +111,8 @@ fn save_signature(edit region: Region, value: u64) {
 
 // Reads the header and the schema, which never change after formatting.
 pub fn Layout.read(image: [u8]) -> Layout fails NotFormatted | Damaged {
+  claim if succeeds { result.line_count * line_size <= image.size }
+
   if image.le64(0) != signature { fail NotFormatted {} }
   read_header(image) else fail Damaged.header
 }

@@ -259,10 +259,13 @@ fn decode(words: [u64; 8]) -> Record? {
 
 // Whether the record would write only where a link or a block's bits can be.
 pub fn Record.fits(self, layout: Layout) -> Bool {
-  is_root = 0 <= @link_at - layout.roots_at < layout.schema.roots.size * word_size
-  @link_at % word_size == 0
-    and (is_root or layout.has_block_lines(@link_at / line_size, 1))
+  is_link(layout, @link_at)
     and [@allocated, @freed].all(
       extent => extent == no_block or layout.has_block_lines(extent.first, extent.lines)
     )
+}
+
+pub fn is_link(layout: Layout, at: Int) -> Bool {
+  is_root = layout.roots_at <= at < layout.roots_at + layout.schema.roots.size * word_size
+  at % word_size == 0 and (is_root or layout.has_block_lines(at / line_size, 1))
 }

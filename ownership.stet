@@ -1,0 +1,54 @@
+// The words in which a pool's claims say who has each line.
+part of blockpool
+
+spec fn Pool.bits(self) -> [u8] { bitmap.bitmap_in(@region.bytes, @layout) }
+
+spec fn Pool.is_published(self, line: Int) -> Bool { bitmap.is_used(@bits(), line) }
+
+spec fn Pool.is_reserved(self, line: Int) -> Bool {
+  any draft in @drafts { draft.has(@layout, line) }
+}
+
+spec fn Pool.holds(self, reservation: Reservation, line: Int) -> Bool {
+  @drafts.get(reservation.slot) is some(draft) and draft.has(@layout, line)
+}
+
+spec fn Draft.has(self, layout: Layout, line: Int) -> Bool {
+  @first != 0 and @first <= line < @end(layout)
+}
+
+spec fn Draft.end(self, layout: Layout) -> Int {
+  @first + (fields_offset + layout.schema.fields.size * word_size + @size).ceil_div(line_size)
+}
+
+// Whether each open reservation is in the area for blocks, and is clear of the others.
+spec fn Pool.are_drafts_apart(self) -> Bool {
+  every i, a in @drafts {
+    if a.first != 0 {
+      @layout.first_block_line <= a.first
+        and a.end(@layout) <= @layout.line_count
+        and every j, b in @drafts {
+          i == j or b.first == 0 or a.end(@layout) <= b.first or b.end(@layout) <= a.first
+        }
+    }
+  }
+}
+
+// Whether nothing has these lines, as when a reservation has been closed but not yet published.
+spec fn Pool.is_set_aside(self, extent: Extent) -> Bool {
+  (extent == no_block or @layout.has_block_lines(extent.first, extent.lines))
+    and every line in extent.first..extent.end() {
+      not @space.has(line)
+        and not @is_reserved(line)
+        and not (@region.has_power and @is_published(line))
+    }
+}
+
+// Whether the record comes next, would be accepted by recovery, and frees nothing but a whole
+// block.
+spec fn Pool.can_commit(self, record: Record) -> Bool {
+  @region.has_power
+    and record.sequence == @last_sequence + 1
+    and record.fits(@layout)
+    and (record.freed == no_block or bitmap.has_block(@bits(), record.freed))
+}
