@@ -10,6 +10,7 @@ part ownership
 import ./bitmap
 import ./free_space { Extent, FreeSpace }
 import ./layout { Layout }
+import ./memory
 import ./redo { Record, no_block }
 import ./region { line_size, word_size }
 
@@ -107,6 +108,11 @@ pub type Pool {
   }
   claim @layout.line_count * line_size <= @region.bytes.size
   claim if @region.has_power { bitmap.is_sound(@bits(), @layout) }
+  claim @are_slots_spare()
+  // Between calls, each line for blocks is one of the three.
+  claim every pub method {
+    if (old self).has_no_leak() { @has_no_leak() }
+  }
 
 // Makes the region an empty pool, whatever it held before.
 pub fn format(edit region: Region, schema: Schema) fails FormatError | PowerLost {
@@ -121,6 +127,13 @@ pub fn recover(edit region: Region) fails NotFormatted | Damaged | PowerLost {
 
 // Recovers a formatted region, and rebuilds its free lists from the bitmap.
 pub fn Pool.open(take region: Region) -> Pool fails NotFormatted | Damaged | PowerLost {
+  // Whatever was reserved, each line is now either published or free.
+  claim if succeeds {
+    result.has_no_leak() and every line: Int { not result.is_reserved(line) }
+  }
+
+  claim if succeeds { result.region.has_power }
+
   found = Layout.read(region.bytes)
   last_sequence = redo.replay(edit region, found)
   (space, block_count) = bitmap.scan(bitmap.bitmap_of(region.bytes, found), found)
@@ -187,6 +200,9 @@ pub fn Pool.fill(edit self, reservation: Reservation, bytes: [u8]) {
 // Returns a reservation to free space.
 pub fn Pool.cancel(edit self, take reservation: Reservation) {
   claim identical(@region, old @region)
+  claim every line: Int {
+    @space.has(line) == ((old self).space.has(line) or (old self).holds(old reservation, line))
+  }
 
   draft = @close(take reservation)
   @space.release(@extent_of(draft.first, draft.size))
@@ -201,6 +217,25 @@ pub fn Pool.publish(
   placement: Placement = :into_empty,
 ) -> Block fails Refusal | Damaged | PowerLost {
   claim if fails Refusal(_) { identical(@region, old @region) }
+  claim every line: Int {
+    if (old self).holds(old reservation, line) {
+      if fails Refusal(_) {
+        @space.has(line)
+      } else if succeeds and @region.has_power {
+        @is_published(line)
+      }
+    }
+  }
+
+  // Of the bytes that blocks can have, it only changes its own and the link's.
+  claim if (old self).locate(link) returns link_at {
+    every at in @layout.first_block_line * line_size..@region.bytes.size {
+      @region.bytes[at] == (old @region).bytes[at]
+        or 0 <= at - link_at < word_size
+        or (old self).holds(old reservation, at / line_size)
+    }
+  }
+
   claim if succeeds {
     @region.flushes
       <= old @region.flushes + @lines_for(result.size) + if placement is :replacing { 6 } else { 4 }
@@ -226,6 +261,13 @@ pub fn Pool.publish(
 pub fn Pool.free(edit self, link: Link, keeping: Str? = none) fails Refusal | Damaged | PowerLost {
   claim if fails Refusal(_) { identical(self, old self) }
   claim @region.flushes <= old @region.flushes + 4 and @region.fences <= old @region.fences + 1
+
+  // Of the bytes that blocks can have, it only changes the link's.
+  claim if (old self).locate(link) returns link_at {
+    every at in @layout.first_block_line * line_size..@region.bytes.size {
+      @region.bytes[at] == (old @region).bytes[at] or 0 <= at - link_at < word_size
+    }
+  }
 
   @commit(@plan_free(link, keeping))
 }
@@ -315,6 +357,12 @@ fn Pool.save_block(edit self, draft: Draft, plan: Publication) {
   proved require draft.first >= @layout.first_block_line
 
   claim @bits() == (old self).bits()
+  claim memory.is_same_outside(
+    @region.bytes,
+    old @region.bytes,
+    draft.first * line_size,
+    draft.first * line_size + @data_offset(),
+  )
   claim if succeeds {
     Region.persist_words(first: draft.first, count: (old self).lines_for(draft.size)) returned _
   }
@@ -341,6 +389,16 @@ fn Publication.inherited_link(self, image: [u8], field: Int) -> u64 {
 fn Pool.commit(edit self, record: Record) {
   proved require record.has_durable_block(@region)
   proved require @can_commit(record), @is_set_aside(record.allocated)
+
+  claim record.spares_blocks(@layout, old @region.bytes, @region.bytes)
+  claim if @region.has_power {
+    every line in 0..@layout.line_count {
+      @is_published(line)
+          == (((old self).is_published(line) or record.allocated.has(line))
+            and not record.freed.has(line))
+        and @space.has(line) == ((old self).space.has(line) or record.freed.has(line))
+    }
+  }
 
   redo.commit(edit @region, @layout, record)
   proof if @region.has_power {

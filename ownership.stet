@@ -34,6 +34,19 @@ spec fn Pool.are_drafts_apart(self) -> Bool {
   }
 }
 
+spec fn Pool.are_slots_spare(self) -> Bool {
+  every j, slot in @spare_slots {
+    slot < @drafts.size and @drafts[slot].first == 0 and every i in 0..j { @spare_slots[i] != slot }
+  }
+}
+
+// Once the power is off the bitmap may be half changed, and it's for the next opening to count.
+spec fn Pool.has_no_leak(self) -> Bool {
+  not @region.has_power or every line in @layout.first_block_line..@layout.line_count {
+    @space.has(line) or @is_reserved(line) or @is_published(line)
+  }
+}
+
 // Whether nothing has these lines, as when a reservation has been closed but not yet published.
 spec fn Pool.is_set_aside(self, extent: Extent) -> Bool {
   (extent == no_block or @layout.has_block_lines(extent.first, extent.lines))
