@@ -3,7 +3,7 @@
 // Each line of the region has two bits: one says that a block starts there, and the next that a
 // block ends there. So a block of any size is allocated or freed by changing just two bits, and the
 // bitmap alone gives every block's size.
-part bitmap_rules
+part bitmap_terms
 
 import ./free_space { Extent, FreeSpace }
 import ./layout { Damaged, Layout, lines_per_bitmap_line }

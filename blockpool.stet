@@ -5,7 +5,7 @@
 
 pub module
 
-part ownership
+part pool_terms
 
 import ./bitmap
 import ./free_space { Extent, FreeSpace }
@@ -113,6 +113,10 @@ pub type Pool {
   claim every pub method {
     if (old self).has_no_leak() { @has_no_leak() }
   }
+  // No call that has the power to finish puts the header or the records at risk.
+  claim every pub method {
+    if (old self).is_recoverable() and @region.has_power { @is_recoverable() }
+  }
 
 // Makes the region an empty pool, whatever it held before.
 pub fn format(edit region: Region, schema: Schema) fails FormatError | PowerLost {
@@ -133,9 +137,13 @@ pub fn Pool.open(take region: Region) -> Pool fails NotFormatted | Damaged | Pow
   }
 
   claim if succeeds { result.region.has_power }
+  claim if succeeds and every line: Int { (old region).is_durable(line) } {
+    result.is_recoverable()
+  }
 
   found = Layout.read(region.bytes)
   last_sequence = redo.replay(edit region, found)
+  proof layout.same_layout((old region).bytes, region.bytes, found)
   (space, block_count) = bitmap.scan(bitmap.bitmap_of(region.bytes, found), found)
   Pool { region, layout: found, space, last_sequence, block_count }
 }
@@ -185,6 +193,8 @@ pub fn Pool.unfilled(self, reservation: Reservation) -> Int {
 pub fn Pool.fill(edit self, reservation: Reservation, bytes: [u8]) {
   require bytes.size <= @unfilled(reservation)
 
+  claim @last_record() == (old self).last_record()
+
   // It changes no byte outside the reservation, and so no other note.
   claim every at in 0..@region.bytes.size {
     @region.bytes[at] == (old @region).bytes[at] or @holds(reservation, at / line_size)
@@ -195,6 +205,7 @@ pub fn Pool.fill(edit self, reservation: Reservation, bytes: [u8]) {
   @region.store(data_at + draft.filled, bytes)
   draft.filled += bytes.size
   prove @bits() == (old self).bits()
+  proof writing_blocks(old self, self)
 }
 
 // Returns a reservation to free space.
@@ -225,6 +236,15 @@ pub fn Pool.publish(
         @is_published(line)
       }
     }
+  }
+
+  // If it returns, its record is durable, even if the power has since been cut.
+  claim if succeeds and (old self).is_recoverable() {
+    @is_recoverable()
+      and @last_record() is some(record)
+      and record.link_at == (old self).locate(link)
+      and record.target == result.first
+      and record.allocated == @extent_of(result.first, result.size)
   }
 
   // Of the bytes that blocks can have, it only changes its own and the link's.
@@ -261,6 +281,16 @@ pub fn Pool.publish(
 pub fn Pool.free(edit self, link: Link, keeping: Str? = none) fails Refusal | Damaged | PowerLost {
   claim if fails Refusal(_) { identical(self, old self) }
   claim @region.flushes <= old @region.flushes + 4 and @region.fences <= old @region.fences + 1
+
+  // If it returns, its record is durable, even if the power has since been cut.
+  claim if succeeds and (old self).is_recoverable() {
+    @is_recoverable()
+      and @last_record() is some(record)
+      and record.link_at == (old self).locate(link)
+      and record.allocated == no_block
+      and record.freed.first == (old @region).word(record.link_at)
+      and bitmap.has_block((old self).bits(), record.freed)
+  }
 
   // Of the bytes that blocks can have, it only changes the link's.
   claim if (old self).locate(link) returns link_at {
@@ -324,6 +354,11 @@ fn Pool.plan_publication(self, draft: Draft, link: Link, placement: Placement) -
 
 fn Pool.plan_free(self, link: Link, keeping: Str?) -> Record {
   claim if succeeds { @can_commit(result) and result.allocated == no_block }
+  claim if succeeds {
+    result.link_at == @locate(link)
+      and result.freed.first == @region.word(result.link_at)
+      and result.freed != no_block
+  }
 
   link_at = @locate(link)
   @region.prefetch_to_write(link_at / line_size)
@@ -357,6 +392,8 @@ fn Pool.save_block(edit self, draft: Draft, plan: Publication) {
   proved require draft.first >= @layout.first_block_line
 
   claim @bits() == (old self).bits()
+  claim @region.fences <= old @region.fences + 1
+  claim if succeeds and (old self).is_recoverable() { @is_recoverable() }
   claim memory.is_same_outside(
     @region.bytes,
     old @region.bytes,
@@ -378,6 +415,8 @@ fn Pool.save_block(edit self, draft: Draft, plan: Publication) {
     if offset == sequence_offset { return u64(plan.record.sequence) }
     plan.inherited_link(image, position - fields_offset / word_size)
   })
+
+  proof writing_blocks(old self, self)
 }
 
 // Returns what a field of a new block starts with.
@@ -390,6 +429,12 @@ fn Pool.commit(edit self, record: Record) {
   proved require record.has_durable_block(@region)
   proved require @can_commit(record), @is_set_aside(record.allocated)
 
+  claim if succeeds and (old self).is_recoverable() {
+    @is_recoverable() and @last_record() == record
+  }
+
+  claim succeeds or not @region.has_power
+  claim @region.fences <= old @region.fences + 1
   claim record.spares_blocks(@layout, old @region.bytes, @region.bytes)
   claim if @region.has_power {
     every line in 0..@layout.line_count {
@@ -413,6 +458,10 @@ fn Pool.commit(edit self, record: Record) {
 
   proof if record.freed != no_block {
     bitmap.a_block_is_used((old self).bits(), @layout, record.freed)
+  }
+
+  proof if (old self).is_recoverable() {
+    layout.same_layout(old @region.bytes, @region.bytes, @layout)
   }
 
   @last_sequence = record.sequence

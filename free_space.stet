@@ -2,7 +2,7 @@
 //
 // Free lines are kept as runs, and runs that touch are always merged. Each run is on the list for
 // its size class, and a bit mask says which lists have any, so a search needn't visit them all.
-part free_space_rules
+part free_space_terms
 
 // Sizes below 16 lines have a class each. After that there are 8 classes for each doubling.
 const class_count = 448

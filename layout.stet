@@ -163,12 +163,16 @@ fn decode_schema(encoded: [u8]) -> Schema {
   schema
 }
 
+pub spec fn describes(image: [u8], layout: Layout) -> Bool {
+  Layout.read(image) returns found and identical(found, layout)
+}
+
 // The layout depends only on the header and the schema.
 pub proof fn same_layout(a: [u8], b: [u8], layout: Layout) {
-  require Layout.read(a) returns found and identical(found, layout)
+  require describes(a, layout)
   require has_same_header(a, b, layout)
 
-  claim Layout.read(b) returns found and identical(found, layout)
+  claim describes(b, layout)
 }
 
 pub spec fn has_same_header(a: [u8], b: [u8], layout: Layout) -> Bool {

@@ -1,5 +1,5 @@
 // Rules about several calls, each stated on a function that makes them. Nothing imports this file.
-import ./blockpool { recover }
+import ./blockpool { Pool, recover }
 import ./layout { Damaged, Layout, NotFormatted, same_layout }
 import ./redo { Record }
 import ./region { Crash, Region }
@@ -36,4 +36,27 @@ pub fn commit_and_crash(edit region: Region, layout: Layout, record: Record, cra
   proof redo.same_log(committed, region.bytes)
   _ = redo.replay(edit region, layout)
   proof redo.last_is_applied(redo.records_in(region.bytes), record, layout, region.bytes)
+}
+
+// Whatever a crash does, recovery accepts the pool's records, and makes the last one's change to
+// its link and its bits. `publish` and `free` claim that the last record is theirs if they return.
+pub fn crash_and_recover(pool: Pool, crash: Crash) -> Region {
+  proved require pool.is_recoverable()
+
+  claim never fails Damaged(_), not fails NotFormatted(_)
+  claim if succeeds and pool.last_record() is some(record) {
+    result.word(record.link_at) == record.target
+      and redo.are_applied([record], Layout.read(pool.region.bytes), result.bytes)
+  }
+
+  spec layout = Layout.read(pool.region.bytes)
+  var region = pool.region.after_crash(crash)
+  proof redo.same_log(pool.region.bytes, region.bytes)
+  proof same_layout(pool.region.bytes, region.bytes, layout)
+  recover(edit region)
+  proof if pool.last_record() is some(record) {
+    redo.last_is_applied(redo.records_in(region.bytes), record, layout, region.bytes)
+  }
+
+  region
 }

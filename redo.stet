@@ -71,6 +71,11 @@ pub fn commit(edit region: Region, layout: Layout, record: Record) fails PowerLo
   claim if record.fits(layout) { record.spares_blocks(layout, old region.bytes, region.bytes) }
   claim if region.has_power { succeeds and old region.has_power }
   claim if succeeds { region.stays_flushed(old region) }
+  claim if succeeds and record.fits(layout) {
+    has_same_header(old region.bytes, region.bytes, layout)
+      and every line in 0..layout.roots_at / line_size { region.is_as_safe(old region, line) }
+  }
+
   claim region.flushes <= old region.flushes + 2 + 2 * record.blocks_changed()
   claim region.fences <= old region.fences + 1
 

@@ -153,6 +153,16 @@ pub proof fn last_is_applied(records: [Record], last: Record, layout: Layout, im
   require records.last() == last, are_applied(records, layout, image)
 
   claim are_applied([last], layout, image)
+  claim if last.fits(layout) and last.link_at + word_size <= image.size {
+    image.load_le64(last.link_at) == last.target
+  } by {
+    bits_of_word(image, last.link_at)
+    prove every bit in 0..64 {
+      has_bit(image.load_le64(last.link_at), bit) == has_bit(u64(last.target), bit)
+    } by {
+      prove bit_of(image, 8 * last.link_at + bit) == has_bit(u64(last.target), bit)
+    }
+  }
 
   prove every bit in 0..8 * image.size {
     bit_of(image, bit) == last.applied(layout, bit, bit_of(image, bit))

@@ -3,7 +3,7 @@
 // A store only reaches the cache. It's certain to survive a crash once its line has been flushed
 // and a fence has followed. Until then each aligned word of it may survive or vanish, since a real
 // cache writes lines back whenever it likes.
-part durability, shortcuts
+part region_terms, shortcuts
 
 import random
 

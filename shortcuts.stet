@@ -30,7 +30,7 @@ internal inline fn Region.persist_words(
     first * line_size,
     first * line_size + words * word_size,
   )
-  claim succeeds == @has_power
+  claim succeeds == @has_power, succeeds or @fences == old @fences
 
   at = first * line_size
   if @take_shortcut(words + 2) {

@@ -1,4 +1,4 @@
-// The words in which a pool's claims say who has each line.
+// The words in which a pool's claims say who has each line, and what recovery would find.
 part of blockpool
 
 spec fn Pool.bits(self) -> [u8] { bitmap.bitmap_in(@region.bytes, @layout) }
@@ -64,4 +64,35 @@ spec fn Pool.can_commit(self, record: Record) -> Bool {
     and record.sequence == @last_sequence + 1
     and record.fits(@layout)
     and (record.freed == no_block or bitmap.has_block(@bits(), record.freed))
+}
+
+// Whether all that recovery reads is durable and sound: the header, the schema and the records.
+internal spec fn Pool.is_recoverable(self) -> Bool {
+  layout.describes(@region.bytes, @layout)
+    and redo.has_log(@region, @layout, @last_sequence)
+    and every line in 0..@layout.roots_at / line_size { @region.is_durable(line) }
+}
+
+internal spec fn Pool.last_record(self) -> Record? { redo.records_in(@region.bytes).last() }
+
+proof fn writing_blocks(was: Pool, now: Pool) {
+  spec blocks_line = was.layout.first_block_line
+
+  require identical(now.layout, was.layout), now.last_sequence == was.last_sequence
+  require memory.is_same_outside(
+    now.region.bytes,
+    was.region.bytes,
+    blocks_line * line_size,
+    was.region.bytes.size,
+  )
+  require every line in 0..blocks_line {
+    if was.region.is_durable(line) { now.region.is_durable(line) }
+  }
+
+  claim now.last_record() == was.last_record()
+  claim if was.is_recoverable() { now.is_recoverable() } by {
+    layout.same_layout(was.region.bytes, now.region.bytes, was.layout)
+  }
+
+  redo.same_log(was.region.bytes, now.region.bytes)
 }
