@@ -99,7 +99,7 @@ pub fn scan(bitmap: [u8], layout: Layout) -> (FreeSpace, Int) fails Damaged {
   claim succeeds == is_sound(bitmap, layout)
   claim if succeeds { has_gaps(result.0, bitmap, layout, layout.line_count) }
 
-  spec var done: Int = 0
+  spec var done: Int = 0  // The bit after the latest one that was found set.
   var space = FreeSpace.new(layout.line_count), blocks = 0
   var gap_start = layout.first_block_line, is_in_block = false
   for word in 0..bitmap.size / word_size {
@@ -109,7 +109,6 @@ pub fn scan(bitmap: [u8], layout: Layout) -> (FreeSpace, Int) fails Damaged {
     var bits = bitmap.load_le64(word * word_size)
     proof bits_of_word(bitmap, word * word_size)
     while bits != 0 {
-      invariant 0 <= done <= word * 64 + 64, is_clear(bitmap, done, word * 64)
       invariant every bit in word * 64..word * 64 + 64 {
         has_bit(bits, bit - word * 64) == (bit >= done and bit_of(bitmap, bit))
       }

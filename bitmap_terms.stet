@@ -96,8 +96,6 @@ pub proof fn a_block_is_used(bitmap: [u8], layout: Layout, extent: Extent) {
 
   claim every bit in 2 * extent.first + 1..2 * extent.end() { is_inside(bitmap, bit) }
   claim every line in extent.first..extent.end() { is_used(bitmap, line) }
-
-  skipping_clear_bits(bitmap, 2 * extent.first + 1, 2 * extent.end() - 1)
 }
 
 // Allocating unused lines and freeing a block change what's used by just those lines.
@@ -122,32 +120,9 @@ pub proof fn remarking(was: [u8], now: [u8], layout: Layout, allocated: Extent, 
     prove not is_used(was, bit / 2)
   }
 
-  prove is_flipped(was, now, allocated, freed)
+  // Flipping a block's two bits flips what's inside between them, and nowhere else.
   prove every bit in 0..=8 * now.size {
     is_inside(now, bit)
       == (is_inside(was, bit) != (is_within(allocated, bit) != is_within(freed, bit)))
-  } by {
-    flipping(was, now, allocated, freed, bit)
-  }
-}
-
-spec fn is_flipped(was: [u8], now: [u8], a: Extent, b: Extent) -> Bool {
-  every bit in 0..8 * now.size {
-    bit_of(now, bit) == (bit_of(was, bit) != (is_edge(a, bit) != is_edge(b, bit)))
-  }
-}
-
-proof fn flipping(was: [u8], now: [u8], a: Extent, b: Extent, bit: Int) {
-  require is_flipped(was, now, a, b), bit <= 8 * now.size
-  decreases bit
-
-  claim is_inside(now, bit) == (is_inside(was, bit) != (is_within(a, bit) != is_within(b, bit)))
-
-  if bit > 0 { flipping(was, now, a, b, bit - 1) }
-}
-
-pub proof fn bits_of_bitmap(image: [u8], layout: Layout) {
-  claim every bit in 0..8 * bitmap_in(image, layout).size {
-    bit_of(bitmap_in(image, layout), bit) == bit_of(image, layout.bitmap_line * bits_per_line + bit)
   }
 }

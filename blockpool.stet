@@ -164,6 +164,8 @@ pub fn Pool.reserve(edit self, size: Size) -> Reservation fails Refusal | PowerL
 
   @check_power()
   extent = @space.allocate(@lines_for(size)) else fail Refusal.out_of_space
+
+  // If two extents overlap, they share the later of their first lines.
   prove every draft in @drafts {
     draft.first == 0 or draft.end(@layout) <= extent.first or extent.end() <= draft.first
   } by {

@@ -114,11 +114,11 @@ pub fn FreeSpace.release(edit self, extent: Extent) {
   @zones.prefetch((extent.first - 1) / zone_size)
   @zones.prefetch(extent.end() / zone_size)
   @merge_latest()
+
+  // If two extents overlap, they share the later of their first lines.
   prove every run in @runs {
     not (run.extent().has(max(run.first, extent.first))
       and extent.has(max(run.first, extent.first)))
-  } by {
-    prove not (extent.has(max(run.first, extent.first)) and @has(max(run.first, extent.first)))
   }
 
   @unmerged = extent

@@ -70,8 +70,6 @@ pub proof fn bits_of_word(image: [u8], at: Int) {
   } by {
     bit_of_byte(image.load_le64(at), bit / 8 - at, bit % 8)
   }
-
-  loaded_word_has_bytes(image, at)
 }
 
 proof fn bit_of_byte(word: u64, byte: Int, bit: Int) {

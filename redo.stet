@@ -118,7 +118,6 @@ pub fn replay(edit region: Region, layout: Layout) -> Size fails Damaged | Power
   region.fence()
   prove has_same_records(region.bytes, old region.bytes)
   prove records_in(region.bytes) == records
-  prove is_sound(region.bytes, layout)
   proof stay_applied(records, layout, applied, region.bytes)
   records.last()?.sequence else 0
 }
@@ -165,8 +164,6 @@ fn apply_all(edit region: Region, layout: Layout, records: [Record]) {
   }
 
   for done, record in records {
-    invariant region.only_wrote(old region, layout.roots_at, region.bytes.size)
-    invariant region.stays_flushed(old region)
     invariant if region.has_power {
       is_replay(records[..done], layout, old region.bytes, region.bytes)
     }

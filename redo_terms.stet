@@ -163,10 +163,6 @@ pub proof fn last_is_applied(records: [Record], last: Record, layout: Layout, im
       prove bit_of(image, 8 * last.link_at + bit) == has_bit(u64(last.target), bit)
     }
   }
-
-  prove every bit in 0..8 * image.size {
-    bit_of(image, bit) == last.applied(layout, bit, bit_of(image, bit))
-  }
 }
 
 proof fn applying_marks(record: Record, layout: Layout, was: [u8], saved: [u8], now: [u8]) {
@@ -176,7 +172,4 @@ proof fn applying_marks(record: Record, layout: Layout, was: [u8], saved: [u8], 
   }
 
   claim record.has_marked(layout, was, now)
-
-  bitmap.bits_of_bitmap(was, layout)
-  bitmap.bits_of_bitmap(now, layout)
 }

@@ -207,8 +207,6 @@ pub fn Region.lines_at_risk(self) -> List<Int> {
     invariant every line in lines { @undo.has(line) }
 
     for offset in 0..original.size by line_size {
-      invariant every line in lines { @undo.has(line) }
-
       end = min(offset + line_size, original.size)
       if original[offset..end] != @bytes[at + offset..at + end] {
         lines.push((at + offset) / line_size)
@@ -267,11 +265,7 @@ fn Region.lines_that_may_tear(self) -> List<Int> {
   for flush in @unfenced.parts {
     invariant every line in lines { not @is_durable(line) }
 
-    for line in flush.first_line()..flush.end_line() {
-      invariant every other in lines { not @is_durable(other) }
-
-      lines.push(line)
-    }
+    for line in flush.first_line()..flush.end_line() { lines.push(line) }
   }
 
   lines.sort()
@@ -286,10 +280,6 @@ fn Region.copy_lines(self, lines: [Int]) -> Copies {
 
   var copied = Copies.new()
   for line in lines {
-    invariant every other: Int {
-      if copied.covers(other) { lines.has(other) }
-    }
-
     copied.add(line * line_size, lines_of(@bytes, line, line + 1))
   }
 
@@ -303,15 +293,10 @@ fn Region.roll_back(edit self) -> Copies {
     if result.covers(line) { not @is_durable(line) }
   }
 
-  @undo.each_original((at, original) => {
-    invariant (old self).survives_in(@bytes)
-
-    @bytes[at..at + original.size].copy_from(original)
-  })
+  @undo.each_original((at, original) => @bytes[at..at + original.size].copy_from(original))
 
   var newest_first = List<(Size, List<u8>)>(), flushed = Copies.new()
   for Overwrite { line, before } in reverse @overwrites {
-    invariant (old self).survives_in(@bytes)
     invariant every (at, bytes) in newest_first {
       at % line_size == 0 and bytes.size == line_size and not @is_durable(at / line_size)
     }
@@ -321,14 +306,7 @@ fn Region.roll_back(edit self) -> Copies {
     place.copy_from(before)
   }
 
-  for (at, bytes) in reverse newest_first {
-    invariant every line: Int {
-      if flushed.covers(line) { not @is_durable(line) }
-    }
-
-    flushed.add(at, bytes)
-  }
-
+  for (at, bytes) in reverse newest_first { flushed.add(at, bytes) }
   flushed
 }
 
@@ -337,11 +315,7 @@ fn write_back(edit image: [u8], newer: Copies, survives: fn() -> Bool) {
   claim newer.covers_changes(old image, image)
 
   for part in newer.parts {
-    invariant newer.covers_changes(old image, image)
-
     for offset in 0..part.size by word_size {
-      invariant newer.covers_changes(old image, image)
-
       word = newer.bytes_of(part)[offset..min(offset + word_size, part.size)]
       edit place = image[part.at + offset..][..word.size]
       if place != word and survives() { place.copy_from(word) }

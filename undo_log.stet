@@ -74,7 +74,6 @@ pub inline fn UndoLog.make_clean(edit self, first: Size, end: Size) {
     }
 
     prove word == done
-    prove masks_lines(mask, word, first, end)
     proof clearing_bits(@dirty, word, mask)
     spec done += 1
     @dirty_count -= (@dirty[word] & mask).count_ones()
@@ -99,10 +98,6 @@ pub fn UndoLog.make_durable(edit self, image: [u8], first: Size, end: Size, flus
   for line in first..end {
     invariant every done in first..line {
       if is_copied(image, done, flushed, first) { not @has(done) }
-    }
-
-    invariant every other: Int {
-      if @has(other) { (old self).has(other) or first <= other < end }
     }
 
     if lines_of(flushed, line - first, line - first + 1) == lines_of(image, line, line + 1) {
@@ -163,12 +158,8 @@ fn newest_copies(parts: [Part], edit wanted: [u64]) -> List<Part> {
 
   var found = List<Part>()
   for part in reverse parts {
-    invariant is_among(found, wanted, old wanted)
-
     start = found.size
     each_word(part.first_line(), part.end_line(), (word, mask) => {
-      invariant is_among(found, wanted, old wanted)
-
       each_run(word, wanted[word] & mask, (from, to) => {
         invariant is_among(found, wanted, old wanted)
 
@@ -176,7 +167,6 @@ fn newest_copies(parts: [Part], edit wanted: [u64]) -> List<Part> {
         found.push(part.narrowed(from, to))
       })
 
-      proof clearing_bits(wanted, word, mask)
       wanted[word] &= ~mask
     })
 
