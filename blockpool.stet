@@ -161,6 +161,7 @@ pub fn Pool.cut_power_after(edit self, steps: Size) { @region.cut_power_after(st
 // Sets aside a block for `size` bytes of data. This writes nothing to the region.
 pub fn Pool.reserve(edit self, size: Size) -> Reservation fails Refusal | PowerLost {
   claim identical(@region, old @region)
+  claim if succeeds { @unfilled(result) == size }
 
   @check_power()
   extent = @space.allocate(@lines_for(size)) else fail Refusal.out_of_space
@@ -195,6 +196,11 @@ pub fn Pool.unfilled(self, reservation: Reservation) -> Int {
 pub fn Pool.fill(edit self, reservation: Reservation, bytes: [u8]) {
   require bytes.size <= @unfilled(reservation)
 
+  spec start =
+    reservation.first * line_size + old @data_offset() + (old @drafts)[reservation.slot].filled
+
+  claim if @region.has_power { @region.bytes[start..start + bytes.size] == bytes }
+  claim @unfilled(reservation) == (old self).unfilled(reservation) - bytes.size
   claim @last_record() == (old self).last_record()
 
   // It changes no byte outside the reservation, and so no other note.
@@ -230,6 +236,7 @@ pub fn Pool.publish(
   placement: Placement = :into_empty,
 ) -> Block fails Refusal | Damaged | PowerLost {
   claim if fails Refusal(_) { identical(@region, old @region) }
+  claim if succeeds { (old self).unfilled(old reservation) <= 0 }
   claim every line: Int {
     if (old self).holds(old reservation, line) {
       if fails Refusal(_) {
@@ -247,6 +254,8 @@ pub fn Pool.publish(
       and record.link_at == (old self).locate(link)
       and record.target == result.first
       and record.allocated == @extent_of(result.first, result.size)
+      and record.freed.first
+        == if placement is :replacing { (old @region).word(record.link_at) } else { 0 }
   }
 
   // Of the bytes that blocks can have, it only changes its own and the link's.
@@ -332,6 +341,11 @@ fn Pool.plan_publication(self, draft: Draft, link: Link, placement: Placement) -
 
   claim if succeeds {
     @can_commit(result.record) and result.record.allocated == @extent_of(draft.first, draft.size)
+  }
+
+  claim if succeeds {
+    result.record.freed.first
+      == if placement is :replacing { @region.word(result.record.link_at) } else { 0 }
   }
 
   link_at = @locate(link)

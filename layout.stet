@@ -82,6 +82,8 @@ fn lay_out(take schema: Schema, schema_size: Size, region_size: Size) -> Layout?
 // Makes the region an empty pool, whatever it held. A crash leaves the old contents, a region that
 // isn't formatted, or the new pool.
 pub fn format(edit region: Region, schema: Schema) fails FormatError | PowerLost {
+  claim if succeeds { region.has_fenced(old region) }
+
   if (repeated(schema.roots) else repeated(schema.fields)) is some(name) {
     fail FormatError.repeated_name(name)
   }
@@ -99,11 +101,19 @@ pub fn format(edit region: Region, schema: Schema) fails FormatError | PowerLost
   save_signature(edit region, 0)
   region.store(0, metadata)
   region.flush(0, layout.first_block_line)
+  prove region.stays_flushed(old region)
+  spec had_power = region.has_power
   region.fence()
+  prove had_power
+  prove region.stays_flushed(old region)
   save_signature(edit region, signature)
 }
 
 fn save_signature(edit region: Region, value: u64) {
+  claim if succeeds {
+    region.has_fenced(old region) and region.stays_flushed(old region) and region.has_power
+  }
+
   region.store_word(0, value)
   region.flush(0)
   region.fence()

@@ -102,6 +102,13 @@ pub fn replay(edit region: Region, layout: Layout) -> Size fails Damaged | Power
     records_in(region.bytes) == found and result == (found.last()?.sequence else 0)
   }
 
+  // Beyond the records' own lines, it changes just the bits that they name.
+  claim if succeeds {
+    every bit in 8 * log_end..8 * region.bytes.size {
+      bit_of(region.bytes, bit) == replayed(found, layout, bit, bit_of(old region.bytes, bit))
+    }
+  }
+
   // Replaying once leaves nothing for a second time to change.
   claim if succeeds {
     is_recovered(region.bytes, layout) and region.has_fenced(old region)
@@ -158,6 +165,7 @@ fn apply_all(edit region: Region, layout: Layout, records: [Record]) {
 
   claim region.only_wrote(old region, layout.roots_at, region.bytes.size)
   claim region.stays_flushed(old region)
+  claim if region.has_power { is_replay(records, layout, old region.bytes, region.bytes) }
   claim if region.has_power { are_applied(records, layout, region.bytes) }
   claim if region.has_power and are_applied(records, layout, old region.bytes) {
     region.bytes == old region.bytes

@@ -71,6 +71,8 @@ pub fn Region.from_bytes(image: [u8]) -> Region { Region.holding(image, image.si
 fn Region.holding(take bytes: List<u8>, blank_from: Size, has_small_pages: Bool) -> Region {
   proved require every at in blank_from..bytes.size { bytes[at] == 0 }
 
+  claim every line: Int { result.is_durable(line) }
+
   Region { undo: UndoLog.new(bytes.size), bytes, blank_from, has_small_pages }
 }
 
@@ -167,7 +169,7 @@ pub fn Region.flush(edit self, first: Int, count: Int = 1) {
 // is where a program finds out.
 pub fn Region.fence(edit self) fails PowerLost {
   claim @fences == old @fences + if succeeds { 1 } else { 0 }
-  claim if succeeds { @has_fenced(old self) }
+  claim if succeeds { @has_fenced(old self) and @stays_flushed(old self) }
   claim every line: Int { @is_as_safe(old self, line) }
   claim succeeds == @has_power
 
