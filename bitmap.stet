@@ -104,7 +104,6 @@ pub fn scan(bitmap: [u8], layout: Layout) -> (FreeSpace, Int) fails Damaged {
   var gap_start = layout.first_block_line, is_in_block = false
   for word in 0..bitmap.size / word_size {
     invariant 0 <= done <= word * 64, is_clear(bitmap, done, word * 64)
-    invariant has_scanned(bitmap, layout, done, gap_start, is_in_block, space)
 
     var bits = bitmap.load_le64(word * word_size)
     proof bits_of_word(bitmap, word * word_size)

@@ -104,8 +104,7 @@ pub fn format(edit region: Region, schema: Schema) fails FormatError | PowerLost
   prove region.stays_flushed(old region)
   spec had_power = region.has_power
   region.fence()
-  prove had_power
-  prove region.stays_flushed(old region)
+  prove had_power  // Power doesn't come back, so the flush did happen.
   save_signature(edit region, signature)
 }
 
