@@ -3,7 +3,7 @@ import runtime
 import sim
 import tasks
 
-import blockpool { Pool, Region, Reservation }
+import blockpool { Crash, Pool, Region, Reservation }
 
 import ./model { new_pool }
 
@@ -35,4 +35,49 @@ fn cancel_across_crash() {
 
 test "a reservation from before a crash can't cancel one from after it" {
   expect panic_in(() => cancel_across_crash()) == wrong_pool
+}
+
+type Restart = reopen | reformat | crash(Crash)
+type Restarts = List<Restart> where 1 <= it.size <= 3
+type Use = unfilled | fill | cancel | publish
+
+fn restarted(pool: Pool, restart: Restart) -> Pool {
+  var region = copy pool.region
+  match restart {
+    :reopen => {}
+    :reformat => blockpool.format(edit region, pool.schema()) catch _ { panic("it should format") }
+    :crash(crash) => region = region.after_crash(crash)
+  }
+
+  opened(region)
+}
+
+// Both pools make the same reservation, so the two have the same lines. One pool gets the other's.
+fn use_in_wrong_pool(restarts: Restarts, size: Size, use: Use, is_in_older: Bool) {
+  var other = new_pool(4096)
+  var reservation = reserved(edit other, size), pool = copy other
+  for restart in restarts { pool = restarted(pool, restart) }
+  var own = reserved(edit pool, size)
+  if is_in_older {
+    swap(edit pool, edit other)
+    swap(edit reservation, edit own)
+  }
+
+  match use {
+    :unfilled => _ = pool.unfilled(reservation)
+    :fill => pool.fill(reservation, List.filled(size, u8(1)))
+    :cancel => pool.cancel(take reservation)
+    :publish => _ = pool.publish(take reservation, :root("notes")) catch _ {}
+  }
+
+  panic("it was accepted")
+}
+
+test "no opening of a region accepts another's reservation" (
+  restarts: Restarts,
+  size: u8,
+  use: Use,
+  is_in_older: Bool,
+) {
+  expect panic_in(() => use_in_wrong_pool(restarts, size, use, is_in_older)) == wrong_pool
 }
