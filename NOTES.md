@@ -21,7 +21,7 @@
 - Published data isn't edited in place. To change a note, publish its replacement.
 - A block that still owns others can't be freed, unless they're all under the one field that's kept.
 - A `Block` stays good across crashes. Once it's freed or replaced it's refused, even if its lines have been reused.
-- A `Block` or a reservation is only for the pool that it came from. A reservation from before a crash can't be used after it, so cancel it in the old pool.
+- A `Block` or a reservation is only for the pool that it came from. Using a reservation in an earlier or later opening of its region panics, so after a crash, cancel it in the old pool.
 - Once the power is cut, later calls of `reserve`, `publish`, `free`, `follow` and `read` all fail with `PowerLost`. `fill` and `cancel` never fail.
 - Blocks never move, so a reservation can be refused while enough bytes are free in separate runs.
 - `format` erases any pool that's there, but not the old notes' bytes. If a crash interrupts it, the region holds the old contents, no pool, or the new pool.

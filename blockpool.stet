@@ -49,8 +49,8 @@ pub type Placement =
   | replacing    // There has to be one. It's freed, and the new block takes over its fields.
 
 // Space that's set aside but not yet durable. It has to be published or canceled, in the pool that
-// it came from. A crash frees it.
-pub unique type Reservation { first: Size, slot: Size } must finish
+// it came from, and not in a later opening of the same region. A crash frees it.
+pub unique type Reservation { first: Size, slot: Size, opening: Int } must finish
   claim @first >= 1
 
 // Why a call was refused. A refused call changes no block and no link.
@@ -136,7 +136,10 @@ pub fn Pool.open(take region: Region) -> Pool fails NotFormatted | Damaged | Pow
     result.has_no_leak() and every line: Int { not result.is_reserved(line) }
   }
 
-  claim if succeeds { result.region.has_power }
+  claim if succeeds {
+    result.region.has_power and result.region.openings > old region.openings
+  }
+
   claim if succeeds and every line: Int { (old region).is_durable(line) } {
     result.is_recoverable()
   }
@@ -145,6 +148,7 @@ pub fn Pool.open(take region: Region) -> Pool fails NotFormatted | Damaged | Pow
   last_sequence = redo.replay(edit region, found)
   proof layout.same_layout((old region).bytes, region.bytes, found)
   (space, block_count) = bitmap.scan(bitmap.bitmap_of(region.bytes, found), found)
+  region.count_opening()
   Pool { region, layout: found, space, last_sequence, block_count }
 }
 
@@ -183,7 +187,7 @@ pub fn Pool.reserve(edit self, size: Size) -> Reservation fails Refusal | PowerL
   }
 
   @drafts[slot] = Draft { first: extent.first, size }
-  Reservation { first: extent.first, slot }
+  Reservation { first: extent.first, slot, opening: @region.openings }
 }
 
 // How many more bytes the reservation needs before it can be published.
@@ -498,8 +502,11 @@ fn Pool.close(edit self, take reservation: Reservation) -> Draft {
   draft
 }
 
+// A reopened pool is likely to pick the same slot and lines again, so those aren't enough to go by.
 fn Pool.draft_for(self, reservation: Reservation) -> Draft {
-  if @drafts.get(reservation.slot) is some(draft) and draft.first == reservation.first {
+  if reservation.opening == @region.openings
+      and @drafts.get(reservation.slot) is some(draft)
+      and draft.first == reservation.first {
     return draft
   }
 

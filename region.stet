@@ -54,6 +54,9 @@ pub type Region {
   // How many lines have been flushed, and how many fences there have been.
   pub readonly flushes: Int = 0,
   pub readonly fences: Int = 0,
+
+  // How many pools have been opened on it. A crash keeps this, though it isn't in `bytes`.
+  internal readonly openings: Int = 0,
 }
   // The blank bytes are zeros, and would be after any crash.
   claim every at in @blank_from..@bytes.size { @bytes[at] == 0 }
@@ -75,6 +78,8 @@ fn Region.holding(take bytes: List<u8>, blank_from: Size, has_small_pages: Bool)
 
   Region { undo: UndoLog.new(bytes.size), bytes, blank_from, has_small_pages }
 }
+
+internal fn Region.count_opening(edit self) { @openings += 1 }
 
 pub fn Region.word(self, at: Int) -> u64 {
   require 0 <= at <= @bytes.size - word_size
@@ -236,6 +241,7 @@ pub fn Region.after_crash(take self, crash: Crash) -> Region {
   // No crash changes a durable line.
   claim (old self).survives_in(result.bytes)
   claim result.has_power, every line: Int { result.is_durable(line) }
+  claim result.openings == old @openings
 
   match crash {
     :keep_all => {}
@@ -256,7 +262,7 @@ pub fn Region.after_crash(take self, crash: Crash) -> Region {
     }
   }
 
-  Region.holding(take @bytes, @blank_from, @has_small_pages)
+  Region { ..Region.holding(take @bytes, @blank_from, @has_small_pages), openings: @openings }
 }
 
 // A line that's back to what's durable isn't at risk, but a flush may have caught it in between.
