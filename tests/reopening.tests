@@ -81,3 +81,11 @@ test "no opening of a region accepts another's reservation" (
 ) {
   expect panic_in(() => use_in_wrong_pool(restarts, size, use, is_in_older)) == wrong_pool
 }
+
+test "a publication survives in a pool that was restored by a plain store" {
+  var region = Region.new(4096)
+  region.store(0, new_pool(4096).region.bytes)
+  var pool = Pool.open(region)
+  note = pool.publish(pool.reserve(0), :root("notes"))
+  expect Pool.open(pool.region.after_crash(:lose_all)).follow(:root("notes")) == note
+}
