@@ -140,8 +140,9 @@ pub fn Pool.open(take region: Region) -> Pool fails NotFormatted | Damaged | Pow
     result.region.has_power and result.region.openings > old region.openings
   }
 
-  claim if succeeds and every line: Int { (old region).is_durable(line) } {
-    result.is_recoverable()
+  // No crash can take away anything that the pool starts with.
+  claim if succeeds {
+    result.is_recoverable() and every line: Int { result.region.is_durable(line) }
   }
 
   found = Layout.read(region.bytes)
