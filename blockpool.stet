@@ -129,27 +129,29 @@ pub fn recover(edit region: Region) fails NotFormatted | Damaged | PowerLost {
   _ = redo.replay(edit region, Layout.read(region.bytes))
 }
 
-// Recovers a formatted region, and rebuilds its free lists from the bitmap.
+// Recovers a formatted region, and rebuilds its free lists from the bitmap. Any stores that the
+// caller hasn't made durable are made so now, since publications will depend on them.
 pub fn Pool.open(take region: Region) -> Pool fails NotFormatted | Damaged | PowerLost {
   // Whatever was reserved, each line is now either published or free.
   claim if succeeds {
     result.has_no_leak() and every line: Int { not result.is_reserved(line) }
   }
 
-  claim if succeeds {
-    result.region.has_power and result.region.openings > old region.openings
-  }
+  claim if succeeds { result.region.has_power }
+  claim if succeeds { result.region.openings == (old region).openings + 1 }
 
   // No crash can take away anything that the pool starts with.
   claim if succeeds {
     result.is_recoverable() and every line: Int { result.region.is_durable(line) }
   }
 
+  region.count_opening()
   found = Layout.read(region.bytes)
+  region.flush_all()  // The replay ends with a fence.
   last_sequence = redo.replay(edit region, found)
   proof layout.same_layout((old region).bytes, region.bytes, found)
+  prove every line: Int { region.is_durable(line) }
   (space, block_count) = bitmap.scan(bitmap.bitmap_of(region.bytes, found), found)
-  region.count_opening()
   Pool { region, layout: found, space, last_sequence, block_count }
 }
 

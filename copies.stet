@@ -38,6 +38,29 @@ pub inline fn Copies.add(edit self, at: Size, bytes: [u8]) {
 
 pub fn Copies.bytes_of(self, part: Part) -> [u8] { @buffer[part.from..part.from + part.size] }
 
+// Returns the number of each line that has a copy, once for each copy.
+pub fn Copies.lines(self) -> List<Int> {
+  claim every line: Int { result.has(line) == @covers(line) }
+
+  var lines = List<Int>()
+  for done, part in @parts {
+    invariant every line: Int {
+      lines.has(line) == any earlier in @parts[..done] { earlier.covers(line) }
+    }
+
+    spec before = lines
+    for next in part.first_line()..part.end_line() {
+      invariant every line: Int {
+        lines.has(line) == (before.has(line) or part.first_line() <= line < next)
+      }
+
+      lines.push(next)
+    }
+  }
+
+  lines
+}
+
 pub fn Copies.clear(edit self) {
   @parts.clear()
   @buffer.clear()

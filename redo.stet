@@ -97,6 +97,7 @@ pub fn replay(edit region: Region, layout: Layout) -> Size fails Damaged | Power
   spec found = records_in(old region.bytes)
 
   claim has_same_header(old region.bytes, region.bytes, layout)
+  claim region.openings == old region.openings, fails or old region.has_power
   claim (fails Damaged(_)) == not is_sound(old region.bytes, layout)
   claim if succeeds {
     records_in(region.bytes) == found and result == (found.last()?.sequence else 0)

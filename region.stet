@@ -170,6 +170,23 @@ pub fn Region.flush(edit self, first: Int, count: Int = 1) {
   proof others_stay_flushed(old self, self, first * line_size, (first + count) * line_size)
 }
 
+// Flushes whichever lines may need it, so that the next fence leaves the whole region durable.
+internal fn Region.flush_all(edit self) {
+  claim @bytes == old @bytes, @openings == old @openings
+  claim if @has_power {
+    every line: Int { @is_flushed(line) }
+  }
+
+  lines = @undo.dirty_lines() + @unfenced.lines()
+  for done, next in lines {
+    invariant if @has_power {
+      every line: Int { @is_flushed(line) or lines[done..].has(line) }
+    }
+
+    @flush(next)
+  }
+}
+
 // Makes every earlier flush durable. Stores and flushes are ignored once the power is off, and this
 // is where a program finds out.
 pub fn Region.fence(edit self) fails PowerLost {
@@ -270,12 +287,7 @@ fn Region.lines_that_may_tear(self) -> List<Int> {
   claim every line in result { not @is_durable(line) }
 
   var lines = @lines_at_risk() + @overwrites.map(overwrite => Int(overwrite.line))
-  for flush in @unfenced.parts {
-    invariant every line in lines { not @is_durable(line) }
-
-    for line in flush.first_line()..flush.end_line() { lines.push(line) }
-  }
-
+  lines.append(@unfenced.lines())
   lines.sort()
   lines.dedup()
   lines

@@ -38,6 +38,24 @@ pub fn UndoLog.is_dirty(self, line: Size) -> Bool {
   ((@dirty[line / 64] >> (line % 64)) & 1) == 1
 }
 
+pub fn UndoLog.dirty_lines(self) -> List<Int> {
+  claim every line: Int { result.has(line) == @has(line) }
+
+  var lines = List<Int>()
+  for word in 0..@dirty.size {
+    invariant every line: Int { lines.has(line) == (@has(line) and line < 64 * word) }
+
+    if @dirty[word] == 0 { continue }
+    for next in 64 * word..64 * (word + 1) {
+      invariant every line: Int { lines.has(line) == (@has(line) and line < next) }
+
+      if @is_dirty(next) { lines.push(next) }
+    }
+  }
+
+  lines
+}
+
 pub fn UndoLog.prefetch(self, line: Int) { @dirty.prefetch(line >> 6) }
 
 // Call this before writing to the lines from `first` up to `end`.
