@@ -189,3 +189,17 @@ test "reservations can be held and filled side by side, and published in any ord
   expect linked_notes(reopened(midway), capacity) == Map.of_pairs([("drafts", "seco")])
   expect linked_notes(pool, capacity) == Map.of_pairs([("notes", "firs"), ("drafts", "seco")])
 }
+
+// Replaying a publication and then its free sets the link and the bits, and clears them again.
+test "a line that a recovery changes and changes back is at risk until the fence" {
+  var pool = new_pool(1024)
+  perform(edit pool, Step { action: :publish, path: "notes" })
+  perform(edit pool, Step { action: :free, path: "notes" })
+  var region = pool.region.after_crash(:keep_all)
+  region.cut_power_after(10)
+  expect not recovers(edit region) and region.bytes == pool.region.bytes
+  expect List
+    .filled_by(50, seed => region.after_crash(:tear(seed)).bytes)
+    .any(torn => torn != region.bytes)
+  expect region.lines_at_risk() == [4, 5]
+}
