@@ -183,6 +183,25 @@ test "so do many lines, written until the undo log has been compacted many times
   compare_with_plain(each(0..4), each(4096, 40_003), 1500)
 }
 
+test "a crash only changes lines that were listed as at risk" (seed: u32, size: u8) {
+  var rng = random.new(seed), region = Region.new(64 + Int(size))
+  var plain = PlainRegion.new(region.bytes.size)
+  for _ in 0..60 {
+    if rng.chance(0.5) {
+      random_step(edit rng, edit region, edit plain)
+    } else {
+      random_shortcut(edit rng, edit region, edit plain)
+    }
+
+    at_risk = region.lines_at_risk()
+    for crash in [Crash.lose_all, :keep_lines(Set.of([rng.below(5)])), :tear(rng.below(1000))] {
+      for at, byte in region.after_crash(crash).bytes {
+        expect byte == region.bytes[at] or at_risk.has(at / line_size)
+      }
+    }
+  }
+}
+
 test "a large region keeps each kind of write when it moves to huge pages" {
   set_time_limit(120s)
   var region = Region.new(small_pages_above + line_size)
