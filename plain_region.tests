@@ -94,7 +94,15 @@ pub fn PlainRegion.lines_at_risk(self) -> List<Int> {
     if @bytes[at..end] != @durable[at..end] { lines.push(at / line_size) }
   }
 
-  lines
+  var from = 0
+  for flush in @unfenced {
+    for at in flush.at..flush.at + flush.size {
+      if @flushed_bytes[from] != @bytes[at] { lines.push(at / line_size) }
+      from += 1
+    }
+  }
+
+  Set.of(lines).keys().sorted()
 }
 
 // Returns the region that a program would find if the machine crashed now and started again.

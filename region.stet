@@ -222,33 +222,47 @@ fn Region.take_step(edit self) -> Bool {
   @has_power
 }
 
-// Returns the numbers of the lines whose latest stores a crash could lose.
+// Returns the numbers of the lines whose latest stores a crash could lose. Even a line that's back
+// to what's durable is at risk, if a flush caught it in between.
 pub fn Region.lines_at_risk(self) -> List<Int> {
   claim every line in result { not @is_durable(line) }
 
   var lines = List<Int>()
   @undo.each_original((at, original) => {
-    invariant every line in lines { @undo.has(line) }
+    invariant every line in lines { not @is_durable(line) }
 
-    for offset in 0..original.size by line_size {
-      end = min(offset + line_size, original.size)
-      if original[offset..end] != @bytes[at + offset..at + end] {
-        lines.push((at + offset) / line_size)
-      }
-    }
+    lines.append(@lines_unlike(at, original))
   })
 
-  // For a line that's been overwritten, what's durable is in its oldest overwrite instead.
-  var differs = Map<Int, Bool>()
-  for Overwrite { line, before } in reverse @overwrites {
-    invariant every other, _ in differs { not @is_durable(other) }
+  for overwrite in @overwrites {
+    invariant every line in lines { not @is_durable(line) }
 
-    differs[line] = before[..] != lines_of(@bytes, line, line + 1)
+    lines.append(@lines_unlike(overwrite.line * line_size, overwrite.before))
   }
 
-  lines.retain(line => not differs.has(line))
-  lines.append(differs.keys().filter(line => differs[line]))
+  for flush in @unfenced.parts {
+    invariant every line in lines { not @is_durable(line) }
+
+    lines.append(@lines_unlike(flush.at, @unfenced.bytes_of(flush)))
+  }
+
   lines.sort()
+  lines.dedup()
+  lines
+}
+
+// Returns the lines that differ from an earlier copy of them, which starts at the offset `at`.
+fn Region.lines_unlike(self, at: Size, earlier: [u8]) -> List<Int> {
+  claim every line in result { is_touched(line, at, at + earlier.size) }
+
+  var lines = List<Int>()
+  for offset in 0..earlier.size by line_size {
+    end = min(offset + line_size, earlier.size)
+    if earlier[offset..end] != @bytes[at + offset..at + end] {
+      lines.push((at + offset) / line_size)
+    }
+  }
+
   lines
 }
 
@@ -271,7 +285,7 @@ pub fn Region.after_crash(take self, crash: Crash) -> Region {
     :tear(seed) => {
       // A word may be left as it was at any of its flushes, as well as at its latest store.
       var rng = random.new(seed)
-      latest = @copy_lines(@lines_that_may_tear())
+      latest = @copy_lines(@lines_at_risk())
       overwritten = @roll_back()
       write_back(edit @bytes, overwritten, () => rng.below(4) == 0)
       write_back(edit @bytes, @unfenced, () => rng.below(4) == 0)
@@ -280,17 +294,6 @@ pub fn Region.after_crash(take self, crash: Crash) -> Region {
   }
 
   Region { ..Region.holding(take @bytes, @blank_from, @has_small_pages), openings: @openings }
-}
-
-// A line that's back to what's durable isn't at risk, but a flush may have caught it in between.
-fn Region.lines_that_may_tear(self) -> List<Int> {
-  claim every line in result { not @is_durable(line) }
-
-  var lines = @lines_at_risk() + @overwrites.map(overwrite => Int(overwrite.line))
-  lines.append(@unfenced.lines())
-  lines.sort()
-  lines.dedup()
-  lines
 }
 
 fn Region.copy_lines(self, lines: [Int]) -> Copies {
