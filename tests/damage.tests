@@ -1,4 +1,6 @@
 // Damage is outside what a crash can do, so nothing is promised but that it never causes a panic.
+import xxh
+
 import blockpool { Damaged, Link, Pool, Region }
 
 import ./model { Step, new_pool, perform }
@@ -52,4 +54,22 @@ test "a link that leads outside the blocks is reported" {
   var image = sample_image()
   image.store_le64(4 * 64, each(1, 15, 16, u64.max_value()))  // The first root.
   expect Pool.open(Region.from_bytes(image)).follow(:root("notes")) fails Damaged.block
+}
+
+// Leaves one record with the right checksum, as a file that was made by another program might.
+fn image_with_record(words: [u64; 7]) -> List<u8> {
+  var image = sample_image()
+  image[64..3 * 64].fill(0)
+  edit line = image.chunk(1 + Int(words[0] % 2), 64)
+  for position, word in words { line.store_le64(position * 8, word) }
+  line.store_le64(56, xxh.xxh64(line[..56]) | 1)
+  image
+}
+
+test "a record whose number has no next is reported when a change needs one" {
+  // Its link is the second root, and its target is the note that's there.
+  var pool = Pool.open(Region.from_bytes(image_with_record([1 << 56, 4 * 64 + 8, 12, 0, 0, 0, 0])))
+  expect pool.free(:root("drafts")) fails Damaged.record
+  expect pool.publish(pool.reserve(0), :root("drafts"), :replacing) fails Damaged.record
+  expect pool.follow(:root("drafts"))?.size == 18
 }
