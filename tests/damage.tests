@@ -73,3 +73,33 @@ test "a record whose number has no next is reported when a change needs one" {
   expect pool.publish(pool.reserve(0), :root("drafts"), :replacing) fails Damaged.record
   expect pool.follow(:root("drafts"))?.size == 18
 }
+
+test "no two words of a whole record cause a panic, at any of their limits" {
+  set_time_limit(120s)
+  limits: List<u64> = [
+    0,
+    1,
+    5,
+    6,
+    15,
+    16,
+    256,
+    1016,
+    1024,
+    (1 << 56) - 1,
+    1 << 56,
+    (1 << 56) + 1,
+    u64.max_value(),
+  ]
+  for second in 0..7 {
+    for first in 0..second {
+      for a in limits {
+        for b in limits {
+          var words: [u64; 7] = [5, 4 * 64 + 8, 12, 12, 1, 0, 0]
+          (words[first], words[second]) = (a, b)
+          _ = open_and_use_up(image_with_record(words)) catch _ { 0 }
+        }
+      }
+    }
+  }
+}
