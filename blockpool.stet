@@ -359,7 +359,7 @@ fn Pool.plan_publication(self, draft: Draft, link: Link, placement: Placement) -
   @region.prefetch_to_write(link_at / line_size)
   if draft.filled < draft.size { fail Refusal.not_filled }
   record = Record {
-    sequence: @last_sequence + 1,
+    sequence: @next_sequence(),
     link_at,
     target: draft.first,
     allocated: @extent_of(draft.first, draft.size),
@@ -394,8 +394,11 @@ fn Pool.plan_free(self, link: Link, keeping: Str?) -> Record {
     heir = owned.first
   }
 
-  Record { sequence: @last_sequence + 1, link_at, target: heir, freed }
+  Record { sequence: @next_sequence(), link_at, target: heir, freed }
 }
+
+// No pool lasts long enough to use up the numbers, so only a damaged record can have the last one.
+fn Pool.next_sequence(self) -> Size { Size.of(@last_sequence + 1) else fail Damaged.record }
 
 // A block's own size is checked against the bitmap, so that a damaged one can't free its neighbors.
 fn Pool.extent_to_free(self, link_at: Int) -> Extent {

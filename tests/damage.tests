@@ -91,11 +91,13 @@ test "no two words of a whole record cause a panic, at any of their limits" {
     (1 << 56) + 1,
     u64.max_value(),
   ]
+  sound: [u64; 7] = [5, 4 * 64 + 8, 12, 12, 1, 0, 0]
+  expect open_and_use_up(image_with_record(sound)) == 0
   for second in 0..7 {
     for first in 0..second {
       for a in limits {
         for b in limits {
-          var words: [u64; 7] = [5, 4 * 64 + 8, 12, 12, 1, 0, 0]
+          var words = copy sound
           (words[first], words[second]) = (a, b)
           _ = open_and_use_up(image_with_record(words)) catch _ { 0 }
         }
