@@ -87,3 +87,23 @@ test "it picks the same lines as the plain free lists" (seed: u32, widest: u8) {
     expect space.lines == plain.lines
   }
 }
+
+// Makes runs of these sizes that don't touch. The last one is first on its list.
+fn with_runs(sizes: [Size]) -> FreeSpace {
+  var space = FreeSpace.new(1 + sizes.sum(lines => lines + 1)), first = 1
+  for lines in sizes {
+    space.release(Extent { first, lines })
+    first += lines + 1
+  }
+
+  space
+}
+
+// This many requests take well under a second. If each searched as many runs they'd take minutes,
+// and the test would reach its limit on steps.
+const crowd = 300_000
+
+test "runs that fit are found quickly behind a crowd of shorter ones" {
+  var space = with_runs(List.filled(crowd, Size(17)) + List.filled(crowd, Size(16)))
+  for _ in 0..crowd { expect space.allocate(17) is not none }
+}
