@@ -107,3 +107,47 @@ test "runs that fit are found quickly behind a crowd of shorter ones" {
   var space = with_runs(List.filled(crowd, Size(17)) + List.filled(crowd, Size(16)))
   for _ in 0..crowd { expect space.allocate(17) is not none }
 }
+
+// All the runs and requests are in one class, and few of the runs are longer than its least size.
+fn churn_in_class(seed: Int, least: Size, count: Size) {
+  width = least / 8
+  var rng = random.new(seed), held = List<Extent>()
+  sizes =
+    List.filled_by(count, _ => Size(least + if rng.chance(0.1) { rng.below(width) } else { 0 }))
+  var space = with_runs(sizes), free_runs = List.filled(least + width, 0)
+  var size_at = Map<Int, Size>(), first = 1
+  for lines in sizes {
+    size_at[first] = lines
+    free_runs[lines] += 1
+    first += lines + 1
+  }
+
+  for _ in 0..max(count, 5000) {
+    if rng.chance(0.3) and not held.is_empty() {
+      extent = held.swap_remove(rng.below(held.size))
+      space.release(extent)
+      free_runs[size_at[extent.first]] += 1
+      continue
+    }
+
+    lines = least + 1 + rng.below(width - 1)
+    found = space.allocate(lines)
+    expect (found is none) == (free_runs[lines..].sum() == 0)
+    extent = found else continue
+    expect size_at[extent.first] >= lines
+    free_runs[size_at[extent.first]] -= 1
+    held.push(extent)
+  }
+}
+
+test "in a crowded class, a request is refused only if no run fits" (
+  seed: u32,
+  shift: u8,
+  count: u8,
+) {
+  churn_in_class(seed, 16 << (shift % 6), 2 * Int(count))
+}
+
+test "and requests and refusals stay quick there, as runs come and go" {
+  churn_in_class(1, each(16, 64), crowd)
+}
