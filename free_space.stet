@@ -50,6 +50,14 @@ type Zone {
 
 fn edge_bit(line: Size) -> u16 { u16(1) << (line % zone_size) }
 
+// If this many runs on a list are too short, the longest run is tried in place of the rest.
+const longest_search = 64
+
+// A run's place in `FreeSpace.by_size`. It's stale if the run no longer has that size.
+type Rank { lines: Size, id: RunId }
+
+fn is_longer(a: Rank, b: Rank) -> Bool { (a.lines, a.id) > (b.lines, b.id) }
+
 pub type FreeSpace {
   runs: List<Run> = [Run {}],
   spare_runs: List<RunId> = [],
@@ -60,6 +68,9 @@ pub type FreeSpace {
 
   // The latest release. It's merged by the next call, when its zones have reached the cache.
   unmerged: Extent? = none,
+
+  // It's empty until a search needs it. Then it has every run, until it's mostly stale and dropped.
+  by_size: Heap<Rank> = Heap(),
 }
   // No line is free twice over, so none can be handed out twice.
   claim are_apart(@runs)
@@ -175,7 +186,7 @@ fn class_of(lines: Size) -> Class {
   shift * 8 + (lines >> shift)
 }
 
-fn FreeSpace.find_run(self, lines: Size) -> RunId? {
+fn FreeSpace.find_run(edit self, lines: Size) -> RunId? {
   proved require lines >= 1
 
   claim if result is some(id) { is_run(@runs, id) and @runs[id].lines >= lines }
@@ -189,12 +200,29 @@ fn FreeSpace.find_run(self, lines: Size) -> RunId? {
   }
 
   // Space is short. Only now is it worth searching the one list whose runs may or may not fit.
-  while id != no_run {
+  for _ in 0..longest_search {
+    if id == no_run { return none }
     if @runs[id].lines >= lines { return id }
     id = @runs[id].next
   }
 
-  none
+  longest = find_longest(edit @by_size, @runs)
+  if @runs[longest].lines >= lines { longest } else { none }
+}
+
+fn find_longest(edit by_size: Heap<Rank>, runs: [Run]) -> RunId {
+  if by_size.is_empty() {
+    ranks = List.filled_by(runs.size, id => Rank { lines: runs[id].lines, id: RunId(id) })
+    by_size = Heap.of(ranks, is_longer)
+  }
+
+  loop {
+    decreases by_size.size
+
+    top = by_size.peek() else panic("the dummy's rank is never stale")
+    if runs[top.id].lines == top.lines { return top.id }
+    by_size.pop(is_longer)
+  }
 }
 
 fn FreeSpace.next_class_in_use(self, class: Class) -> Class? {
@@ -237,6 +265,10 @@ fn FreeSpace.add_run(edit self, first: Size, lines: Size) {
   @classes_in_use[class / 64] |= u64(1) << (class % 64)
   @zones[first / zone_size].edges |= edge_bit(first)
   @zones[last / zone_size].edges |= edge_bit(last)
+  if not @by_size.is_empty() {
+    @by_size.push(Rank { lines, id }, is_longer)
+    if @by_size.size > 2 * @runs.size { @by_size.clear() }
+  }
 }
 
 fn FreeSpace.remove_run(edit self, id: RunId) {

@@ -1,5 +1,5 @@
-// The plain free lists, whose choices free_space.stet has to repeat. They have an entry for every
-// line, and merge a run as soon as it's released.
+// The plain free lists, whose choices free_space.stet has to repeat unless it cuts a search short.
+// They have an entry for every line, and merge a run as soon as it's released.
 import ./free_space { Extent }
 
 // Sizes below 16 lines have a class each. After that there are 8 classes for each doubling.
