@@ -129,7 +129,17 @@ test "a recovery that's interrupted anywhere ends with the same notes" {
 // The pool is small, so that lines are reused all the time, and space often runs out.
 test "a long life with many crashes loses nothing and leaks nothing" (seed: u32) {
   set_time_limit(120s)
-  var rng = random.new(seed), pool = new_pool(2048), notes = Notes()
+  live_through_crashes(new_pool(2048), seed)
+}
+
+// With seven fields or more, a link can be where a later block has its size or its number.
+test "nor does one whose fields reach beyond a block's first line" (seed: u32, unused: u8) {
+  set_time_limit(120s)
+  live_through_crashes(new_pool(3072, 5 + unused % 10), seed)
+}
+
+fn live_through_crashes(take pool: Pool, seed: Int) {
+  var rng = random.new(seed), notes = Notes()
   capacity = pool.free_bytes()
   for _ in 0..150 {
     step = random_step(edit rng, notes, 250)

@@ -58,7 +58,7 @@ fn Writer.change(edit self, edit pool: Pool, edit drafts: List<Draft>) {
 
 fn Writer.work(edit self, edit pool: Pool, edit drafts: List<Draft>) {
   while pool.region.has_power {
-    reserved = drafts.sum(draft => footprint(draft.text))
+    reserved = drafts.sum(draft => footprint(pool, draft.text))
     expect linked_notes(pool, @capacity - reserved) == @notes
 
     if drafts.size < open_at_once { @start(edit pool, edit drafts) }

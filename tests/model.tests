@@ -13,9 +13,15 @@ pub type Notes = Map<Text, Text>
 pub type Action = publish | push(Text) | replace | free | splice(Text)
 pub data Step { action: Action, path: Text, text: Text = "" }
 
-pub fn new_pool(size: Size) -> Pool {
-  var region = Region.new(size)
-  blockpool.format(edit region, Schema { roots, fields })
+// Unused names go between the two roots, and between the two fields, to move their links apart.
+pub fn new_pool(size: Size, unused_names: Size = 0) -> Pool {
+  var region = Region.new(size), schema = Schema { roots, fields }
+  for number in 0..unused_names {
+    schema.roots.insert(1, "{number}")
+    schema.fields.insert(1, "{number}")
+  }
+
+  blockpool.format(edit region, schema)
   Pool.open(region)
 }
 
@@ -106,12 +112,14 @@ pub fn linked_notes(pool: Pool, capacity: Int) -> Notes {
   }
 
   expect pool.block_count == notes.size
-  expect pool.free_bytes() == capacity - notes.values().sum(text => footprint(text))
+  expect pool.free_bytes() == capacity - notes.values().sum(text => footprint(pool, text))
   notes
 }
 
 // A block has 16 bytes of header and 8 for each field, and takes whole lines.
-pub fn footprint(text: Str) -> Int { (16 + 8 * fields.size + text.size).round_up(64) }
+pub fn footprint(pool: Pool, text: Str) -> Int {
+  (16 + 8 * pool.schema().fields.size + text.size).round_up(64)
+}
 
 test "a pool agrees with the model, and flushes little" (seed: u32) {
   var rng = random.new(seed), pool = new_pool(1 << 17), notes = Notes()
@@ -125,8 +133,8 @@ test "a pool agrees with the model, and flushes little" (seed: u32) {
       notes = next
       (most_flushes, wanted_fences) = match step.action {
         :free | :splice(_) => (4, 1)
-        :publish | :push(_) => (footprint(step.text) / 64 + 4, 2)
-        :replace => (footprint(step.text) / 64 + 6, 2)
+        :publish | :push(_) => (footprint(pool, step.text) / 64 + 4, 2)
+        :replace => (footprint(pool, step.text) / 64 + 6, 2)
       }
 
       expect pool.region.flushes - flushes <= most_flushes
