@@ -60,6 +60,8 @@ pub fn UndoLog.prefetch(self, line: Int) { @dirty.prefetch(line >> 6) }
 
 // Call this before writing to the lines from `first` up to `end`.
 pub inline fn UndoLog.make_dirty(edit self, image: [u8], first: Size, end: Size) {
+  require first < end, (end - 1) * line_size < image.size
+
   claim every line: Int {
     if @has(line) { (old self).has(line) or first <= line < end }
   }
