@@ -90,7 +90,10 @@ pub fn Region.word(self, at: Int) -> u64 {
 pub fn Region.store_word(edit self, at: Int, value: u64) {
   require 0 <= at <= @bytes.size - word_size
 
-  claim if @has_power { @bytes.load_le64(at) == value }
+  claim if @has_power {
+    @bytes.load_le64(at) == value and @has_risked(at, at + word_size)
+  }
+
   claim @only_wrote(old self, at, at + word_size)
 
   if not @take_step() { return }
@@ -102,7 +105,10 @@ pub fn Region.store_word(edit self, at: Int, value: u64) {
 pub fn Region.store(edit self, at: Int, bytes: [u8]) {
   require 0 <= at <= @bytes.size - bytes.size
 
-  claim if @has_power { @bytes[at..at + bytes.size] == bytes }
+  claim if @has_power {
+    @bytes[at..at + bytes.size] == bytes and @has_risked(at, at + bytes.size)
+  }
+
   claim @only_wrote(old self, at, at + bytes.size)
 
   if not @take_step() or bytes.is_empty() { return }

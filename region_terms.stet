@@ -56,6 +56,11 @@ pub spec fn is_touched(line: Int, from: Int, to: Int) -> Bool {
   from < (line + 1) * line_size and line * line_size < to
 }
 
+// Whether none of these bytes is in a line that counts as durable.
+pub spec fn Region.has_risked(self, from: Int, to: Int) -> Bool {
+  every at in from..to { not @is_durable(at / line_size) }
+}
+
 // Whether no other byte has changed, and no other line has been put at risk.
 pub spec fn Region.only_wrote(self, was: Region, from: Int, to: Int) -> Bool {
   is_same_outside(@bytes, was.bytes, from, to)

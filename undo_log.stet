@@ -62,16 +62,21 @@ pub fn UndoLog.prefetch(self, line: Int) { @dirty.prefetch(line >> 6) }
 pub inline fn UndoLog.make_dirty(edit self, image: [u8], first: Size, end: Size) {
   require first < end, (end - 1) * line_size < image.size
 
+  claim every line in first..end { @has(line) }
   claim every line: Int {
     if @has(line) { (old self).has(line) or first <= line < end }
   }
 
   if @copies.buffer.size - @kept_bytes > batch_size { @compact() }
+  spec var done: Int = first / 64
   each_word(first, end, (word, mask) => {
+    invariant every line in first..min(end, 64 * done) { @has(line) }
     invariant every line: Int {
       if @has(line) { (old self).has(line) or first <= line < end }
     }
 
+    prove word == done
+    spec done += 1
     clean = mask & ~@dirty[word]
     @dirty[word] |= mask
     each_run(word, clean, (from, to) => {
