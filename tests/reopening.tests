@@ -84,6 +84,7 @@ test "no opening of a region accepts another's reservation" (
 
 test "a publication survives in a pool that was restored by a plain store" {
   var region = Region.new(4096)
+  if each(false, true) { region.flush(0, 2) }  // This catches the lines while they're still blank.
   region.store(0, new_pool(4096).region.bytes)
   var pool = Pool.open(region)
   note = pool.publish(pool.reserve(0), :root("notes"))
