@@ -43,11 +43,7 @@ pub fn Copies.lines(self) -> List<Int> {
   claim every line: Int { result.has(line) == @covers(line) }
 
   var lines = List<Int>()
-  for done, part in @parts {
-    invariant every line: Int {
-      lines.has(line) == any earlier in @parts[..done] { earlier.covers(line) }
-    }
-
+  for part in @parts {
     spec before = lines
     for next in part.first_line()..part.end_line() {
       invariant every line: Int {

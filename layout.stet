@@ -101,7 +101,6 @@ pub fn format(edit region: Region, schema: Schema) fails FormatError | PowerLost
   save_signature(edit region, 0)
   region.store(0, metadata)
   region.flush(0, layout.first_block_line)
-  prove region.stays_flushed(old region)
   spec had_power = region.has_power
   region.fence()
   prove had_power  // Power doesn't come back, so the flush did happen.

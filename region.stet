@@ -234,15 +234,9 @@ pub fn Region.lines_at_risk(self) -> List<Int> {
   claim every line in result { not @is_durable(line) }
 
   var lines = List<Int>()
-  @undo.each_original((at, original) => {
-    invariant every line in lines { not @is_durable(line) }
-
-    lines.append(@lines_unlike(at, original))
-  })
+  @undo.each_original((at, original) => lines.append(@lines_unlike(at, original)))
 
   for overwrite in @overwrites {
-    invariant every line in lines { not @is_durable(line) }
-
     lines.append(@lines_unlike(overwrite.line * line_size, overwrite.before))
   }
 

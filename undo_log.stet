@@ -43,8 +43,6 @@ pub fn UndoLog.dirty_lines(self) -> List<Int> {
 
   var lines = List<Int>()
   for word in 0..@dirty.size {
-    invariant every line: Int { lines.has(line) == (@has(line) and line < 64 * word) }
-
     if @dirty[word] == 0 { continue }
     for next in 64 * word..64 * (word + 1) {
       invariant every line: Int { lines.has(line) == (@has(line) and line < next) }
@@ -121,10 +119,6 @@ pub fn UndoLog.make_durable(edit self, image: [u8], first: Size, end: Size, flus
   @make_dirty(image, first, end)
   @copies.add(first * line_size, flushed)
   for line in first..end {
-    invariant every done in first..line {
-      if is_copied(image, done, flushed, first) { not @has(done) }
-    }
-
     if lines_of(flushed, line - first, line - first + 1) == lines_of(image, line, line + 1) {
       @make_clean(line, line + 1)
     }
