@@ -25,8 +25,11 @@ const log_end = (first_record_line + 2) * line_size
 // Stands for no block, in a link or a record. Line 0 is the header.
 pub const no_block = Extent { first: 0, lines: 0 }
 
+// Stands for no link. A record that has none is a marker, which changes nothing but the numbering.
+pub const no_link = 0
+
 pub data Record {
-  sequence: Size,  // Counts the changes since the region was formatted, from 1.
+  sequence: Size,  // Counts the records since the region was formatted, from 1.
   link_at: Size,
   target: Size,  // The first line of the block that the link will lead to.
   allocated: Extent = no_block,
@@ -90,6 +93,13 @@ pub fn commit(edit region: Region, layout: Layout, record: Record) fails PowerLo
     same_words(saved, region.bytes, line_for(record.sequence))
     same_words(old region.bytes, region.bytes, other_line(line_for(record.sequence)))
   }
+}
+
+// Writes a marker, and waits for it and for all that was flushed before it. A marker's target is
+// the first line of a batch's log, or 0.
+pub fn commit_marker(edit region: Region, layout: Layout, sequence: Size, log_line: Size = 0)
+    fails PowerLost {
+  commit(edit region, layout, Record { sequence, link_at: no_link, target: log_line })
 }
 
 // Finishes the changes whose records are whole, and returns the last one's number, or 0.
@@ -220,6 +230,7 @@ fn apply(edit region: Region, layout: Layout, record: Record) {
 
   claim region.stays_flushed(old region)
 
+  if record.link_at == no_link { return }
   region.write_word(record.link_at, u64(record.target))
   proof bits_of_word(region.bytes, record.link_at)
   if record.allocated != no_block { bitmap.mark(edit region, layout, record.allocated, true) }
@@ -270,6 +281,12 @@ fn decode(words: [u64; 8]) -> Record? {
 
 // Whether the record would write only where a link or a block's bits can be.
 pub fn Record.fits(self, layout: Layout) -> Bool {
+  if @link_at == no_link {
+    return @allocated == no_block
+      and @freed == no_block
+      and (@target == 0 or layout.has_block_lines(@target, 1))
+  }
+
   is_link(layout, @link_at)
     and [@allocated, @freed].all(
       extent => extent == no_block or layout.has_block_lines(extent.first, extent.lines)

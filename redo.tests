@@ -69,6 +69,19 @@ test "two records are replayed in order, even if only the newer one's line survi
   expect replay(edit region, layout) == 2 and state(region, layout) == (false, false)
 }
 
+test "a marker uses up a number, and changes nothing else" {
+  (empty, layout) = empty_pool()
+  var region = copy empty
+  commit(edit region, layout, publication(layout, block))
+  before = copy region.bytes
+  commit_marker(edit region, layout, 2)
+
+  region = region.after_crash(:lose_all)
+  expect replay(edit region, layout) == 2 and state(region, layout) == (true, true)
+  expect region.bytes[..line_size] == before[..line_size]
+  expect region.bytes[log_end..] == before[log_end..]
+}
+
 test "a second torn record can't complete the first" {
   (empty, layout) = empty_pool()
   var region = copy empty
@@ -90,6 +103,9 @@ test "a whole record that makes no sense is refused before anything is written" 
   good = publication(layout, block)
   bad = each(
     Record { ..good, link_at: 0 },
+    Record { sequence: 1, link_at: no_link, target: 0, freed: block },
+    Record { sequence: 1, link_at: no_link, target: 1 },
+    Record { sequence: 1, link_at: no_link, target: 64 },
     Record { ..good, link_at: 4096 },
     Record { ..good, link_at: 4092 },
     Record { ..good, allocated: Extent { first: 63, lines: 2 } },

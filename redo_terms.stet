@@ -66,6 +66,7 @@ spec fn replayed(records: [Record], layout: Layout, bit: Int, was_set: Bool) -> 
 
 // What a bit of the region is once the record has been applied.
 spec fn Record.applied(self, layout: Layout, bit: Int, was_set: Bool) -> Bool {
+  if @link_at == no_link { return was_set }
   if @freed != no_block and bitmap.is_mark(layout, @freed, bit) { return false }
   if @allocated != no_block and bitmap.is_mark(layout, @allocated, bit) { return true }
   if 0 <= bit - 8 * @link_at < 64 { has_bit(u64(@target), bit - 8 * @link_at) } else { was_set }
