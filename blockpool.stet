@@ -126,7 +126,7 @@ pub fn format(edit region: Region, schema: Schema) fails FormatError | PowerLost
 // Finishes what a crash interrupted. `Pool.open` does this too, so it's only needed in order to
 // watch a recovery, or to cut the power during one.
 pub fn recover(edit region: Region) fails NotFormatted | Damaged | PowerLost {
-  _ = redo.replay(edit region, Layout.read(region.bytes))
+  _ = redo.recover(edit region, Layout.read(region.bytes))
 }
 
 // Recovers a formatted region, and rebuilds its free lists from the bitmap. Any stores that the
@@ -147,8 +147,8 @@ pub fn Pool.open(take region: Region) -> Pool fails NotFormatted | Damaged | Pow
 
   region.count_opening()
   found = Layout.read(region.bytes)
-  region.flush_all()  // The replay ends with a fence.
-  last_sequence = redo.replay(edit region, found)
+  region.flush_all()  // Recovery ends with a fence.
+  last_sequence = redo.recover(edit region, found)
   proof layout.same_layout((old region).bytes, region.bytes, found)
   prove every line: Int { region.is_durable(line) }
   (space, block_count) = bitmap.scan(bitmap.bitmap_of(region.bytes, found), found)

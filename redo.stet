@@ -7,12 +7,12 @@
 //
 // The older record may write a link in a block that the newer one freed. That's harmless too, since
 // publishing those lines again takes a third record, which overwrites the older one.
-part redo_terms
+part batch_log, redo_terms
 
 import ./bitmap
 import ./free_space { Extent }
 import ./layout { Damaged, Layout, first_record_line, has_same_header }
-import ./memory { bit_of, bits_of_word, line_words, same_bits, same_words }
+import ./memory { bit_of, bits_of_word, line_bytes, line_words, same_bits, same_words }
 import ./record_hash { hash_seven_words }
 import ./region { PowerLost, Region, line_size, word_size }
 

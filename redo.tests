@@ -1,7 +1,6 @@
 import xxh
 
 import ./layout { Schema, format }
-import ./memory { line_bytes }
 
 const block = Extent { first: 10, lines: 3 }
 
@@ -120,4 +119,65 @@ test "a whole record that makes no sense is refused before anything is written" 
   before = copy region.bytes
   expect replay(edit region, layout) fails Damaged.record
   expect region.bytes == before
+}
+
+const other_block = Extent { first: 20, lines: 1 }
+const log_lines: List<Size> = [40, 30]
+
+// The second change replaces the first one's block, so their order matters.
+fn two_changes(layout: Layout) -> List<Record> {
+  [publication(layout, other_block), Record { ..publication(layout, block), freed: other_block }]
+}
+
+test "a batch is recovered whole from the moment when its marker is durable" {
+  (empty, layout) = empty_pool()
+  var region = copy empty
+  region.cut_power_after(each(0..30))
+  commit_batch(edit region, layout, 1, two_changes(layout), log_lines) catch PowerLost(_) {}
+
+  has_happened = region.fences >= empty.fences + 2
+  region = region.after_crash(:lose_all)
+  expect recover(edit region, layout) == if has_happened { 2 } else { 0 }
+  expect state(region.after_crash(:lose_all), layout) == (has_happened, has_happened)
+  expect not bitmap.starts_block(region.bytes, layout, other_block.first)
+}
+
+test "a log isn't read again once its commit has returned" {
+  (empty, layout) = empty_pool()
+  var region = copy empty
+  commit_batch(edit region, layout, 1, two_changes(layout), log_lines)
+  region = region.after_crash(:lose_all)
+  for line in log_lines { region.store_word(line * line_size, 99) }
+  expect recover(edit region, layout) == 2 and state(region, layout) == (true, true)
+}
+
+test "a log that makes no sense is refused before any of it is applied" {
+  (empty, layout) = empty_pool()
+  good = publication(layout, block)
+  var flipped = plain_encode(Record { ..good, sequence: 0 })
+  flipped[16] ^= 1
+  second = each(
+    flipped,
+    [u8(0); line_size],
+    plain_encode(Record { ..good, sequence: 0, link_at: 8 }),
+    plain_encode(Record { ..good, sequence: 1 }),
+    plain_encode(Record { ..good, sequence: 64 }),
+    plain_encode(Record { ..good, sequence: 40 }),
+  )
+
+  var region = copy empty
+  region.store(40 * line_size, plain_encode(Record { ..good, sequence: 30 }))
+  region.store(30 * line_size, second)
+  commit_marker(edit region, layout, 1, 40)
+  before = copy region.bytes
+  expect recover(edit region, layout) fails Damaged.record
+  expect region.bytes == before
+}
+
+test "a log whose marker has the last number there is can't be closed" {
+  (empty, layout) = empty_pool()
+  var region = copy empty
+  write_log(edit region, two_changes(layout), log_lines)
+  commit_marker(edit region, layout, 1 << 56, log_lines[0])
+  expect recover(edit region, layout) fails Damaged.record
 }
