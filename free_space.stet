@@ -136,6 +136,20 @@ pub fn FreeSpace.release(edit self, extent: Extent) {
   @lines += extent.lines
 }
 
+// Picks that many free lines, from any runs, for a use that ends before the next allocation. They
+// stay free. Returns none only if there aren't enough.
+pub fn FreeSpace.lend(edit self, count: Size) -> List<Size>? {
+  if @lines < count { return none }
+  var lent = List<Size>()
+  for _ in 0..count {
+    line = @allocate(1) else panic("the count of free lines is wrong")
+    lent.push(line.first)
+  }
+
+  for first in lent { @release(Extent { first, lines: 1 }) }
+  lent
+}
+
 inline fn FreeSpace.merge_latest(edit self) {
   claim @unmerged is none, every line: Int { @has(line) == (old self).has(line) }
 

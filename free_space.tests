@@ -31,6 +31,14 @@ test "a run that fits is found behind a shorter one of its class" {
   expect space.allocate(71) is none and space.allocate(70) == Extent { first: 1, lines: 70 }
 }
 
+test "lines are lent from scattered runs, and stay free" {
+  var space = FreeSpace.new(20)
+  for (first, lines) in [(2, 1), (5, 3), (12, 1)] { space.release(Extent { first, lines }) }
+  expect space.lend(6) is none and space.lend(0)?.size == 0
+  expect space.lend(5)?.sorted() == [2, 5, 6, 7, 12]
+  expect space.lines == 5 and space.allocate(3) == Extent { first: 5, lines: 3 }
+}
+
 test "the largest request is refused" { expect all_free(10).allocate(1 << 56) is none }
 
 fn longest_run(is_free: [Bool]) -> Int {
