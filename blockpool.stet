@@ -1,16 +1,18 @@
 // A persistent allocator that allocates a block and links it from its owner in one crash-safe step.
 //
 // Reserve a block, fill it, and publish it into a named link. Each block is owned by exactly one
-// link, which is either one of the pool's roots or a field of another block.
+// link, which is either one of the pool's roots or a field of another block. To make several
+// changes as one step, put them in a batch.
 
 pub module
 
-part pool_terms
+part batches, pool_terms
 
 import ./bitmap
 import ./free_space { Extent, FreeSpace }
 import ./layout { Layout }
 import ./memory
+import ./pending { Pending }
 import ./redo { Record, no_block }
 import ./region { line_size, word_size }
 
@@ -22,8 +24,8 @@ pub type FormatError = layout.FormatError
 pub type NotFormatted = layout.NotFormatted
 pub type Damaged = layout.Damaged
 
-// A block begins with the size of its data and the number of the change that published it. Then
-// comes a word for each link field, and then the data.
+// A block begins with the size of its data and the number of the change or the batch that
+// published it. Then comes a word for each link field, and then the data.
 const size_offset = 0
 const sequence_offset = word_size
 const fields_offset = 2 * word_size
@@ -62,6 +64,7 @@ pub type Refusal =
   | occupied_link
   | empty_link
   | owns_blocks
+  | batch_is_open
 
 pub Refusal is Shown {
   fn text(self) -> Text {
@@ -73,6 +76,7 @@ pub Refusal is Shown {
       :occupied_link => "the link already leads to a block"
       :empty_link => "the link doesn't lead to a block"
       :owns_blocks => "the block still owns others, which would be left with no link"
+      :batch_is_open => "the pool already has a batch that hasn't ended"
     }
   }
 }
@@ -93,6 +97,7 @@ pub type Pool {
   drafts: List<Draft> = [],
   spare_slots: List<Size> = [],  // Positions in `drafts`.
   last_sequence: Size,
+  pending: Pending? = none,  // The open batch's changes.
   pub readonly block_count: Int,
 }
   // No line is in two reservations, or is two of free, reserved and published.
@@ -235,7 +240,8 @@ pub fn Pool.cancel(edit self, take reservation: Reservation) {
 }
 
 // Allocates a filled reservation and makes the link lead to it, in one step. If this returns, the
-// block survives every later crash. If it's refused, the reservation is canceled.
+// block survives every later crash, though in a batch that waits for the commit. If it's refused,
+// the reservation is canceled.
 pub fn Pool.publish(
   edit self,
   take reservation: Reservation,
@@ -288,8 +294,14 @@ pub fn Pool.publish(
     fail e
   }
 
-  @save_block(draft, plan)
-  @commit(plan.record)
+  if @pending is none {
+    @save_block(draft, plan)
+    @commit(plan.record)
+  } else {
+    @write_header(draft, plan)
+    @add_to_batch(plan.record)
+  }
+
   Block { first: draft.first, sequence: u64(plan.record.sequence), size: draft.size }
 }
 
@@ -317,7 +329,8 @@ pub fn Pool.free(edit self, link: Link, keeping: Str? = none) fails Refusal | Da
     }
   }
 
-  @commit(@plan_free(link, keeping))
+  record = @plan_free(link, keeping)
+  if @pending is none { @commit(record) } else { @add_to_batch(record) }
 }
 
 // Returns the block that a link leads to, or none if it's empty.
@@ -359,7 +372,7 @@ fn Pool.plan_publication(self, draft: Draft, link: Link, placement: Placement) -
   @region.prefetch_to_write(link_at / line_size)
   if draft.filled < draft.size { fail Refusal.not_filled }
   record = Record {
-    sequence: @next_sequence(),
+    sequence: @sequence_for_change(),
     link_at,
     target: draft.first,
     allocated: @extent_of(draft.first, draft.size),
@@ -367,7 +380,7 @@ fn Pool.plan_publication(self, draft: Draft, link: Link, placement: Placement) -
 
   match placement {
     :into_empty => {
-      if @region.word(link_at) != 0 { fail Refusal.occupied_link }
+      if @link_word(link_at) != 0 { fail Refusal.occupied_link }
       Publication { record }
     }
     :before(name) => Publication { record, pushed_to: position_of(@layout.schema.fields, name) }
@@ -394,7 +407,12 @@ fn Pool.plan_free(self, link: Link, keeping: Str?) -> Record {
     heir = owned.first
   }
 
-  Record { sequence: @next_sequence(), link_at, target: heir, freed }
+  Record { sequence: @sequence_for_change(), link_at, target: heir, freed }
+}
+
+// A batch's changes share the number that it took when it began.
+fn Pool.sequence_for_change(self) -> Size {
+  if @pending is none { @next_sequence() } else { @last_sequence }
 }
 
 // No pool lasts long enough to use up the numbers, so only a damaged record can have the last one.
@@ -409,7 +427,7 @@ fn Pool.extent_to_free(self, link_at: Int) -> Extent {
   block = @target_of(link_at) else fail Refusal.empty_link
   @region.prefetch_to_write(block.first)  // Freed lines are the first to be reserved again.
   extent = @extent_of(block.first, block.size)
-  if not bitmap.is_block(@bitmap(), extent) { fail Damaged.block }
+  if not @is_block(extent) { fail Damaged.block }
   extent
 }
 
@@ -436,19 +454,25 @@ fn Pool.save_block(edit self, draft: Draft, plan: Publication) {
 
   (lines, words) = (@lines_for(draft.size), @data_offset() / word_size)
   @region.persist_words(draft.first, lines, words, (image, position) => {
-    offset = position * word_size
-    if offset == size_offset { return u64(draft.size) }
-    if offset == sequence_offset { return u64(plan.record.sequence) }
-    plan.inherited_link(image, position - fields_offset / word_size)
+    plan.header_word(draft, position, link_at => image.load_le64(link_at))
   })
 
   proof writing_blocks(old self, self)
 }
 
-// Returns what a field of a new block starts with.
-fn Publication.inherited_link(self, image: [u8], field: Int) -> u64 {
-  if @record.freed != no_block { return image.load_le64(field_at(@record.freed.first, field)) }
-  if @pushed_to == field { image.load_le64(@record.link_at) } else { 0 }
+// Returns one of the words before a new block's data. `link_word` reads a link that it inherits.
+inline fn Publication.header_word(
+  self,
+  draft: Draft,
+  position: Int,
+  link_word: fn(Int) -> u64,
+) -> u64 {
+  offset = position * word_size
+  if offset == size_offset { return u64(draft.size) }
+  if offset == sequence_offset { return u64(@record.sequence) }
+  field = position - fields_offset / word_size
+  if @record.freed != no_block { return link_word(field_at(@record.freed.first, field)) }
+  if @pushed_to == field { link_word(@record.link_at) } else { 0 }
 }
 
 fn Pool.commit(edit self, record: Record) {
@@ -550,21 +574,39 @@ inline fn Pool.prefetch_block(self, target: u64, lines: Size) {
 }
 
 fn Pool.target_of(self, link_at: Int) -> Block? {
-  target = @region.word(link_at)
+  target = @link_word(link_at)
   if target == 0 { return none }
   @block_at(Size.of(target) else fail Damaged.block) else fail Damaged.block
 }
 
 // Returns the block that starts at a line, if there is one and its header is plausible.
 fn Pool.block_at(self, first: Size) -> Block? {
-  if not @layout.has_block_lines(first, 1)
-      or not bitmap.starts_block(@region.bytes, @layout, first) {
-    return none
-  }
-
+  if not @layout.has_block_lines(first, 1) or not @starts_block(first) { return none }
   size = try Size.of(@region.word(first * line_size + size_offset))
   if not @layout.has_block_lines(first, @lines_for(size)) { return none }
   Block { first, sequence: @region.word(first * line_size + sequence_offset), size }
+}
+
+// These three answer as if the open batch's changes had been made.
+inline fn Pool.link_word(self, link_at: Int) -> u64 {
+  if @pending is some(pending) and pending.target_of(link_at) is some(target) { return u64(target) }
+  @region.word(link_at)
+}
+
+inline fn Pool.starts_block(self, line: Size) -> Bool {
+  if @pending is some(pending) and pending.block_at(line) is some(block) {
+    return block != no_block
+  }
+
+  bitmap.starts_block(@region.bytes, @layout, line)
+}
+
+inline fn Pool.is_block(self, extent: Extent) -> Bool {
+  if @pending is some(pending) and pending.block_at(extent.first) is some(block) {
+    return block == extent
+  }
+
+  bitmap.is_block(@bitmap(), extent)
 }
 
 fn Pool.check_is_live(self, block: Block) {

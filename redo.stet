@@ -36,6 +36,8 @@ pub data Record {
   freed: Extent = no_block,
 }
 
+pub fn Record.blocks_gained(self) -> Int { Int(@allocated != no_block) - Int(@freed != no_block) }
+
 pub spec fn Record.blocks_changed(self) -> Int {
   Int(@allocated != no_block) + Int(@freed != no_block)
 }

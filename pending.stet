@@ -1,0 +1,25 @@
+// The changes of a batch that's still open. They live only in ordinary memory, so a crash loses
+// them all. A pool looks here first, and then in its region, to answer as if they had been made.
+import ./free_space { Extent }
+import ./redo { Record, no_block }
+
+pub type Pending {
+  pub readonly changes: List<Record> = [],
+  targets: Map<Int, Size> = Map(),   // What each link that has changed leads to, by its offset.
+  blocks: Map<Int, Extent> = Map(),  // By their first lines. One that's been freed is `no_block`.
+}
+
+pub fn Pending.new() -> Pending { Pending {} }
+
+pub fn Pending.add(edit self, change: Record) {
+  @changes.push(change)
+  @targets[change.link_at] = change.target
+  if change.allocated != no_block { @blocks[change.allocated.first] = change.allocated }
+  if change.freed != no_block { @blocks[change.freed.first] = no_block }
+}
+
+// Returns the first line of what a link now leads to, or none if the batch hasn't changed it.
+pub fn Pending.target_of(self, link_at: Int) -> Size? { @targets.get(link_at) }
+
+// Returns the block that now starts at a line, or none if the batch hasn't changed that.
+pub fn Pending.block_at(self, first: Int) -> Extent? { @blocks.get(first) }
