@@ -6,7 +6,7 @@ import blockpool { Crash, Pool, PowerLost, Refusal, Region }
 import ./model { Notes, Step, after, linked_notes, new_pool, perform, random_step }
 
 // Every choice of which lines survive, and some crashes that tear lines.
-fn all_crashes(region: Region) -> List<Crash> {
+pub fn all_crashes(region: Region) -> List<Crash> {
   lines = region.lines_at_risk()
   var choices: List<List<Int>> = [[]]
   for line in lines { choices.append(choices.map(kept => kept + [line])) }
@@ -16,7 +16,7 @@ fn all_crashes(region: Region) -> List<Crash> {
 }
 
 // Opens a crashed region, and checks that a second recovery would change nothing.
-fn reopened(crashed: Region) -> Pool {
+pub fn reopened(crashed: Region) -> Pool {
   pool = Pool.open(crashed)
   expect pool.region.lines_at_risk().is_empty()
 
@@ -31,7 +31,7 @@ fn completes(edit pool: Pool, step: Step) -> Bool {
   true
 }
 
-fn recovers(edit region: Region) -> Bool {
+pub fn recovers(edit region: Region) -> Bool {
   blockpool.recover(edit region) catch PowerLost(_) { return false }
   true
 }

@@ -3,10 +3,11 @@ import xxh
 
 import blockpool { Damaged, Link, Pool, Region }
 
+import ./batches { in_batch }
 import ./model { Step, new_pool, perform }
 
-fn sample_image() -> List<u8> {
-  var pool = new_pool(1024)
+fn sample_image(size: Size = 1024) -> List<u8> {
+  var pool = new_pool(size)
   for path in ["notes", "notes/next", "notes/remarks", "notes/next/next", "drafts"] {
     perform(edit pool, Step { action: :publish, path, text: path.repeat(3) })
   }
@@ -33,6 +34,15 @@ fn open_and_use_up(image: [u8]) -> Int {
   pool.block_count
 }
 
+fn open_and_use_up_in_batch(image: [u8]) -> Int {
+  var pool = Pool.open(Region.from_bytes(image))
+  in_batch(edit pool, :commit, (edit inside) => {
+    for root in ["notes", "drafts"] { use_up(edit inside, :root(root), 3) }
+  })
+
+  pool.block_count
+}
+
 test "no flipped bit causes a panic" {
   set_time_limit(120s)
   var image = sample_image()
@@ -40,6 +50,17 @@ test "no flipped bit causes a panic" {
   for bit in 0..image.size * 8 {
     image[bit / 8] ^= u8(1) << (bit % 8)
     _ = open_and_use_up(image) catch _ { 0 }
+    image[bit / 8] ^= u8(1) << (bit % 8)
+  }
+}
+
+test "nor does one in a pool that's changed by a batch" {
+  set_time_limit(120s)
+  var image = sample_image(2048)
+  expect open_and_use_up_in_batch(image) == 0
+  for bit in 0..1024 * 8 {  // The rest is free space.
+    image[bit / 8] ^= u8(1) << (bit % 8)
+    _ = open_and_use_up_in_batch(image) catch _ { 0 }
     image[bit / 8] ^= u8(1) << (bit % 8)
   }
 }
@@ -72,6 +93,25 @@ test "a record whose number has no next is reported when a change needs one" {
   expect pool.free(:root("drafts")) fails Damaged.record
   expect pool.publish(pool.reserve(0), :root("drafts"), :replacing) fails Damaged.record
   expect pool.follow(:root("drafts"))?.size == 18
+}
+
+test "a batch isn't begun unless there are numbers left for its commit" {
+  left = each(0..4)
+  var pool = Pool.open(Region.from_bytes(image_with_record([
+    (1 << 56) - u64(left),
+    4 * 64 + 8,
+    12,
+    0,
+    0,
+    0,
+    0,
+  ])))
+  if left < 3 {
+    expect in_batch(edit pool, :commit, (edit _) => {}) fails Damaged.record
+  } else {
+    in_batch(edit pool, :commit, (edit inside) => inside.free(:root("drafts")))
+    expect Pool.open(pool.region).follow(:root("drafts")) is none
+  }
 }
 
 test "no two words of a whole record cause a panic, at any of their limits" {

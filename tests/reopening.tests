@@ -3,15 +3,19 @@ import runtime
 import sim
 import tasks
 
-import blockpool { Crash, Pool, Region, Reservation }
+import blockpool { Batch, Crash, Pool, Region, Reservation }
 
 import ./model { new_pool }
 
 const wrong_pool = "the reservation is from another pool"
 
-// These two can't fail, so they can be called while a reservation is held.
+// These can't fail, so they can be called while a reservation is held.
 fn reserved(edit pool: Pool, size: Size) -> Reservation {
   pool.reserve(size) catch _ { panic("the test has left room") }
+}
+
+fn begun(edit pool: Pool) -> Batch {
+  pool.begin_batch() catch _ { panic("no batch is open") }
 }
 
 fn opened(take region: Region) -> Pool {
@@ -80,6 +84,29 @@ test "no opening of a region accepts another's reservation" (
   is_in_older: Bool,
 ) {
   expect panic_in(() => use_in_wrong_pool(restarts, size, use, is_in_older)) == wrong_pool
+}
+
+fn end_batch_in_wrong_pool(restarts: Restarts, is_committed: Bool, has_own: Bool) {
+  var pool = new_pool(4096)
+  stale = begun(edit pool)
+  for restart in restarts { pool = restarted(pool, restart) }
+  _own = if has_own { some(begun(edit pool)) } else { none }
+  if is_committed {
+    pool.commit_batch(take stale) catch _ {}
+  } else {
+    pool.abandon_batch(take stale)
+  }
+
+  panic("it was accepted")
+}
+
+test "no later opening of a region accepts a batch" (
+  restarts: Restarts,
+  is_committed: Bool,
+  has_own: Bool,
+) {
+  expect panic_in(() => end_batch_in_wrong_pool(restarts, is_committed, has_own))
+    == "the batch is from another pool"
 }
 
 test "a publication survives in a pool that was restored by a plain store" {
