@@ -37,6 +37,29 @@ fn correct_during_outage(take pool: Pool, steps: Size) -> Pool {
   Pool.open(pool.region.after_crash(:lose_all))
 }
 
+// Writes a note and its remarks as one step.
+fn write_entry(edit pool: Pool, text: Str, remarks: [Str]) {
+  batch = pool.begin_batch()
+  {
+    note = write(edit pool, notes, :before("next"), text)
+    for remark in remarks {
+      _ = write(edit pool, :field(note, "remarks"), :before("next"), remark)
+    }
+  } catch e {
+    pool.abandon_batch(take batch)
+    fail e
+  }
+
+  pool.commit_batch(take batch)
+}
+
+// Writes an entry, with the power failing after some steps, and then restarts.
+fn write_entry_during_outage(take pool: Pool, steps: Size) -> Pool {
+  pool.cut_power_after(steps)
+  write_entry(edit pool, "Sample C glows", ["Only when wet", "Green"]) catch PowerLost(_) {}
+  Pool.open(pool.region.after_crash(:lose_all))
+}
+
 fn main() {
   var region = Region.new(4096)
   blockpool.format(edit region, Schema { roots: ["notes"], fields: ["next", "remarks"] })
@@ -54,5 +77,11 @@ fn main() {
   print_notebook(pool, "After a crash just before a correction's record was durable")
 
   pool = correct_during_outage(pool, 10)
+  print_notebook(pool, "After a crash one step later")
+
+  pool = write_entry_during_outage(pool, 30)
+  print_notebook(pool, "After a crash just before a batch of three notes was durable")
+
+  pool = write_entry_during_outage(pool, 31)
   print_notebook(pool, "After a crash one step later")
 }
