@@ -126,3 +126,47 @@ pub proof fn remarking(was: [u8], now: [u8], layout: Layout, allocated: Extent, 
       == (is_inside(was, bit) != (is_within(allocated, bit) != is_within(freed, bit)))
   }
 }
+
+pub spec fn is_unused(bitmap: [u8], extent: Extent) -> Bool {
+  every line in extent.first..extent.first + extent.lines { not is_used(bitmap, line) }
+}
+
+// A block shares no line with unused ones, or with a block that starts somewhere else.
+pub proof fn a_block_is_apart(bitmap: [u8], layout: Layout, block: Extent, other: Extent) {
+  require is_sound(bitmap, layout), has_block(bitmap, block)
+
+  claim if is_unused(bitmap, other) and (other.lines > 0 or other.first == 0) {
+    block.is_apart(other)
+  }
+
+  claim if has_block(bitmap, other) and other.first != block.first { block.is_apart(other) }
+
+  a_block_is_used(bitmap, layout, block)
+  spec shared = max(block.first, other.first)
+  prove if block.has(shared) { is_used(bitmap, shared) and bit_of(bitmap, 2 * block.first) }
+}
+
+// What was a block, or has been allocated, is a block afterward unless it's the one that's freed.
+pub proof fn staying_a_block(
+  was: [u8],
+  now: [u8],
+  layout: Layout,
+  allocated: Extent,
+  freed: Extent,
+  block: Extent,
+) {
+  require is_sound(was, layout), now.size == was.size, layout.line_count <= 4 * was.size
+  require is_remarked(was, now, allocated, freed), is_unused(was, allocated)
+  require allocated.lines == 0 or layout.has_block_lines(allocated.first, allocated.lines)
+
+  claim if block.lines > 0
+      and block.is_apart(freed)
+      and (has_block(was, block) or block == allocated) {
+    has_block(now, block)
+  }
+
+  if has_block(was, block) { a_block_is_apart(was, layout, block, allocated) }
+  prove every bit in 2 * allocated.first..2 * allocated.end() { not bit_of(was, bit) } by {
+    prove not is_used(was, bit / 2)
+  }
+}

@@ -114,7 +114,9 @@ pub type Pool {
   claim @layout.line_count * line_size <= @region.bytes.size
   claim if @region.has_power { bitmap.is_sound(@bits(), @layout) }
   claim @are_slots_spare()
-  // Between calls, each line for blocks is one of the three.
+  // A line that the open batch has published is none of those, and is in just one of its blocks.
+  claim if @pending is some(pending) { @can_commit_all(pending.changes) }
+  // Between calls, each line for blocks is one of the four.
   claim every pub method {
     if (old self).has_no_leak() { @has_no_leak() }
   }
@@ -139,7 +141,9 @@ pub fn recover(edit region: Region) fails NotFormatted | Damaged | PowerLost {
 pub fn Pool.open(take region: Region) -> Pool fails NotFormatted | Damaged | PowerLost {
   // Whatever was reserved, each line is now either published or free.
   claim if succeeds {
-    result.has_no_leak() and every line: Int { not result.is_reserved(line) }
+    result.has_no_leak()
+      and result.pending is none
+      and every line: Int { not result.is_reserved(line) }
   }
 
   claim if succeeds { result.region.has_power }
@@ -255,13 +259,41 @@ pub fn Pool.publish(
       if fails Refusal(_) {
         @space.has(line)
       } else if succeeds and @region.has_power {
-        @is_published(line)
+        if @pending is none { @is_published(line) } else { @is_in_batch(line) }
       }
     }
   }
 
-  // If it returns, its record is durable, even if the power has since been cut.
-  claim if succeeds and (old self).is_recoverable() {
+  // A block's number is new, or is its batch's, and the records have already used it up.
+  claim if succeeds {
+    result.sequence == @last_sequence
+      and @last_sequence == old @last_sequence + Int(old @pending is none)
+  }
+
+  // In a batch, it's the next change, and nothing is written but its own lines.
+  claim if old @pending is not none {
+    @region.flushes == old @region.flushes
+      and @region.fences == old @region.fences
+      and every at in 0..@region.bytes.size {
+        @region.bytes[at] == (old @region).bytes[at]
+          or (old self).holds(old reservation, at / line_size)
+      }
+  }
+
+  claim (@pending is none) == (old @pending is none)
+  claim if fails Refusal(_) { @changes() == (old self).changes() }
+  claim if succeeds and old @pending is not none {
+    @changes().last() is some(change)
+      and @changes() == (old self).changes() + [change]
+      and change.link_at == (old self).locate(link)
+      and change.target == result.first
+      and change.allocated == @extent_of(result.first, result.size)
+      and change.freed.first
+        == if placement is :replacing { (old self).link_word(change.link_at) } else { 0 }
+  }
+
+  // Otherwise if it returns, its record is durable, even if the power has since been cut.
+  claim if succeeds and (old self).is_recoverable() and old @pending is none {
     @is_recoverable()
       and @last_record() is some(record)
       and record.link_at == (old self).locate(link)
@@ -298,8 +330,7 @@ pub fn Pool.publish(
     @save_block(draft, plan)
     @commit(plan.record)
   } else {
-    @write_header(draft, plan)
-    @add_to_batch(plan.record)
+    @publish_in_batch(draft, plan)
   }
 
   Block { first: draft.first, sequence: u64(plan.record.sequence), size: draft.size }
@@ -312,8 +343,22 @@ pub fn Pool.free(edit self, link: Link, keeping: Str? = none) fails Refusal | Da
   claim if fails Refusal(_) { identical(self, old self) }
   claim @region.flushes <= old @region.flushes + 4 and @region.fences <= old @region.fences + 1
 
-  // If it returns, its record is durable, even if the power has since been cut.
-  claim if succeeds and (old self).is_recoverable() {
+  // In a batch, it's the next change, and nothing is written or can be reserved yet.
+  claim (@pending is none) == (old @pending is none)
+  claim if old @pending is not none {
+    identical(@region, old @region) and identical(@space, old @space)
+  }
+
+  claim if succeeds and old @pending is not none {
+    @changes().last() is some(change)
+      and @changes() == (old self).changes() + [change]
+      and change.link_at == (old self).locate(link)
+      and change.allocated == no_block
+      and change.freed.first == (old self).link_word(change.link_at)
+  }
+
+  // Otherwise if it returns, its record is durable, even if the power has since been cut.
+  claim if succeeds and (old self).is_recoverable() and old @pending is none {
     @is_recoverable()
       and @last_record() is some(record)
       and record.link_at == (old self).locate(link)
@@ -330,6 +375,7 @@ pub fn Pool.free(edit self, link: Link, keeping: Str? = none) fails Refusal | Da
   }
 
   record = @plan_free(link, keeping)
+  proof adding(self, record)
   if @pending is none { @commit(record) } else { @add_to_batch(record) }
 }
 
@@ -365,7 +411,7 @@ fn Pool.plan_publication(self, draft: Draft, link: Link, placement: Placement) -
 
   claim if succeeds {
     result.record.freed.first
-      == if placement is :replacing { @region.word(result.record.link_at) } else { 0 }
+      == if placement is :replacing { @link_word(result.record.link_at) } else { 0 }
   }
 
   link_at = @locate(link)
@@ -392,7 +438,7 @@ fn Pool.plan_free(self, link: Link, keeping: Str?) -> Record {
   claim if succeeds { @can_commit(result) and result.allocated == no_block }
   claim if succeeds {
     result.link_at == @locate(link)
-      and result.freed.first == @region.word(result.link_at)
+      and result.freed.first == @link_word(result.link_at)
       and result.freed != no_block
   }
 
@@ -421,7 +467,7 @@ fn Pool.next_sequence(self) -> Size { Size.of(@last_sequence + 1) else fail Dama
 // A block's own size is checked against the bitmap, so that a damaged one can't free its neighbors.
 fn Pool.extent_to_free(self, link_at: Int) -> Extent {
   claim if succeeds {
-    @layout.has_block_lines(result.first, result.lines) and bitmap.has_block(@bits(), result)
+    @layout.has_block_lines(result.first, result.lines) and @has_block(result)
   }
 
   block = @target_of(link_at) else fail Refusal.empty_link
@@ -477,7 +523,7 @@ inline fn Publication.header_word(
 
 fn Pool.commit(edit self, record: Record) {
   proved require record.has_durable_block(@region)
-  proved require @can_commit(record), @is_set_aside(record.allocated)
+  proved require @pending is none, @can_commit(record), @is_set_aside(record.allocated)
 
   claim if succeeds and (old self).is_recoverable() {
     @is_recoverable() and @last_record() == record
@@ -524,9 +570,19 @@ fn Pool.commit(edit self, record: Record) {
 
 fn Pool.close(edit self, take reservation: Reservation) -> Draft {
   claim @is_set_aside(@extent_of(result.first, result.size))
+  claim every change in @changes() {
+    change.allocated.is_apart(@extent_of(result.first, result.size))
+  }
 
   draft = @draft_for(reservation)
   Reservation { slot, .. } = take reservation
+  prove every change in @changes() {
+    change.allocated.is_apart(@extent_of(draft.first, draft.size))
+  } by {
+    shared = max(change.allocated.first, draft.first)
+    prove not (change.allocated.has(shared) and @is_reserved(shared))
+  }
+
   @drafts[slot].first = 0
   @spare_slots.push(slot)
   draft

@@ -16,6 +16,10 @@ pub fn Extent.end(self) -> Int { @first + @lines }
 
 pub spec fn Extent.has(self, line: Int) -> Bool { @first <= line < @first + @lines }
 
+pub spec fn Extent.is_apart(self, other: Extent) -> Bool {
+  @first + @lines <= other.first or other.first + other.lines <= @first
+}
+
 // A position in `FreeSpace.runs`. The run at `no_run` is a dummy, which ends every list and absorbs
 // the writes to a neighbor that isn't there.
 type RunId = u32
@@ -139,14 +143,31 @@ pub fn FreeSpace.release(edit self, extent: Extent) {
 // Picks that many free lines, from any runs, for a use that ends before the next allocation. They
 // stay free. Returns none only if there aren't enough.
 pub fn FreeSpace.lend(edit self, count: Size) -> List<Size>? {
-  if @lines < count { return none }
-  var lent = List<Size>()
-  for _ in 0..count {
-    line = @allocate(1) else panic("the count of free lines is wrong")
-    lent.push(line.first)
+  claim every line: Int { @has(line) == (old self).has(line) }
+  claim if result is some(lines) {
+    lines.size == count and are_different(lines) and every line in lines { @has(line) }
   }
 
-  for first in lent { @release(Extent { first, lines: 1 }) }
+  if @lines < count { return none }
+  var lent = List<Size>()
+  for done in 0..count {
+    invariant lent.size == done, are_different(lent), every line in lent { (old self).has(line) }
+    invariant every line: Int {
+      @has(line) == ((old self).has(line) and not any i in 0..lent.size { lent[i] == line })
+    }
+
+    taken = @allocate(1) else panic("the count of free lines is wrong")
+    lent.push(taken.first)
+  }
+
+  for done, first in lent {
+    invariant every line: Int {
+      @has(line) == ((old self).has(line) and not any i in done..lent.size { lent[i] == line })
+    }
+
+    @release(Extent { first, lines: 1 })
+  }
+
   lent
 }
 

@@ -99,3 +99,9 @@ spec fn are_listed_by_end(runs: [Run], zones: [Zone]) -> Bool {
       }
     }
 }
+
+pub spec fn are_different(lines: [Size]) -> Bool {
+  every j in 0..lines.size {
+    every i in 0..j { lines[i] != lines[j] }
+  }
+}

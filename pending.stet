@@ -8,10 +8,28 @@ pub type Pending {
   targets: Map<Int, Size> = Map(),   // What each link that has changed leads to, by its offset.
   blocks: Map<Int, Extent> = Map(),  // By their first lines. One that's been freed is `no_block`.
 }
+  claim every first: Int {
+    if @blocks.get(first) is some(block) and block != no_block {
+      block.first == first and any change in @changes { change.allocated == block }
+    }
+  }
+  claim every change in @changes {
+    change.freed == no_block or @blocks.get(change.freed.first) == no_block
+  }
 
 pub fn Pending.new() -> Pending { Pending {} }
 
 pub fn Pending.add(edit self, change: Record) {
+  proved require change.allocated == no_block or every earlier in @changes {
+    earlier.freed.first != change.allocated.first or earlier.freed == no_block
+  }
+
+  // Lookups show the change from now on, and nothing else about them changes.
+  claim @changes == old @changes + [change]
+  claim every at: Int {
+    @target_of(at) == if at == change.link_at { change.target } else { (old self).target_of(at) }
+  }
+
   @changes.push(change)
   @targets[change.link_at] = change.target
   if change.allocated != no_block { @blocks[change.allocated.first] = change.allocated }

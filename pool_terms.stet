@@ -9,6 +9,14 @@ spec fn Pool.is_reserved(self, line: Int) -> Bool {
   any draft in @drafts { draft.has(@layout, line) }
 }
 
+// The changes of the batch that's open, if one is.
+spec fn Pool.changes(self) -> [Record] {
+  if @pending is some(pending) { pending.changes } else { [] }
+}
+
+// Whether the open batch has published the line. The bitmap won't show that until the commit.
+spec fn Pool.is_in_batch(self, line: Int) -> Bool { redo.allocates(@changes(), line) }
+
 spec fn Pool.holds(self, reservation: Reservation, line: Int) -> Bool {
   @drafts.get(reservation.slot) is some(draft) and draft.has(@layout, line)
 }
@@ -43,7 +51,7 @@ spec fn Pool.are_slots_spare(self) -> Bool {
 // Once the power is off the bitmap may be half changed, and it's for the next opening to count.
 spec fn Pool.has_no_leak(self) -> Bool {
   not @region.has_power or every line in @layout.first_block_line..@layout.line_count {
-    @space.has(line) or @is_reserved(line) or @is_published(line)
+    @space.has(line) or @is_reserved(line) or @is_published(line) or @is_in_batch(line)
   }
 }
 
@@ -57,19 +65,35 @@ spec fn Pool.is_set_aside(self, extent: Extent) -> Bool {
     }
 }
 
-// Whether the record comes next, would be accepted by recovery, and frees nothing but a whole
-// block.
+// Whether the record has the right number, would be accepted by recovery, and frees nothing but a
+// whole block.
 spec fn Pool.can_commit(self, record: Record) -> Bool {
   @region.has_power
-    and record.sequence == @last_sequence + 1
+    and record.sequence == @last_sequence + Int(@pending is none)
+    and record.link_at != redo.no_link
     and record.fits(@layout)
-    and (record.freed == no_block or bitmap.has_block(@bits(), record.freed))
+    and (record.freed == no_block or @has_block(record.freed))
+}
+
+// Whether the extent is a whole block, of the bitmap's or the open batch's, that hasn't been freed.
+spec fn Pool.has_block(self, extent: Extent) -> Bool {
+  (bitmap.has_block(@bits(), extent) or any change in @changes() { change.allocated == extent })
+    and every change in @changes() {
+      change.freed == no_block or change.freed.first != extent.first
+    }
+}
+
+// Whether nothing else has the changes' new blocks, and they could all be made, one after another.
+spec fn Pool.can_commit_all(self, changes: [Record]) -> Bool {
+  (every change in changes { change.fits(@layout) and @is_set_aside(change.allocated) })
+    and redo.are_distinct(changes)
+    and if @region.has_power { redo.suit_bitmap(changes, 0, @bits()) }
 }
 
 // Whether all that recovery reads is durable and sound: the header, the schema and the records.
 internal spec fn Pool.is_recoverable(self) -> Bool {
   layout.describes(@region.bytes, @layout)
-    and redo.has_log(@region, @layout, @last_sequence)
+    and redo.has_closed_log(@region, @layout, @last_sequence)
     and every line in 0..@layout.roots_at / line_size { @region.is_durable(line) }
 }
 
@@ -95,4 +119,28 @@ proof fn writing_blocks(was: Pool, now: Pool) {
   }
 
   redo.same_log(was.region.bytes, now.region.bytes)
+}
+
+// Whether the batch is gone, with nothing written, and just the lines that it published set free.
+spec fn Pool.has_abandoned(self, was: Pool) -> Bool {
+  @pending is none
+    and identical(@region, was.region)
+    and @last_sequence == was.last_sequence
+    and every line: Int {
+      @space.has(line) == (was.space.has(line) or was.is_in_batch(line))
+    }
+}
+
+spec fn Pool.can_add(self, change: Record) -> Bool {
+  @can_commit_all(@changes() + [change])
+    and every earlier in @changes() { earlier.freed.is_apart(change.allocated) }
+}
+
+proof fn adding(pool: Pool, change: Record) {
+  require pool.can_commit(change), pool.is_set_aside(change.allocated)
+  require every earlier in pool.changes() { earlier.allocated.is_apart(change.allocated) }
+
+  claim pool.can_add(change)
+
+  redo.appending(pool.changes(), change, pool.layout, pool.bits())
 }

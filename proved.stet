@@ -39,13 +39,14 @@ pub fn commit_and_crash(edit region: Region, layout: Layout, record: Record, cra
 }
 
 // Whatever a crash does, recovery accepts the pool's records, and makes the last one's change to
-// its link and its bits. `publish` and `free` claim that the last record is theirs if they return.
+// its link and its bits. `publish` and `free` claim that the last record is theirs if they return
+// outside a batch.
 pub fn crash_and_recover(pool: Pool, crash: Crash) -> Region {
   proved require pool.is_recoverable()
 
   claim never fails Damaged(_), not fails NotFormatted(_)
   claim if succeeds and pool.last_record() is some(record) {
-    result.word(record.link_at) == record.target
+    (record.link_at == redo.no_link or result.word(record.link_at) == record.target)
       and redo.are_applied([record], Layout.read(pool.region.bytes), result.bytes)
   }
 
@@ -53,6 +54,8 @@ pub fn crash_and_recover(pool: Pool, crash: Crash) -> Region {
   var region = pool.region.after_crash(crash)
   proof redo.same_log(pool.region.bytes, region.bytes)
   proof same_layout(pool.region.bytes, region.bytes, layout)
+  prove redo.records_in(region.bytes) == redo.records_in(pool.region.bytes)
+  prove redo.is_sound(region.bytes, layout), not redo.has_open_log(region.bytes)
   recover(edit region)
   proof if pool.last_record() is some(record) {
     redo.last_is_applied(redo.records_in(region.bytes), record, layout, region.bytes)

@@ -7,10 +7,12 @@
 //
 // The older record may write a link in a block that the newer one freed. That's harmless too, since
 // publishing those lines again takes a third record, which overwrites the older one.
-part batch_log, redo_terms
+//
+// batch_log.stet builds on this to make several changes together.
+part batch_log, batch_terms, redo_terms
 
 import ./bitmap
-import ./free_space { Extent }
+import ./free_space { Extent, are_different }
 import ./layout { Damaged, Layout, first_record_line, has_same_header }
 import ./memory { bit_of, bits_of_word, line_bytes, line_words, same_bits, same_words }
 import ./record_hash { hash_seven_words }
@@ -93,7 +95,9 @@ pub fn commit(edit region: Region, layout: Layout, record: Record) fails PowerLo
     }
 
     same_words(saved, region.bytes, line_for(record.sequence))
-    same_words(old region.bytes, region.bytes, other_line(line_for(record.sequence)))
+    if log_end <= region.bytes.size {
+      same_words(old region.bytes, region.bytes, other_line(line_for(record.sequence)))
+    }
   }
 }
 
@@ -101,7 +105,39 @@ pub fn commit(edit region: Region, layout: Layout, record: Record) fails PowerLo
 // the first line of a batch's log, or 0.
 pub fn commit_marker(edit region: Region, layout: Layout, sequence: Size, log_line: Size = 0)
     fails PowerLost {
-  commit(edit region, layout, Record { sequence, link_at: no_link, target: log_line })
+  proved require log_line == 0 or layout.has_block_lines(log_line, 1)
+
+  spec marker = Record { sequence, link_at: no_link, target: log_line }
+
+  claim succeeds == region.has_power
+  claim region.only_wrote(
+    old region,
+    line_for(sequence) * line_size,
+    (line_for(sequence) + 1) * line_size,
+  )
+  claim if succeeds {
+    region.has_fenced(old region) and keeps_header(old region, region, layout)
+  }
+
+  claim if succeeds { region.is_durable(line_for(sequence)) }
+  claim if succeeds and is_sound_up_to(old region.bytes, layout, sequence - 1) {
+    is_sound_up_to(region.bytes, layout, sequence)
+      and not is_torn(line_words(region.bytes, line_for(sequence)))
+      and line_words(region.bytes, other_line(line_for(sequence)))
+        == line_words(old region.bytes, other_line(line_for(sequence)))
+      and records_in(region.bytes) == records_in(old region.bytes).last_items(1) + [marker]
+  }
+
+  claim region.flushes <= old region.flushes + 1 and region.fences <= old region.fences + 1
+
+  region.persist_line(
+    line_for(sequence),
+    encode(Record { sequence, link_at: no_link, target: log_line }),
+  )
+  prove record_in(region.bytes, line_for(sequence)) == marker
+  proof if log_end <= region.bytes.size {
+    same_words(old region.bytes, region.bytes, other_line(line_for(sequence)))
+  }
 }
 
 // Finishes the changes whose records are whole, and returns the last one's number, or 0.
@@ -184,12 +220,56 @@ fn apply_all(edit region: Region, layout: Layout, records: [Record]) {
     region.bytes == old region.bytes
   }
 
+  claim region.flushes <= old region.flushes + 5 * records.size
+  claim every at in layout.first_block_line * line_size..region.bytes.size {
+    region.bytes[at] == (old region.bytes)[at] or is_in_links(records, at)
+  }
+
+  claim if region.has_power and can_apply(records, layout, old region.bytes) {
+    have_marked(
+      records,
+      records.size,
+      layout,
+      bitmap.bitmap_in(old region.bytes, layout),
+      bitmap.bitmap_in(region.bytes, layout),
+    )
+  }
+
   for done, record in records {
     invariant if region.has_power {
       is_replay(records[..done], layout, old region.bytes, region.bytes)
     }
 
+    invariant region.flushes <= old region.flushes + 5 * done
+    invariant every at in layout.first_block_line * line_size..region.bytes.size {
+      region.bytes[at] == (old region.bytes)[at] or is_in_links(records, at)
+    }
+
+    invariant if region.has_power and can_apply(records, layout, old region.bytes) {
+      suit_bitmap(records, done, bitmap.bitmap_in(region.bytes, layout))
+        and have_marked(
+          records,
+          done,
+          layout,
+          bitmap.bitmap_in(old region.bytes, layout),
+          bitmap.bitmap_in(region.bytes, layout),
+        )
+    }
+
+    spec was = region.bytes
     apply(edit region, layout, record)
+    proof if region.has_power and can_apply(records, layout, old region.bytes) {
+      applying_marks(record, layout, was, was, region.bytes)
+      freed_lines_are_not_reused(records, layout, bitmap.bitmap_in(old region.bytes, layout), done)
+      marking_next(
+        records,
+        done,
+        layout,
+        bitmap.bitmap_in(old region.bytes, layout),
+        bitmap.bitmap_in(was, layout),
+        bitmap.bitmap_in(region.bytes, layout),
+      )
+    }
   }
 
   proof if region.has_power {

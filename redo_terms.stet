@@ -23,10 +23,14 @@ pub spec fn is_sound(image: [u8], layout: Layout) -> Bool {
     and if records_in(image) is [older, newer] { older.sequence + 1 == newer.sequence }
 }
 
-// Whether the records are sound and durable, and the newest has that number, which is 0 for none.
+// Whether the records are sound, and the newest has that number, which is 0 for none.
+pub spec fn is_sound_up_to(image: [u8], layout: Layout, sequence: Int) -> Bool {
+  is_sound(image, layout) and (records_in(image).last()?.sequence else 0) == sequence
+}
+
+// Whether they're durable too.
 pub spec fn has_log(region: Region, layout: Layout, sequence: Int) -> Bool {
-  is_sound(region.bytes, layout)
-    and (records_in(region.bytes).last()?.sequence else 0) == sequence
+  is_sound_up_to(region.bytes, layout, sequence)
     and region.is_durable(first_record_line)
     and region.is_durable(first_record_line + 1)
 }
@@ -154,7 +158,9 @@ pub proof fn last_is_applied(records: [Record], last: Record, layout: Layout, im
   require records.last() == last, are_applied(records, layout, image)
 
   claim are_applied([last], layout, image)
-  claim if last.fits(layout) and last.link_at + word_size <= image.size {
+  claim if last.fits(layout)
+      and last.link_at != no_link
+      and last.link_at + word_size <= image.size {
     image.load_le64(last.link_at) == last.target
   } by {
     bits_of_word(image, last.link_at)
