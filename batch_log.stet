@@ -129,6 +129,8 @@ fn save_batch(edit region: Region, layout: Layout, changes: [Record], lines: [Si
   flush_blocks(edit region, changes)
   spec flushed = region
   region.fence()
+
+  // Power doesn't come back, so every flush did happen, and the fence has made its lines durable.
   prove flushed.has_power, written.has_power, region.bytes == written.bytes
   prove every line in lines { region.is_durable(line) }
   prove every line: Int {
@@ -186,11 +188,6 @@ fn flush_blocks(edit region: Region, changes: [Record]) {
 
   for done, change in changes {
     invariant region.flushes <= old region.flushes + own_lines(changes[..done])
-    invariant region.stays_flushed(old region), old region.has_power or not region.has_power
-    invariant every line: Int {
-      allocates(changes, line) or region.is_as_safe(old region, line)
-    }
-
     invariant if region.has_power {
       every i in 0..done {
         every line in changes[i].allocated.first..changes[i].allocated.end() {

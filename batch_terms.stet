@@ -157,8 +157,6 @@ pub proof fn freed_lines_are_taken(changes: [Record], layout: Layout, bits: [u8]
         bitmap.is_used(bits, line)
       }
     }
-  } by {
-    if bitmap.has_block(bits, change.freed) { bitmap.a_block_is_used(bits, layout, change.freed) }
   }
 }
 

@@ -142,8 +142,6 @@ pub proof fn a_block_is_apart(bitmap: [u8], layout: Layout, block: Extent, other
   claim if has_block(bitmap, other) and other.first != block.first { block.is_apart(other) }
 
   a_block_is_used(bitmap, layout, block)
-  spec shared = max(block.first, other.first)
-  prove if block.has(shared) { is_used(bitmap, shared) and bit_of(bitmap, 2 * block.first) }
 }
 
 // What was a block, or has been allocated, is a block afterward unless it's the one that's freed.

@@ -159,7 +159,6 @@ pub fn Pool.open(take region: Region) -> Pool fails NotFormatted | Damaged | Pow
   region.flush_all()  // Recovery ends with a fence.
   last_sequence = redo.recover(edit region, found)
   proof layout.same_layout((old region).bytes, region.bytes, found)
-  prove every line: Int { region.is_durable(line) }
   (space, block_count) = bitmap.scan(bitmap.bitmap_of(region.bytes, found), found)
   Pool { region, layout: found, space, last_sequence, block_count }
 }

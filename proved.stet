@@ -51,12 +51,17 @@ pub fn crash_and_recover(pool: Pool, crash: Crash) -> Region {
   }
 
   spec layout = Layout.read(pool.region.bytes)
+  prove if pool.last_record() is some(record) {
+    record.fits(layout) and record.link_at + 8 <= pool.region.bytes.size
+  }
+
   var region = pool.region.after_crash(crash)
   proof redo.same_log(pool.region.bytes, region.bytes)
   proof same_layout(pool.region.bytes, region.bytes, layout)
   prove redo.records_in(region.bytes) == redo.records_in(pool.region.bytes)
   prove redo.is_sound(region.bytes, layout), not redo.has_open_log(region.bytes)
   recover(edit region)
+  prove region.bytes.size == pool.region.bytes.size
   proof if pool.last_record() is some(record) {
     redo.last_is_applied(redo.records_in(region.bytes), record, layout, region.bytes)
   }

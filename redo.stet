@@ -240,11 +240,6 @@ fn apply_all(edit region: Region, layout: Layout, records: [Record]) {
       is_replay(records[..done], layout, old region.bytes, region.bytes)
     }
 
-    invariant region.flushes <= old region.flushes + 5 * done
-    invariant every at in layout.first_block_line * line_size..region.bytes.size {
-      region.bytes[at] == (old region.bytes)[at] or is_in_links(records, at)
-    }
-
     invariant if region.has_power and can_apply(records, layout, old region.bytes) {
       suit_bitmap(records, done, bitmap.bitmap_in(region.bytes, layout))
         and have_marked(

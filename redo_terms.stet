@@ -143,15 +143,7 @@ proof fn stay_applied(records: [Record], layout: Layout, was: [u8], now: [u8]) {
 
   prove every bit in 0..8 * log_end {
     replayed(records, layout, bit, bit_of(now, bit)) == bit_of(now, bit)
-  } by {
-    log_is_spared(records, layout, bit, bit_of(now, bit))
   }
-}
-
-proof fn log_is_spared(records: [Record], layout: Layout, bit: Int, was_set: Bool) {
-  require bit < 8 * log_end, every record in records { record.fits(layout) }
-
-  claim replayed(records, layout, bit, was_set) == was_set
 }
 
 pub proof fn last_is_applied(records: [Record], last: Record, layout: Layout, image: [u8]) {
