@@ -628,14 +628,15 @@ inline fn Pool.prefetch_block(self, target: u64, lines: Size) {
   @region.bytes.prefetch(@layout.bitmap_line * line_size + first / 4)
 }
 
-fn Pool.target_of(self, link_at: Int) -> Block? {
+// Without `inline` here and below, looking in a batch costs every caller some calls.
+inline fn Pool.target_of(self, link_at: Int) -> Block? {
   target = @link_word(link_at)
   if target == 0 { return none }
   @block_at(Size.of(target) else fail Damaged.block) else fail Damaged.block
 }
 
 // Returns the block that starts at a line, if there is one and its header is plausible.
-fn Pool.block_at(self, first: Size) -> Block? {
+inline fn Pool.block_at(self, first: Size) -> Block? {
   if not @layout.has_block_lines(first, 1) or not @starts_block(first) { return none }
   size = try Size.of(@region.word(first * line_size + size_offset))
   if not @layout.has_block_lines(first, @lines_for(size)) { return none }
@@ -664,7 +665,7 @@ inline fn Pool.is_block(self, extent: Extent) -> Bool {
   bitmap.is_block(@bitmap(), extent)
 }
 
-fn Pool.check_is_live(self, block: Block) {
+inline fn Pool.check_is_live(self, block: Block) {
   if @block_at(block.first) != block { fail Refusal.freed_block }
 }
 
