@@ -45,7 +45,7 @@ pub fn Pool.begin_batch(edit self) -> Batch fails Refusal | Damaged | PowerLost 
 pub fn Pool.commit_batch(edit self, take batch: Batch) fails Refusal | PowerLost {
   spec made = (old self).changes()
 
-  claim @pending is none, @last_sequence >= old @last_sequence
+  claim @pending is none
   claim if fails Refusal(_) { @has_abandoned(old self) }
 
   // If it returns, what's published and what's free have changed just as the batch's changes say.

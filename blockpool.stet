@@ -120,6 +120,8 @@ pub type Pool {
   claim every pub method {
     if (old self).has_no_leak() { @has_no_leak() }
   }
+  // No number is used again, so an old handle never matches a later block.
+  claim every pub method { @last_sequence >= old @last_sequence }
   // No call that has the power to finish puts the header or the records at risk.
   claim every pub method {
     if (old self).is_recoverable() and @region.has_power { @is_recoverable() }
