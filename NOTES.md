@@ -1,11 +1,11 @@
 # Notes
 
 ## Open questions about the spec
-There are none.
+- **What should a move into the block itself do?** The ticket lets any field be the destination, even one of the moved block or of a block that goes with it. Those blocks would then own each other, and stay allocated with no root leading to them, against rule 1. So it's refused, with `:into_itself`. That includes a move along a field to that same field of the block, which could instead be taken to change nothing.
 
 ## Rules that must always hold
 1. After a crash, a block is either allocated, filled and linked, or free and unlinked.
-2. A publication or a free that has returned survives every later crash. In a batch, that's once the commit has returned.
+2. A publication, a free or a move that has returned survives every later crash. In a batch, that's once the commit has returned.
 3. A reservation that isn't published always returns to free space.
 4. Recovering a second time changes nothing further, even if the first was interrupted.
 5. No two blocks or reservations share a byte, so writing one note never spoils another.
@@ -13,6 +13,8 @@ There are none.
 7. Opening reads the bitmap and what the latest batch recorded, and never walks the notes.
 8. After any crash, even one during recovery, a batch has happened whole or not at all, and whole if its commit returned, whatever is done afterwards.
 9. A batch that's abandoned or lost spoils no note and costs no space, and its handles never lead to another note.
+10. After any crash, a move has happened whole or not at all.
+11. A move changes no note's data, spoils no handle, and leaves the count of blocks and the free bytes as they were.
 
 ## Other rules
 - In a crash, an unflushed line may vanish, survive, or survive in part, in aligned words of 8 bytes. A flush counts only once a fence has followed it.
@@ -26,8 +28,8 @@ There are none.
 - A block that still owns others can't be freed, unless they're all under the one field that's kept.
 - A `Block` stays good across crashes. Once it's freed or replaced it's refused, even if its lines have been reused, unless that was in a batch which is then abandoned or lost.
 - A `Block`, a reservation or a batch is only for the pool that it came from. Using a reservation or a batch in an earlier or later opening of its region panics, so after a crash, cancel or abandon it in the old pool.
-- Once the power is cut, later calls of `reserve`, `publish`, `free`, `follow`, `read`, `begin_batch` and `commit_batch` all fail with `PowerLost`. `fill`, `cancel` and `abandon_batch` never fail.
-- Blocks never move, so a reservation can be refused while enough bytes are free in separate runs.
+- Once the power is cut, later calls of `reserve`, `publish`, `free`, `move`, `follow`, `read`, `begin_batch` and `commit_batch` all fail with `PowerLost`. `fill`, `cancel` and `abandon_batch` never fail.
+- A block keeps its lines, even in a move, so a reservation can be refused while enough bytes are free in separate runs.
 - `format` erases any pool that's there, but not the old notes' bytes. If a crash interrupts it, the region holds the old contents, no pool, or the new pool.
 - `format` accepts any region that leaves a line for blocks. With seven fields or more even an empty block takes several, so such a pool may have room for none.
 - A schema can't repeat a name among its roots, or among its fields. Neither the schema nor the region's size can change after formatting.
@@ -37,6 +39,13 @@ There are none.
 - A reservation can be made before a batch and published in it, or stay open past its end. One that's canceled in a batch is free at once.
 - Space that a batch frees can't be reserved until it ends, and `free_bytes` leaves it out until then.
 - Only free space limits a batch. It may borrow 64 bytes for each change and 128 more, in any runs, until it ends. A commit that can't borrow enough is refused for space, and abandons the batch.
-- A batch's time grows in proportion to its size.
+- A batch's time grows in proportion to its size, apart from what its moves have to read.
 - Outside a batch, a free works in a full pool.
 - Pools that were saved before there were batches open, and take batches.
+- A plain move takes a block and all that it owns to an empty link, and leaves the source empty.
+- In a move along a field, the source takes over what that field led to, and the field takes over what the destination led to. What's under the block's other fields goes with it.
+- A move to the link that the block is already in succeeds and writes nothing. It isn't one of a batch's changes, and any other move is one.
+- A move checks the source's block and name, the destination's, and then the field's name. Then it's refused for an empty source, for a plain move's occupied destination, and for going into itself, in that order.
+- A move to a block's field reads the links of all that goes with the moved block, so its time grows with that. A move to a root doesn't.
+- Outside a batch, a move works in a full pool, and takes at most six flushes and two fences, however much the block owns.
+- Pools that were saved before there were moves open, and take moves.
