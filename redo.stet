@@ -1,4 +1,4 @@
-// The redo records, which make a link and the bitmap change together.
+// The redo records, which make a link and the bitmap change together, or the links of a move.
 //
 // A change happens at the moment when its record becomes durable. It's then applied and flushed,
 // but nothing waits for those flushes: the next change's fence does that. So the last two records
@@ -22,6 +22,10 @@ import ./region { PowerLost, Region, line_size, word_size }
 const checksum_word = 7
 const checksum_at = checksum_word * word_size
 
+// A move's record has two more links where others have their blocks. This bit of its second word
+// says so, and no offset is large enough to have it.
+const move_flag: u64 = 1 << 63
+
 const log_end = (first_record_line + 2) * line_size
 
 // Stands for no block, in a link or a record. Line 0 is the header.
@@ -30,13 +34,26 @@ pub const no_block = Extent { first: 0, lines: 0 }
 // Stands for no link. A record that has none is a marker, which changes nothing but the numbering.
 pub const no_link = 0
 
+// A link's offset, and the first line of the block that it will lead to.
+pub data Relink { at: Size, target: Size }
+
+pub const no_relink = Relink { at: no_link, target: 0 }
+
 pub data Record {
   sequence: Size,  // Counts the records since the region was formatted, from 1.
   link_at: Size,
   target: Size,  // The first line of the block that the link will lead to.
   allocated: Extent = no_block,
   freed: Extent = no_block,
+
+  // The other links that a move changes.
+  second: Relink = no_relink,
+  third: Relink = no_relink,
 }
+  where (second == no_relink and third == no_relink)
+    or (allocated == no_block and freed == no_block)
+
+pub fn Record.is_move(self) -> Bool { @second != no_relink or @third != no_relink }
 
 pub fn Record.blocks_gained(self) -> Int { Int(@allocated != no_block) - Int(@freed != no_block) }
 
@@ -310,9 +327,13 @@ fn apply(edit region: Region, layout: Layout, record: Record) {
   if record.link_at == no_link { return }
   region.write_word(record.link_at, u64(record.target))
   proof bits_of_word(region.bytes, record.link_at)
+  if record.second.at != no_link { write_link(edit region, record.second) }
+  if record.third.at != no_link { write_link(edit region, record.third) }
   if record.allocated != no_block { bitmap.mark(edit region, layout, record.allocated, true) }
   if record.freed != no_block { bitmap.mark(edit region, layout, record.freed, false) }
 }
+
+fn write_link(edit region: Region, link: Relink) { region.write_word(link.at, u64(link.target)) }
 
 fn line_for(sequence: Size) -> Int { first_record_line + sequence % 2 }
 
@@ -342,11 +363,27 @@ inline fn encode(record: Record) -> [u64; 8] {
     0,
   ]
 
+  if record.is_move() {
+    words[1] += move_flag
+    (words[3], words[4]) = (u64(record.second.at), u64(record.second.target))
+    (words[5], words[6]) = (u64(record.third.at), u64(record.third.target))
+  }
+
   words[checksum_word] = checksum(words)
   words
 }
 
 fn decode(words: [u64; 8]) -> Record? {
+  if words[1] >= move_flag {
+    return Record {
+      sequence: try Size.of(words[0]),
+      link_at: try Size.of(words[1] - move_flag),
+      target: try Size.of(words[2]),
+      second: Relink { at: try Size.of(words[3]), target: try Size.of(words[4]) },
+      third: Relink { at: try Size.of(words[5]), target: try Size.of(words[6]) },
+    }
+  }
+
   Record {
     sequence: try Size.of(words[0]),
     link_at: try Size.of(words[1]),
@@ -361,10 +398,13 @@ pub fn Record.fits(self, layout: Layout) -> Bool {
   if @link_at == no_link {
     return @allocated == no_block
       and @freed == no_block
+      and not @is_move()
       and (@target == 0 or layout.has_block_lines(@target, 1))
   }
 
   is_link(layout, @link_at)
+    and (@second == no_relink or is_link(layout, @second.at))
+    and (@third == no_relink or is_link(layout, @third.at))
     and [@allocated, @freed].all(
       extent => extent == no_block or layout.has_block_lines(extent.first, extent.lines)
     )

@@ -121,6 +121,64 @@ test "a whole record that makes no sense is refused before anything is written" 
   expect region.bytes == before
 }
 
+fn plain_encode_move(record: Record) -> [u8; line_size] {
+  var bytes = plain_encode(record)
+  bytes[15] |= 0x80
+  bytes.store_le64(24, u64(record.second.at))
+  bytes.store_le64(32, u64(record.second.target))
+  bytes.store_le64(40, u64(record.third.at))
+  bytes.store_le64(48, u64(record.third.target))
+  bytes.store_le64(checksum_at, xxh.xxh64(bytes[..checksum_at]) | 1)
+  bytes
+}
+
+fn three_links(layout: Layout) -> Record {
+  Record {
+    sequence: 1,
+    link_at: layout.roots_at,
+    target: 10,
+    second: Relink { at: 720, target: 12 },
+    third: Relink { at: 656, target: 11 },
+  }
+}
+
+test "a move's record reads back" (sequence: Size, first: Relink, second: Relink, third: Relink) {
+  record = Record { sequence, link_at: first.at, target: first.target, second, third }
+  plain = if record.is_move() { plain_encode_move(record) } else { plain_encode(record) }
+  expect line_bytes(encode(record)) == plain
+  expect decode(line_words(plain, 0)) == record
+}
+
+test "a move is replayed if its links were lost" {
+  (empty, layout) = empty_pool()
+  links = [layout.roots_at, 720, 656]
+  var region = copy empty
+  commit(edit region, layout, three_links(layout))
+  region = region.after_crash(:lose_all)
+  expect links.map(at => region.word(at)) == [0, 0, 0]
+  expect replay(edit region, layout) == 1
+
+  region = region.after_crash(:lose_all)
+  expect links.map(at => region.word(at)) == [10, 12, 11]
+}
+
+test "a move that would write where no link can be is refused before anything is written" {
+  (empty, layout) = empty_pool()
+  good = three_links(layout)
+  stray = Relink { at: each(no_link, 8, 721, 4096), target: 10 }
+  bad = each(
+    Record { ..good, link_at: stray.at },
+    Record { ..good, second: stray },
+    Record { ..good, third: stray },
+  )
+
+  var region = copy empty
+  region.store(line_for(1) * line_size, plain_encode_move(bad))
+  before = copy region.bytes
+  expect replay(edit region, layout) fails Damaged.record
+  expect region.bytes == before
+}
+
 const other_block = Extent { first: 20, lines: 1 }
 const log_lines: List<Size> = [40, 30]
 
