@@ -5,8 +5,8 @@ part of blockpool
 // in a later opening of the same region. A crash abandons it.
 pub unique type Batch { opening: Int } must finish
 
-// Begins a batch, to which every publication and free belongs until it ends. Calls are checked and
-// answered as if its changes had been made, but the space that it frees can't be reserved yet.
+// Begins a batch, to which every change belongs until it ends. Calls are checked and answered as if
+// its changes had been made, but the space that it frees can't be reserved yet.
 pub fn Pool.begin_batch(edit self) -> Batch fails Refusal | Damaged | PowerLost {
   claim if fails Refusal(_) { identical(self, old self) }
   claim identical(@space, old @space), @block_count == old @block_count

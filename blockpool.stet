@@ -1,19 +1,19 @@
 // A persistent allocator that allocates a block and links it from its owner in one crash-safe step.
 //
 // Reserve a block, fill it, and publish it into a named link. Each block is owned by exactly one
-// link, which is either one of the pool's roots or a field of another block. To make several
-// changes as one step, put them in a batch.
+// link, which is either one of the pool's roots or a field of another block, and it can move to
+// another link. To make several changes as one step, put them in a batch.
 
 pub module
 
-part batches, pool_terms
+part batches, moves, pool_terms
 
 import ./bitmap
 import ./free_space { Extent, FreeSpace }
 import ./layout { Layout }
 import ./memory
 import ./pending { Pending }
-import ./redo { Record, no_block }
+import ./redo { Record, Relink, no_block, no_relink }
 import ./region { line_size, word_size }
 
 pub type Region = region.Region
@@ -65,6 +65,7 @@ pub type Refusal =
   | empty_link
   | owns_blocks
   | batch_is_open
+  | into_itself
 
 pub Refusal is Shown {
   fn text(self) -> Text {
@@ -77,6 +78,7 @@ pub Refusal is Shown {
       :empty_link => "the link doesn't lead to a block"
       :owns_blocks => "the block still owns others, which would be left with no link"
       :batch_is_open => "the pool already has a batch that hasn't ended"
+      :into_itself => "the block would own itself, and no root would lead to it"
     }
   }
 }

@@ -1,7 +1,7 @@
 // The changes of a batch that's still open. They live only in ordinary memory, so a crash loses
 // them all. A pool looks here first, and then in its region, to answer as if they had been made.
 import ./free_space { Extent }
-import ./redo { Record, no_block }
+import ./redo { Record, no_block, no_link }
 
 pub type Pending {
   pub readonly changes: List<Record> = [],
@@ -32,6 +32,8 @@ pub fn Pending.add(edit self, change: Record) {
 
   @changes.push(change)
   @targets[change.link_at] = change.target
+  if change.second.at != no_link { @targets[change.second.at] = change.second.target }
+  if change.third.at != no_link { @targets[change.third.at] = change.third.target }
   if change.allocated != no_block { @blocks[change.allocated.first] = change.allocated }
   if change.freed != no_block { @blocks[change.freed.first] = no_block }
 }

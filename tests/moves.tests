@@ -1,0 +1,179 @@
+// What a move answers, and what it leaves. These use only what a user of the package can.
+import blockpool { Block, Crash, Link, Pool, PowerLost, Region, Schema }
+
+import ./batches { in_batch, notes, write }
+
+pub const archive = Link.root("archive")
+
+// The list A, B, C, and B's remark R.
+pub data Sample { a: Block, b: Block, c: Block, r: Block }
+
+pub const sample_outline = "AB(R)C | "
+
+pub fn next(block: Block) -> Link { :field(block, "next") }
+pub fn remarks(block: Block) -> Link { :field(block, "remarks") }
+
+pub fn sample_pool() -> (Pool, Sample) {
+  var region = Region.new(4096)
+  blockpool.format(edit region, Schema { roots: ["notes", "archive"], fields: ["next", "remarks"] })
+  var pool = Pool.open(region)
+  a = write(edit pool, notes, "A")
+  b = write(edit pool, next(a), "B")
+  c = write(edit pool, next(b), "C")
+  r = write(edit pool, remarks(b), "R")
+  (pool, Sample { a, b, c, r })
+}
+
+// Returns the lists at "notes" and "archive", with each note's remarks after it in parentheses.
+pub fn outline(pool: Pool) -> Text { "{list_at(pool, notes)} | {list_at(pool, archive)}" }
+
+fn list_at(pool: Pool, link: Link) -> Text {
+  note = pool.follow(link) else return ""
+  var text = pool.read(note).utf8_lossy()
+  if pool.follow(remarks(note)) is not none { text.add("({list_at(pool, remarks(note))})") }
+  text + list_at(pool, next(note))
+}
+
+// Checks where the four notes are, and that nothing else about them has changed.
+pub fn expect_sample(pool: Pool, sample: Sample, wanted: Str) {
+  Sample { a, b, c, r } = sample
+  expect outline(pool) == wanted
+  expect [a, b, c, r].map(block => pool.read(block).utf8_lossy()).join("") == "ABCR"
+  expect pool.block_count == 4 and pool.free_bytes() == 3456
+}
+
+fn restarted(pool: Pool, crash: Crash = :lose_all) -> Pool {
+  Pool.open(pool.region.after_crash(crash))
+}
+
+test "notes are archived with their remarks, and keep their handles" {
+  (start, sample) = sample_pool()
+  var pool = copy start
+  pool.move(next(sample.a), archive, along: "next")
+  expect_sample(pool, sample, "AC | B(R)")
+  pool.move(notes, archive, along: "next")
+  expect_sample(each(copy pool, restarted(pool)), sample, "C | AB(R)")
+}
+
+test "a plain move takes a whole list" {
+  (start, sample) = sample_pool()
+  var pool = copy start
+  pool.move(notes, archive)
+  expect_sample(pool, sample, " | AB(R)C")
+  expect pool.follow(archive) == sample.a
+}
+
+test "a note moves up or down its own list" {
+  (start, sample) = sample_pool()
+  var pool = copy start
+  pool.move(next(sample.b), notes, along: "next")
+  expect_sample(pool, sample, "CAB(R) | ")
+  pool.move(notes, next(sample.a), along: "next")
+  expect_sample(pool, sample, "ACB(R) | ")
+  pool.move(next(sample.a), next(sample.a), along: "next")
+  expect_sample(pool, sample, "ACB(R) | ")
+}
+
+test "a move to the link that the block is in writes nothing" {
+  (start, sample) = sample_pool()
+  var pool = copy start
+  link = each(notes, next(sample.a), remarks(sample.b))
+  pool.move(link, link)
+  pool.move(link, link, along: each("next", "remarks"))
+  expect pool.region.bytes == start.region.bytes and pool.region.fences == start.region.fences
+}
+
+test "a move is refused as other calls are, and then changes nothing" {
+  (start, sample) = sample_pool()
+  Sample { b, c, .. } = sample
+  var pool = copy start
+  expect pool.move(archive, next(c)) fails :empty_link
+  expect pool.move(archive, archive) fails :empty_link
+  expect pool.move(remarks(b), notes) fails :occupied_link
+  expect pool.move(notes, next(b)) fails :occupied_link
+  expect pool.move(notes, archive, along: "later") fails :unknown_name("later")
+  expect pool.move(notes, notes, along: "later") fails :unknown_name("later")
+  expect pool.move(:root("next"), archive) fails :unknown_name("next")
+  expect pool.move(notes, :field(b, "archive")) fails :unknown_name("archive")
+  expect pool.region.bytes == start.region.bytes
+
+  pool.free(next(b))
+  before = copy pool.region.bytes
+  expect pool.move(remarks(b), remarks(c)) fails :freed_block
+  expect pool.move(remarks(c), archive) fails :freed_block
+  expect pool.region.bytes == before and outline(pool) == "AB(R) | "
+}
+
+test "a block can't move into itself, or into what goes with it" {
+  (start, sample) = sample_pool()
+  Sample { a, b, c, r } = sample
+  var pool = copy start
+  for link in [remarks(a), next(c), next(r)] { expect pool.move(notes, link) fails :into_itself }
+  for link in [next(b), remarks(b), next(r), remarks(r)] {
+    expect pool.move(next(a), link, along: "next") fails :into_itself
+  }
+
+  expect pool.region.bytes == start.region.bytes
+
+  // R is under the field that A leaves behind.
+  pool.move(notes, next(r), along: "next")
+  expect_sample(pool, sample, "B(RA)C | ")
+}
+
+test "with the power off, even a move that would change nothing fails" {
+  (start, _) = sample_pool()
+  var pool = copy start
+  pool.cut_power_after(0)
+  expect pool.move(notes, archive) fails PowerLost {}
+  expect pool.move(notes, notes) fails PowerLost {}
+  expect pool.move(archive, notes) fails PowerLost {}
+}
+
+fn archive_after_new_note(edit pool: Pool, sample: Sample) {
+  d = write(edit pool, archive, "D")
+  pool.move(next(sample.a), next(d), along: "next")
+  pool.move(remarks(sample.b), remarks(sample.a))
+
+  // Only the batch's changes have put B under D.
+  expect pool.move(archive, remarks(sample.b)) fails :into_itself
+  expect outline(pool) == "A(R)C | DB"
+}
+
+test "a batch's moves are kept by its commit" {
+  (start, sample) = sample_pool()
+  var pool = copy start
+  in_batch(edit pool, :commit, (edit inside) => archive_after_new_note(edit inside, sample))
+  pool = each(copy pool, restarted(pool))
+  expect outline(pool) == "A(R)C | DB" and pool.block_count == 5 and pool.free_bytes() == 3392
+}
+
+test "a batch's moves are gone if it's abandoned or lost" {
+  (start, sample) = sample_pool()
+  var pool = copy start
+  during = in_batch(edit pool, :abandon, (edit inside) => {
+    archive_after_new_note(edit inside, sample)
+    copy inside
+  })
+
+  expect_sample(pool, sample, sample_outline)
+  crash = each(Crash.lose_all, Crash.keep_all, Crash.tear(1))
+  expect_sample(restarted(during, crash), sample, sample_outline)
+}
+
+test "a commit borrows one line for a move, and none for one that changes nothing" {
+  (start, sample) = sample_pool()
+  var pool = copy start
+  _ = write(edit pool, remarks(sample.c), "x".repeat(3456 - 64 - 32))
+  expect pool.free_bytes() == 64
+  in_batch(edit pool, :commit, (edit inside) => {
+    inside.move(notes, archive, along: "next")
+    inside.move(notes, notes)
+  })
+
+  expect in_batch(edit pool, :commit, (edit inside) => {
+    for _ in 0..2 { inside.move(notes, archive, along: "next") }
+  }) fails :out_of_space
+
+  expect pool.follow(archive) == sample.a and pool.follow(notes) == sample.b
+  expect pool.free_bytes() == 64
+}
