@@ -1,0 +1,170 @@
+// Cuts the power at every step of a move, of its recovery and of what follows it, and checks what a
+// restart finds.
+import blockpool { Damaged, Pool, PowerLost, Refusal, Region }
+
+import ./batches { in_batch, notes, write }
+import ./crashes { all_crashes, recovers, reopened }
+import ./moves {
+  Sample, archive, expect_sample, next, outline, remarks, sample_outline, sample_pool,
+}
+
+// The lines that aren't blank in a pool with the sample's notes, as saved before there were moves.
+// C and R are in a batch whose log was still open.
+const saved_lines: List<(Int, [u64; 8])> = [
+  (0, [0x31304c4f4f504b42, 0x1183f3fe2104609f, 0x1000, 35, 0, 0, 0, 0]),
+  (1, [4, 0, 10, 0, 0, 0, 0, 0x4e4853d8dcffd7cf]),
+  (2, [3, 0, 0, 0, 0, 0, 0, 0x739b26856dcc1d9]),
+  (3, [2, 0x61077365746f6e05, 0x6e04657669686372, 0x616d657207747865, 0x736b72, 0, 0, 0]),
+  (4, [6, 0, 0, 0, 0, 0, 0, 0]),
+  (5, [0xf000, 0, 0, 0, 0, 0, 0, 0]),
+  (6, [1, 1, 7, 0, 65, 0, 0, 0]),
+  (7, [1, 2, 0, 0, 66, 0, 0, 0]),
+  (8, [1, 3, 0, 0, 67, 0, 0, 0]),
+  (9, [1, 3, 0, 0, 82, 0, 0, 0]),
+  (10, [11, 464, 8, 8, 1, 0, 0, 0x62270cab0cda61dd]),
+  (11, [0, 472, 9, 9, 1, 0, 0, 0x562fefd5c723155d]),
+]
+
+fn saved_pool() -> (Pool, Sample) {
+  var image = List.filled(4096, u8(0))
+  for (line, words) in saved_lines {
+    for position, word in words { image.store_le64(line * 64 + position * 8, word) }
+  }
+
+  pool = Pool.open(Region.from_bytes(image))
+  a = pool.follow(notes) else panic("A is missing")
+  b = pool.follow(next(a)) else panic("B is missing")
+  c = pool.follow(next(b)) else panic("C is missing")
+  r = pool.follow(remarks(b)) else panic("R is missing")
+  (pool, Sample { a, b, c, r })
+}
+
+// Gives `check` each pool that a cut in the work can leave, and whether the work had returned.
+fn check_every_cut(
+  pool: Pool,
+  work: fn(edit Pool) fails Refusal | Damaged | PowerLost,
+  check: fn(Pool, Bool) fails Refusal | Damaged | PowerLost,
+) {
+  for steps in 0..100 {
+    var trial = copy pool, has_returned = true
+    trial.cut_power_after(steps)
+    work(edit trial) catch PowerLost(_) { has_returned = false }
+    for crash in all_crashes(trial.region) + [:lose_all, :keep_all] {
+      crashed = trial.region.after_crash(crash)
+      found = reopened(crashed)
+      check(found, has_returned)
+      check_every_cut_in_recovery(crashed, found)
+    }
+
+    if trial.region.has_power { return }
+  }
+
+  panic("the work never finished")
+}
+
+// However a recovery is interrupted, the next one has to leave the notes that it would have.
+fn check_every_cut_in_recovery(crashed: Region, wanted: Pool) {
+  wanted_outline = outline(wanted)
+  for steps in 0..100 {
+    var region = copy crashed
+    region.cut_power_after(steps)
+    if recovers(edit region) { return }
+    for crash in all_crashes(region) {
+      found = Pool.open(region.after_crash(crash))
+      expect outline(found) == wanted_outline
+      expect found.block_count == wanted.block_count and found.free_bytes() == wanted.free_bytes()
+    }
+  }
+
+  panic("the recovery never finished")
+}
+
+test "a cut anywhere in a move, and again in its recovery, leaves all of it or none" {
+  set_time_limit(120s)
+  (pool, sample) = if each(false, true) { saved_pool() } else { sample_pool() }
+  check_every_cut(
+    pool,
+    (edit trial) => trial.move(next(sample.a), archive, along: "next"),
+    (found, has_returned) => {
+      has_happened = has_returned or found.follow(archive) is not none
+      expect_sample(found, sample, if has_happened { "AC | B(R)" } else { sample_outline })
+    },
+  )
+}
+
+// The first move's links are still at risk, and the second changes them again.
+test "so does a cut in a move that comes straight after another" {
+  set_time_limit(120s)
+  (start, sample) = sample_pool()
+  var pool = copy start
+  pool.move(notes, archive, along: "next")
+  check_every_cut(
+    pool,
+    (edit trial) => trial.move(notes, archive, along: "next"),
+    (found, has_returned) => {
+      has_happened = has_returned or found.follow(archive) != sample.a
+      expect_sample(found, sample, if has_happened { "C | B(R)A" } else { "B(R)C | A" })
+    },
+  )
+}
+
+test "so does a cut in a batch that has moves" {
+  set_time_limit(120s)
+  (pool, sample) = saved_pool()
+  check_every_cut(
+    pool,
+    (edit trial) => in_batch(edit trial, :commit, (edit inside) => {
+      d = write(edit inside, archive, "D")
+      inside.move(next(sample.a), next(d), along: "next")
+      inside.move(remarks(sample.b), remarks(sample.a))
+    }),
+    (found, has_returned) => {
+      if has_returned or found.block_count != 4 {
+        expect outline(found) == "A(R)C | DB"
+        expect found.block_count == 5 and found.free_bytes() == 3392
+      } else {
+        expect_sample(found, sample, sample_outline)
+      }
+    },
+  )
+}
+
+test "a move succeeds, and is durable, just if the power lasts through its fence" {
+  (start, sample) = sample_pool()
+  var pool = copy start
+  pool.cut_power_after(each(0..10))
+  has_returned = pool.move(notes, archive) succeeds
+  expect has_returned == (pool.region.fences > start.region.fences)
+  found = reopened(pool.region.after_crash(:lose_all))
+  expect_sample(found, sample, if has_returned { " | AB(R)C" } else { sample_outline })
+}
+
+// The move's record names a link in B, whose line is the only one that the new note can have.
+test "a move works in a full pool, and its record spoils no later note" {
+  set_time_limit(120s)
+  (start, sample) = sample_pool()
+  Sample { a, b, c, r } = sample
+  var pool = copy start
+  for _ in 0..54 { _ = write(edit pool, archive, "N", :before("next")) }
+  expect pool.free_bytes() == 0
+  pool.move(remarks(b), remarks(a))
+  check_every_cut(
+    pool,
+    (edit trial) => trial.free(next(a), keeping: "next"),
+    (found, has_returned) => {
+      expect found.follow(remarks(a)) == r
+      expect found.follow(next(a)) == c or (found.follow(remarks(b)) is none and not has_returned)
+    },
+  )
+
+  pool.free(next(a), keeping: "next")
+  text = "x".repeat(32)
+  check_every_cut(
+    pool,
+    (edit trial) => { _ = write(edit trial, next(c), text) },
+    (found, has_returned) => {
+      ending = if has_returned or found.free_bytes() == 0 { text[..] } else { "" }
+      expect outline(found) == "A(R)C{ending} | {"N".repeat(54)}"
+    },
+  )
+}
