@@ -6,11 +6,12 @@ import blockpool { Block, Crash, Pool, PowerLost, Refusal }
 
 import ./batches { Ending, in_batch }
 import ./crashes { recovers, reopened }
-import ./model { Notes, after, footprint, link_at, linked_notes, new_pool, perform, random_step }
+import ./model { Notes, after, footprint, link_at, linked_notes, new_pool, perform, random_change }
 
 type Run {
   rng: Rng,
   capacity: Int,
+  may_move: Bool,
   notes: Notes = Notes(),
   wanted: Notes = Notes(),  // What the notes will be if the work that's under way happens.
   handles: List<(Block, Text)> = [],  // The blocks that have been published, and their texts.
@@ -27,7 +28,7 @@ fn block_at(pool: Pool, path: Str) -> Block {
 
 // Tries a step, which has to be refused if the model refuses it. Any other may run out of space.
 fn Run.change(edit self, edit pool: Pool) {
-  step = random_step(edit @rng, @wanted, 150)
+  step = random_change(edit @rng, @wanted, 150, @may_move)
   before = copy @wanted
   @wanted = after(before, step) else {
     perform(edit pool, step) catch Refusal(_) { return }
@@ -39,8 +40,9 @@ fn Run.change(edit self, edit pool: Pool) {
     return
   }
 
+  if step.action is :move(move) and move.destination == step.path { return }
   @changes += 1
-  if step.action is :free | :splice(_) { return }
+  if step.action is :free | :splice(_) | :move(_) { return }
   block = block_at(pool, step.path)
   @own_lines += footprint(pool, step.text) / 64
   @handles.push((block, step.text))
@@ -131,9 +133,13 @@ fn Run.round(edit self, edit pool: Pool) {
   @check_handles(pool)
 }
 
-test "a long life with batches and crashes agrees with the model" (seed: u32, is_wide: Bool) {
+test "a long life with batches and crashes agrees with the model" (
+  seed: u32,
+  is_wide: Bool,
+  may_move: Bool,
+) {
   set_time_limit(120s)
   var pool = if is_wide { new_pool(4096, 7) } else { new_pool(2560) }
-  var run = Run { rng: random.new(seed), capacity: pool.free_bytes() }
+  var run = Run { rng: random.new(seed), capacity: pool.free_bytes(), may_move }
   for _ in 0..40 { run.round(edit pool) }
 }

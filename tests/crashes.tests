@@ -3,7 +3,7 @@ import random
 
 import blockpool { Crash, Pool, PowerLost, Refusal, Region }
 
-import ./model { Notes, Step, after, linked_notes, new_pool, perform, random_step }
+import ./model { Notes, Step, after, linked_notes, new_pool, perform, random_change }
 
 // Every choice of which lines survive, and some crashes that tear lines.
 pub fn all_crashes(region: Region) -> List<Crash> {
@@ -127,22 +127,26 @@ test "a recovery that's interrupted anywhere ends with the same notes" {
 }
 
 // The pool is small, so that lines are reused all the time, and space often runs out.
-test "a long life with many crashes loses nothing and leaks nothing" (seed: u32) {
+test "a long life with many crashes loses nothing and leaks nothing" (seed: u32, may_move: Bool) {
   set_time_limit(120s)
-  live_through_crashes(new_pool(2048), seed)
+  live_through_crashes(new_pool(2048), seed, may_move)
 }
 
 // With seven fields or more, a link can be where a later block has its size or its number.
-test "nor does one whose fields reach beyond a block's first line" (seed: u32, unused: u8) {
+test "nor does one whose fields reach beyond a block's first line" (
+  seed: u32,
+  unused: u8,
+  may_move: Bool,
+) {
   set_time_limit(120s)
-  live_through_crashes(new_pool(3072, 5 + unused % 10), seed)
+  live_through_crashes(new_pool(3072, 5 + unused % 10), seed, may_move)
 }
 
-fn live_through_crashes(take pool: Pool, seed: Int) {
+fn live_through_crashes(take pool: Pool, seed: Int, may_move: Bool) {
   var rng = random.new(seed), notes = Notes()
   capacity = pool.free_bytes()
   for _ in 0..150 {
-    step = random_step(edit rng, notes, 250)
+    step = random_change(edit rng, notes, 250, may_move)
     wanted = after(notes, step) else continue
     will_crash = rng.chance(0.3)
     if will_crash { pool.cut_power_after(rng.below(20)) }

@@ -65,6 +65,35 @@ test "nor does one in a pool that's changed by a batch" {
   }
 }
 
+fn open_and_move(image: [u8]) {
+  var pool = Pool.open(Region.from_bytes(image))
+  draft = pool.follow(:root("drafts")) else return
+  pool.move(:root("notes"), :field(draft, "remarks"), along: "next")
+  pool.move(:root("notes"), :field(draft, "next"))
+  pool.move(:field(draft, "next"), :root("drafts"), along: "next")
+  _ = Pool.open(pool.region)
+}
+
+test "nor does one in a pool whose notes are moved" {
+  set_time_limit(120s)
+  var image = sample_image()
+  expect open_and_move(image) succeeds
+  for bit in 0..image.size * 8 {
+    image[bit / 8] ^= u8(1) << (bit % 8)
+    open_and_move(image) catch _ {}
+    image[bit / 8] ^= u8(1) << (bit % 8)
+  }
+}
+
+test "a move reports a loop among the links that it reads" {
+  var image = sample_image()
+  image.store_le64(10 * 64 + 16, each(6, 7, 10))  // The last note's "next" leads to a note again.
+  var pool = Pool.open(Region.from_bytes(image))
+  draft = pool.follow(:root("drafts")) else panic("the draft is missing")
+  expect pool.move(:root("notes"), :field(draft, "next")) fails Damaged.block
+  expect pool.region.bytes == image
+}
+
 test "no overwritten words cause a panic" (words: List<(u8, u64)>) {
   var image = sample_image()
   for (position, value) in words { image.store_le64(Int(position) % 128 * 8, value) }

@@ -10,7 +10,8 @@ const fields: List<Text> = ["next", "remarks"]
 // Each note's text, by the links that lead to it, as in "notes/next/remarks".
 pub type Notes = Map<Text, Text>
 
-pub type Action = publish | push(Text) | replace | free | splice(Text)
+pub type Action = publish | push(Text) | replace | free | splice(Text) | move(Move)
+pub data Move { destination: Text, along: Text? }
 pub data Step { action: Action, path: Text, text: Text = "" }
 
 // Unused names go between the two roots, and between the two fields, to move their links apart.
@@ -51,21 +52,61 @@ pub fn after(notes: Notes, step: Step) -> Notes? {
       if next.any((other, _) => is_under(other, path) and not is_under(other, kept)) { return none }
       return moved(next, kept, path)
     }
+    :move(move) => return after_move(notes, path, move)
   }
 
   next[path] = step.text
   next
 }
 
+fn after_move(notes: Notes, source: Str, move: Move) -> Notes? {
+  destination = move.destination
+  if not notes.has(source) { return none }
+  if destination == source { return notes }
+  field = move.along else {
+    if notes.has(destination) or is_under(destination, source) { return none }
+    return moved(notes, source, destination)
+  }
+
+  // The note is held aside while its list closes up, which may change the way to the destination.
+  rest = "{source}/{field}"
+  place = if destination.starts_with("{rest}/") {
+    source + destination[rest.size..]
+  } else if is_under(destination, source) {
+    return none
+  } else {
+    copy destination
+  }
+
+  closed_up = moved(moved(notes, source, "held"), "held/{field}", source)
+  moved(moved(closed_up, place, "held/{field}"), "held", place)
+}
+
+fn links_in(notes: Notes) -> List<Text> {
+  roots + notes.keys().flat_map(path => fields.map(field => "{path}/{field}"))
+}
+
 // Picks a step on a link that exists. It may be one that has to be refused.
 pub fn random_step(edit rng: Rng, notes: Notes, max_size: Size) -> Step {
-  links = roots + notes.keys().flat_map(path => fields.map(field => "{path}/{field}"))
-  paths = if rng.chance(0.5) and not notes.is_empty() { notes.keys() } else { links }
+  paths = if rng.chance(0.5) and not notes.is_empty() { notes.keys() } else { links_in(notes) }
   field = fields[rng.below(fields.size)]
   actions: List<Action> = [:publish, :push(field), :replace, :free, :splice(field)]
   letter = Char(u8(rng.between('a', 'z')))
   text = "{letter}".repeat(rng.below(max_size + 1))
   Step { action: actions[rng.below(actions.size)], path: paths[rng.below(paths.size)], text }
+}
+
+// The same, but if `may_move` is set, half of the steps are moves.
+pub fn random_change(edit rng: Rng, notes: Notes, max_size: Size, may_move: Bool) -> Step {
+  step = random_step(edit rng, notes, max_size)
+  if not may_move or rng.chance(0.5) { return step }
+  moves = moves_in(notes)
+  Step { action: :move(moves[rng.below(moves.size)]), path: step.path }
+}
+
+fn moves_in(notes: Notes) -> List<Move> {
+  ways: List<Text?> = [none, "next", "remarks"]
+  links_in(notes).flat_map(destination => ways.map(along => Move { destination, along }))
 }
 
 pub fn link_at(pool: Pool, path: Str) -> Link {
@@ -82,6 +123,7 @@ pub fn perform(edit pool: Pool, step: Step) {
   match step.action {
     :free => pool.free(link)
     :splice(field) => pool.free(link, keeping: field)
+    :move(move) => pool.move(link, link_at(pool, move.destination), along: move.along)
     :publish | :push(_) | :replace => {
       reservation = pool.reserve(step.text.size)
       pool.fill(reservation, step.text)
@@ -95,7 +137,7 @@ pub fn placement_for(action: Action) -> blockpool.Placement {
     :publish => :into_empty
     :push(field) => :before(field)
     :replace => :replacing
-    :free | :splice(_) => panic("the step isn't a publication")
+    :free | :splice(_) | :move(_) => panic("the step isn't a publication")
   }
 }
 
@@ -121,18 +163,19 @@ pub fn footprint(pool: Pool, text: Str) -> Int {
   (16 + 8 * pool.schema().fields.size + text.size).round_up(64)
 }
 
-test "a pool agrees with the model, and flushes little" (seed: u32) {
+test "a pool agrees with the model, and flushes little" (seed: u32, may_move: Bool) {
   var rng = random.new(seed), pool = new_pool(1 << 17), notes = Notes()
   capacity = pool.free_bytes()
   for _ in 0..40 {
-    step = random_step(edit rng, notes, 3000)
+    step = random_change(edit rng, notes, 3000, may_move)
     flushes = pool.region.flushes
     fences = pool.region.fences
     if after(notes, step) is some(next) {
       perform(edit pool, step)
       notes = next
       (most_flushes, wanted_fences) = match step.action {
-        :free | :splice(_) => (4, 1)
+        :move(move) if move.destination == step.path => (0, 0)
+        :free | :splice(_) | :move(_) => (4, 1)
         :publish | :push(_) => (footprint(pool, step.text) / 64 + 4, 2)
         :replace => (footprint(pool, step.text) / 64 + 6, 2)
       }
@@ -145,5 +188,27 @@ test "a pool agrees with the model, and flushes little" (seed: u32) {
     }
 
     expect linked_notes(pool, capacity) == notes
+  }
+}
+
+test "every move between any two links agrees with the model" (seed: u32) {
+  set_time_limit(120s)
+  var rng = random.new(seed), pool = new_pool(1024), notes = Notes()
+  capacity = pool.free_bytes()
+  for number in 0..6 {
+    empty = links_in(notes).filter(link => not notes.has(link))
+    step = Step { action: :publish, path: empty[rng.below(empty.size)], text: "{number}" }
+    perform(edit pool, step)
+    notes[step.path] = step.text
+  }
+
+  for path in notes.keys() {
+    for move in moves_in(notes) {
+      var trial = copy pool
+      step = Step { action: :move(move), path }
+      wanted = after(notes, step)
+      expect (perform(edit trial, step) succeeds) == (wanted is not none)
+      expect linked_notes(trial, capacity) == (wanted else notes)
+    }
   }
 }
