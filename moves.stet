@@ -35,6 +35,8 @@ fn Pool.plan_move(self, source: Link, destination: Link, along: Str?) -> Record?
     fail Refusal.into_itself
   }
 
+  // The block already owns itself, or overlaps another. Recovery would refuse such a record.
+  if at_field.at == source_at or at_field.at == destination_at { fail Damaged.block }
   Record {
     sequence: @sequence_for_change(),
     link_at: destination_at,

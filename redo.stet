@@ -393,7 +393,7 @@ fn decode(words: [u64; 8]) -> Record? {
   }
 }
 
-// Whether the record would write only where a link or a block's bits can be.
+// Whether the record would write only where a link or a block's bits can be, and no link twice.
 pub fn Record.fits(self, layout: Layout) -> Bool {
   if @link_at == no_link {
     return @allocated == no_block
@@ -403,8 +403,9 @@ pub fn Record.fits(self, layout: Layout) -> Bool {
   }
 
   is_link(layout, @link_at)
-    and (@second == no_relink or is_link(layout, @second.at))
-    and (@third == no_relink or is_link(layout, @third.at))
+    and (@second == no_relink or (is_link(layout, @second.at) and @second.at != @link_at))
+    and (@third == no_relink
+      or (is_link(layout, @third.at) and @third.at != @link_at and @third.at != @second.at))
     and [@allocated, @freed].all(
       extent => extent == no_block or layout.has_block_lines(extent.first, extent.lines)
     )

@@ -162,7 +162,7 @@ test "a move is replayed if its links were lost" {
   expect links.map(at => region.word(at)) == [10, 12, 11]
 }
 
-test "a move that would write where no link can be is refused before anything is written" {
+test "a move that names a stray link, or one link twice, is refused before anything is written" {
   (empty, layout) = empty_pool()
   good = three_links(layout)
   stray = Relink { at: each(no_link, 8, 721, 4096), target: 10 }
@@ -170,6 +170,9 @@ test "a move that would write where no link can be is refused before anything is
     Record { ..good, link_at: stray.at },
     Record { ..good, second: stray },
     Record { ..good, third: stray },
+    Record { ..good, link_at: good.second.at },
+    Record { ..good, link_at: good.third.at },
+    Record { ..good, third: good.second },
   )
 
   var region = copy empty

@@ -94,6 +94,15 @@ test "a move reports a loop among the links that it reads" {
   expect pool.region.bytes == image
 }
 
+test "a move reports a block that owns itself" {
+  var image = sample_image()
+  image.store_le64(6 * 64 + 16, 6)  // The first note's "next".
+  var pool = Pool.open(Region.from_bytes(image))
+  note = pool.follow(:root("notes")) else panic("the note is missing")
+  expect pool.move(:field(note, "next"), :root("drafts"), along: "next") fails Damaged.block
+  expect pool.region.bytes == image
+}
+
 test "no overwritten words cause a panic" (words: List<(u8, u64)>) {
   var image = sample_image()
   for (position, value) in words { image.store_le64(Int(position) % 128 * 8, value) }
