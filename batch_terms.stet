@@ -67,7 +67,7 @@ pub spec fn has_closed_log(region: Region, layout: Layout, sequence: Int) -> Boo
 }
 
 pub spec fn is_in_links(changes: [Record], at: Int) -> Bool {
-  any change in changes { 0 <= at - change.link_at < word_size }
+  any change in changes { change.writes(at) }
 }
 
 pub spec fn is_in_lines(lines: [Size], at: Int) -> Bool {

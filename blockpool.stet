@@ -6,7 +6,7 @@
 
 pub module
 
-part batches, moves, pool_terms
+part batches, move_terms, moves, pool_terms
 
 import ./bitmap
 import ./free_space { Extent, FreeSpace }
@@ -356,6 +356,7 @@ pub fn Pool.free(edit self, link: Link, keeping: Str? = none) fails Refusal | Da
     @changes().last() is some(change)
       and @changes() == (old self).changes() + [change]
       and change.link_at == (old self).locate(link)
+      and not change.is_move()
       and change.allocated == no_block
       and change.freed.first == (old self).link_word(change.link_at)
   }

@@ -10,12 +10,58 @@ part of blockpool
 // reads the links of all that goes with the block.
 pub fn Pool.move(edit self, source: Link, destination: Link, along: Str? = none)
     fails Refusal | Damaged | PowerLost {
+  spec stays = (old self).is_same_link(source, destination)
+
+  claim if stays or fails Refusal(_) { identical(self, old self) }
+  claim @region.flushes <= old @region.flushes + 4 and @region.fences <= old @region.fences + 1
+
+  // It needs no space, and allocates and frees nothing.
+  claim never fails Refusal(:out_of_space)
+  claim identical(@space, old @space), @block_count == old @block_count
+  claim if @region.has_power {
+    every line in 0..@layout.line_count { @is_published(line) == (old self).is_published(line) }
+  }
+
+  // In a batch, it's the next change, and nothing is written yet.
+  claim (@pending is none) == (old @pending is none)
+  claim if old @pending is not none { identical(@region, old @region) }
+  claim if succeeds and not stays and old @pending is not none {
+    @changes().last() is some(change)
+      and @changes() == (old self).changes() + [change]
+      and (old self).is_move_for(change, source, destination, along)
+  }
+
+  // Otherwise if it returns, its record is durable, even if the power has since been cut.
+  claim if succeeds and not stays and (old self).is_recoverable() and old @pending is none {
+    @is_recoverable()
+      and @last_record() is some(record)
+      and (old self).is_move_for(record, source, destination, along)
+  }
+
+  // Of the bytes that blocks can have, it only changes those of its links.
+  claim if (old self).locate(source) returns source_at
+      and (old self).locate(destination) returns destination_at {
+    every at in @layout.first_block_line * line_size..@region.bytes.size {
+      @region.bytes[at] == (old @region).bytes[at]
+        or 0 <= at - source_at < word_size
+        or 0 <= at - destination_at < word_size
+        or 0 <= at - (old self).along_at(source_at, along) < word_size
+    }
+  }
+
   record = @plan_move(source, destination, along) else return
+  proof adding(self, record)
   if @pending is none { @commit(record) } else { @add_to_batch(record) }
 }
 
 // Makes every check, and changes nothing. Returns none if the block is already there.
 fn Pool.plan_move(self, source: Link, destination: Link, along: Str?) -> Record? {
+  claim never fails Refusal(:out_of_space)
+  claim if succeeds { (result is none) == @is_same_link(source, destination) }
+  claim if succeeds and result is some(record) {
+    @can_commit(record) and @is_move_for(record, source, destination, along)
+  }
+
   source_at = @locate(source)
   destination_at = @locate(destination)
   field = along.map(name => position_of(@layout.schema.fields, name))
@@ -49,14 +95,26 @@ fn Pool.plan_move(self, source: Link, destination: Link, along: Str?) -> Record?
 // Whether the block at the line `wanted` is the one at `top`, or is reached from it by any links
 // but the one at the offset `except`. No block records its owner, so this has to search downward.
 fn Pool.leads_to(self, top: Size, wanted: Size, except: Size) -> Bool {
+  claim if succeeds and not result { @never_reaches(top, wanted, except) }
+
   var unvisited: List<Size> = [top]
   for _ in 0..@block_count + 1 {
+    invariant if @none_reaches(unvisited, wanted, except) { @never_reaches(top, wanted, except) }
+
     first = unvisited.pop() else return false
     if first == wanted { return true }
+    spec others = unvisited
     for field in 0..@layout.schema.fields.size {
+      invariant if @none_reaches(unvisited, wanted, except) {
+        @none_reaches(others, wanted, except)
+          and every done in 0..field { @is_dead_end(first, done, wanted, except) }
+      }
+
       at = field_at(first, field)
       if at != except and @target_of(at) is some(owned) { unvisited.push(owned.first) }
     }
+
+    proof if @none_reaches(unvisited, wanted, except) { all_dead_ends(self, first, wanted, except) }
   }
 
   fail Damaged.block  // It has seen more blocks than there are, so some links meet or make a loop.

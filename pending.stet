@@ -27,7 +27,16 @@ pub fn Pending.add(edit self, change: Record) {
   // Lookups show the change from now on, and nothing else about them changes.
   claim @changes == old @changes + [change]
   claim every at: Int {
-    @target_of(at) == if at == change.link_at { change.target } else { (old self).target_of(at) }
+    @target_of(at)
+      == if at != no_link and at == change.third.at {
+        change.third.target
+      } else if at != no_link and at == change.second.at {
+        change.second.target
+      } else if at == change.link_at {
+        change.target
+      } else {
+        (old self).target_of(at)
+      }
   }
 
   @changes.push(change)

@@ -39,8 +39,8 @@ pub fn commit_and_crash(edit region: Region, layout: Layout, record: Record, cra
 }
 
 // Whatever a crash does, recovery accepts the pool's records, and makes the last one's change to
-// its link and its bits. `publish` and `free` claim that the last record is theirs if they return
-// outside a batch.
+// its links and its bits. `publish`, `free` and `move` claim that the last record is theirs if they
+// return from making a change outside a batch.
 pub fn crash_and_recover(pool: Pool, crash: Crash) -> Region {
   proved require pool.is_recoverable()
 
@@ -48,6 +48,10 @@ pub fn crash_and_recover(pool: Pool, crash: Crash) -> Region {
   claim if succeeds and pool.last_record() is some(record) {
     (record.link_at == redo.no_link or result.word(record.link_at) == record.target)
       and redo.are_applied([record], Layout.read(pool.region.bytes), result.bytes)
+  }
+
+  claim if succeeds and pool.last_record() is some(record) {
+    record.second.is_made(result.bytes) and record.third.is_made(result.bytes)
   }
 
   spec layout = Layout.read(pool.region.bytes)
@@ -64,6 +68,7 @@ pub fn crash_and_recover(pool: Pool, crash: Crash) -> Region {
   prove region.bytes.size == pool.region.bytes.size
   proof if pool.last_record() is some(record) {
     redo.last_is_applied(redo.records_in(region.bytes), record, layout, region.bytes)
+    redo.other_links_are_made(record, layout, region.bytes)
   }
 
   region

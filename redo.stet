@@ -61,6 +61,8 @@ pub spec fn Record.blocks_changed(self) -> Int {
   Int(@allocated != no_block) + Int(@freed != no_block)
 }
 
+pub spec fn Record.other_links(self) -> Int { Int(@second != no_relink) + Int(@third != no_relink) }
+
 pub spec fn Record.has_durable_block(self, region: Region) -> Bool {
   every line in @allocated.first..@allocated.end() { region.is_durable(line) }
 }
@@ -100,7 +102,8 @@ pub fn commit(edit region: Region, layout: Layout, record: Record) fails PowerLo
       and every line in 0..layout.roots_at / line_size { region.is_as_safe(old region, line) }
   }
 
-  claim region.flushes <= old region.flushes + 2 + 2 * record.blocks_changed()
+  claim region.flushes
+    <= old region.flushes + 2 + 2 * record.blocks_changed() + record.other_links()
   claim region.fences <= old region.fences + 1
 
   region.persist_line(line_for(record.sequence), encode(record))
@@ -315,7 +318,8 @@ fn apply(edit region: Region, layout: Layout, record: Record) {
   }
 
   claim if record.fits(layout) { record.spares_blocks(layout, old region.bytes, region.bytes) }
-  claim region.flushes <= old region.flushes + 1 + 2 * record.blocks_changed()
+  claim region.flushes
+    <= old region.flushes + 1 + 2 * record.blocks_changed() + record.other_links()
   claim if region.has_power {
     every bit in 0..8 * region.bytes.size {
       bit_of(region.bytes, bit) == record.applied(layout, bit, bit_of(old region.bytes, bit))
@@ -333,7 +337,21 @@ fn apply(edit region: Region, layout: Layout, record: Record) {
   if record.freed != no_block { bitmap.mark(edit region, layout, record.freed, false) }
 }
 
-fn write_link(edit region: Region, link: Relink) { region.write_word(link.at, u64(link.target)) }
+fn write_link(edit region: Region, link: Relink) {
+  proved require link.at != no_link
+
+  claim if region.has_power {
+    every bit in 0..8 * region.bytes.size {
+      bit_of(region.bytes, bit) == link.applied(bit, bit_of(old region.bytes, bit))
+    }
+  }
+
+  claim region.only_wrote(old region, link.at, link.at + word_size)
+  claim region.stays_flushed(old region)
+
+  region.write_word(link.at, u64(link.target))
+  proof bits_of_word(region.bytes, link.at)
+}
 
 fn line_for(sequence: Size) -> Int { first_record_line + sequence % 2 }
 

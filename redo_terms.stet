@@ -73,7 +73,27 @@ spec fn Record.applied(self, layout: Layout, bit: Int, was_set: Bool) -> Bool {
   if @link_at == no_link { return was_set }
   if @freed != no_block and bitmap.is_mark(layout, @freed, bit) { return false }
   if @allocated != no_block and bitmap.is_mark(layout, @allocated, bit) { return true }
-  if 0 <= bit - 8 * @link_at < 64 { has_bit(u64(@target), bit - 8 * @link_at) } else { was_set }
+  first = Relink { at: @link_at, target: @target }
+  @third.applied(bit, @second.applied(bit, first.applied(bit, was_set)))
+}
+
+spec fn Relink.applied(self, bit: Int, was_set: Bool) -> Bool {
+  if @at != no_link and 0 <= bit - 8 * @at < 64 {
+    has_bit(u64(@target), bit - 8 * @at)
+  } else {
+    was_set
+  }
+}
+
+// Whether the byte at that offset is in one of the record's links.
+pub spec fn Record.writes(self, at: Int) -> Bool {
+  0 <= at - @link_at < word_size or @second.writes(at) or @third.writes(at)
+}
+
+spec fn Relink.writes(self, at: Int) -> Bool { @at != no_link and 0 <= at - @at < word_size }
+
+pub spec fn Relink.is_made(self, image: [u8]) -> Bool {
+  @at == no_link or (@at + word_size <= image.size and image.load_le64(@at) == @target)
 }
 
 // Whether the bitmap has changed just as the record says.
@@ -86,10 +106,10 @@ pub spec fn Record.has_marked(self, layout: Layout, was: [u8], now: [u8]) -> Boo
   )
 }
 
-// Whether nothing has changed in the area for blocks, except perhaps the record's link.
+// Whether nothing has changed in the area for blocks, except perhaps the record's links.
 pub spec fn Record.spares_blocks(self, layout: Layout, was: [u8], now: [u8]) -> Bool {
   now.size == was.size and every at in layout.first_block_line * line_size..now.size {
-    0 <= at - @link_at < word_size or now[at] == was[at]
+    @writes(at) or now[at] == was[at]
   }
 }
 
@@ -160,6 +180,34 @@ pub proof fn last_is_applied(records: [Record], last: Record, layout: Layout, im
       has_bit(image.load_le64(last.link_at), bit) == has_bit(u64(last.target), bit)
     } by {
       prove bit_of(image, 8 * last.link_at + bit) == has_bit(u64(last.target), bit)
+    }
+  }
+}
+
+pub proof fn other_links_are_made(record: Record, layout: Layout, image: [u8]) {
+  require record.fits(layout), are_applied([record], layout, image)
+  require layout.line_count * line_size <= image.size
+
+  claim record.second.is_made(image), record.third.is_made(image)
+
+  link_is_made(record.second, image)
+  link_is_made(record.third, image)
+}
+
+proof fn link_is_made(link: Relink, image: [u8]) {
+  require link.at + word_size <= image.size
+  require every bit in 0..8 * image.size {
+    bit_of(image, bit) == link.applied(bit, bit_of(image, bit))
+  }
+
+  claim link.is_made(image)
+
+  if link.at != no_link {
+    bits_of_word(image, link.at)
+    prove every bit in 0..64 {
+      has_bit(image.load_le64(link.at), bit) == has_bit(u64(link.target), bit)
+    } by {
+      prove bit_of(image, 8 * link.at + bit) == has_bit(u64(link.target), bit)
     }
   }
 }

@@ -1,0 +1,80 @@
+// The words in which claims describe a move, and what a block owns.
+part of blockpool
+
+spec fn Pool.is_same_link(self, a: Link, b: Link) -> Bool {
+  @locate(a) returns a_at and @locate(b) returns b_at and a_at == b_at
+}
+
+// The offset of the field that a move from that link goes along, or `no_link` for a plain move.
+spec fn Pool.along_at(self, source_at: Int, along: Str?) -> Int {
+  name = along else return redo.no_link
+  field = @layout.schema.fields.find_where(known => known == name) else return redo.no_link
+  offset_of_field(@target_at(source_at), field)
+}
+
+spec fn offset_of_field(first: Int, field: Int) -> Int {
+  first * line_size + fields_offset + field * word_size
+}
+
+spec fn Pool.target_at(self, at: Int) -> Int {
+  if at < 0 or at > Int.max_value() { return 0 }
+  if @pending is some(pending) and pending.target_of(at) is some(target) { return target }
+  if at <= @region.bytes.size - word_size { Int(@region.word(at)) } else { 0 }
+}
+
+// Whether the record makes just that move, and doesn't put the block under itself. A plain move's
+// third link has no target, so its destination has to be empty.
+spec fn Pool.is_move_for(
+  self,
+  record: Record,
+  source: Link,
+  destination: Link,
+  along: Str?,
+) -> Bool {
+  @locate(source) returns source_at
+    and @locate(destination) returns destination_at
+    and record.allocated == no_block
+    and record.freed == no_block
+    and record.link_at == destination_at
+    and record.target == @target_at(source_at)
+    and record.target != 0
+    and record.second.at == source_at
+    and record.second.target == (if along is none { 0 } else { @target_at(record.third.at) })
+    and record.third.at == @along_at(source_at, along)
+    and record.third.target == @target_at(destination_at)
+    and (along is none) == (record.third == no_relink)
+    and if destination is :field(owner, _) {
+      @never_reaches(record.target, owner.first, record.third.at)
+    }
+}
+
+// Whether that many links lead from one block to another, without the one at the offset `except`.
+spec fn Pool.reaches(self, from: Int, to: Int, except: Int, steps: Int) -> Bool {
+  if steps <= 0 { return from == to }
+  any field in 0..@layout.schema.fields.size {
+    at = offset_of_field(from, field)
+    at != except and @target_at(at) != 0 and @reaches(@target_at(at), to, except, steps - 1)
+  }
+}
+
+spec fn Pool.never_reaches(self, from: Int, to: Int, except: Int) -> Bool {
+  every steps: Int { not @reaches(from, to, except, steps) }
+}
+
+spec fn Pool.none_reaches(self, blocks: [Size], to: Int, except: Int) -> Bool {
+  every from in blocks { @never_reaches(from, to, except) }
+}
+
+spec fn Pool.is_dead_end(self, from: Int, field: Int, to: Int, except: Int) -> Bool {
+  at = offset_of_field(from, field)
+  at == except or @target_at(at) == 0 or @never_reaches(@target_at(at), to, except)
+}
+
+proof fn all_dead_ends(pool: Pool, from: Int, to: Int, except: Int) {
+  require from != to
+  require every field in 0..pool.layout.schema.fields.size {
+    pool.is_dead_end(from, field, to, except)
+  }
+
+  claim pool.never_reaches(from, to, except)
+}
