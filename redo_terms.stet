@@ -190,8 +190,8 @@ pub proof fn other_links_are_made(record: Record, layout: Layout, image: [u8]) {
 
   claim record.second.is_made(image), record.third.is_made(image)
 
-  link_is_made(record.second, image)
-  link_is_made(record.third, image)
+  link_is_made(record.second, image)  // It fits, so the third link doesn't write over this one.
+  link_is_made(record.third, image)   // This one is written last.
 }
 
 proof fn link_is_made(link: Relink, image: [u8]) {
@@ -202,14 +202,7 @@ proof fn link_is_made(link: Relink, image: [u8]) {
 
   claim link.is_made(image)
 
-  if link.at != no_link {
-    bits_of_word(image, link.at)
-    prove every bit in 0..64 {
-      has_bit(image.load_le64(link.at), bit) == has_bit(u64(link.target), bit)
-    } by {
-      prove bit_of(image, 8 * link.at + bit) == has_bit(u64(link.target), bit)
-    }
-  }
+  if link.at != no_link { bits_of_word(image, link.at) }
 }
 
 proof fn applying_marks(record: Record, layout: Layout, was: [u8], saved: [u8], now: [u8]) {
