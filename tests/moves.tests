@@ -60,7 +60,7 @@ test "a plain move takes a whole list" {
   var pool = copy start
   pool.move(notes, archive)
   expect_sample(pool, sample, " | AB(R)C")
-  expect pool.follow(archive) == sample.a
+  expect pool.follow(archive) == sample.a and pool.region.flushes == start.region.flushes + 3
 }
 
 test "a note moves up or down its own list" {
