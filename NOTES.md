@@ -2,6 +2,7 @@
 
 ## Open questions about the spec
 - **What should a move into the block itself do?** The ticket lets any field be the destination, even one of the moved block or of a block that goes with it. Those blocks would then own each other, and stay allocated with no root leading to them, against rule 1. So it's refused, with `:into_itself`. That includes a move along a field to that same field of the block, which could instead be taken to change nothing.
+- **May a move to a field take longer when the block owns more?** The ticket limits only its flushes and fences. No block records its owner, so the check above reads all that goes with the block, and a batch that keeps moving a long list to fields pays for that each time. An index of owners would slow the other calls, so there's none.
 
 ## Rules that must always hold
 1. After a crash, a block is either allocated, filled and linked, or free and unlinked.
