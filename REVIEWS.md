@@ -24,3 +24,25 @@ In a scratch copy, each of these slips gave wrong answers and still left every c
 - `commit_batch` drops a batch that has only moves, and returns as if it had committed.
 - A move outside a batch writes its record, but not its links.
 - `Pool.open` doesn't apply the records, unless there's a batch to finish.
+
+## 2027-01-08, at da49b33 (a second look at the same code)
+**No bug found.** The five gaps above still stand, and six more are listed below for the owner.
+
+### What was tried
+All of it was run from another project that imports the package.
+- The simulated region by itself, against a new model: 20,000 random runs, compared at 1.1 million points under every kind of crash. They had regions of 0 to 300,000 bytes, unaligned and overlapping stores, stores between a flush and its fence, power cuts, and extreme seeds and line numbers. The bytes and `lines_at_risk` always agreed.
+- Formatting over a pool that's in use, with the same schema and with others, cut at every step: 59,400 crashes. Each left the old pool, no pool or a working new one.
+- Opening and recovering a region that hadn't crashed, just after each kind of change and with a batch open.
+- 2,880 crashes around the move to huge pages, in and out of batches.
+- A note of over 4 GiB, with notes, a batch and a move beyond it. Also a note of 100 MB filled a byte at a time (0.7 s), a million reservations open at once (1.2 s), and a field's name of 5 MB.
+- A pool with 500,000 holes that are just too short and one that fits, through 500,000 rounds of a reservation, a refusal and a batch (0.5 s). Five million abandoned batches and canceled reservations lost no space, and ran in 2 MiB.
+
+### Gaps, for the owner to decide
+Each was seen. README.md or NOTES.md names 6, 9 and 10, and doesn't warn of the others. Unless it says otherwise, a pool has the ticket's names.
+
+6. **A handle or a reservation that's kept too long can reach another note.** Publish A in a new pool, format its region, open it and publish B. A's handle reads "B". Or reserve 3 bytes in a new pool, open `Region.from_bytes` of its bytes, and reserve 3 there. Filling the old reservation in the new pool fills the new one, which then publishes with that data. Both are accepted limits, like gap 5.
+7. **Reopening in a helper can copy the whole region.** Write `fn restart(edit pool: Pool) { pool = Pool.open(pool.region.after_crash(:lose_all)) }`, and have its caller catch a failure and go on. In 1 GiB, 500 rounds of a publication and a restart take 44 s and 2 GiB. With a helper that takes the pool and returns the new one, they take 0.5 s and 32 MiB. One program that kept its pool in a record made the copy even with no `catch`, though smaller ones didn't. README.md says that the memory is reused "if you don't use the old pool again", so this is the nearest thing to a bug. It isn't counted as one, since Stet keeps an `edit` argument in case the call fails, and `stet check` warns the caller of that copy.
+8. **A very large note needs about three times its size in memory.** In 1 GiB, fill a note of 1,000 MiB in pieces of 1 MiB, and publish it and then a small one. The peak is 3,027 MiB, where README.md's notebook takes 1,085 MiB in a region of that size.
+9. **A half-empty pool can refuse a short note.** In 4,096 bytes, publish 58 notes of one letter by turns at "notes" and "archive", and free those at "archive". 1,856 bytes are free, but reserving 33 is refused, even after a reopening.
+10. **A saved pool still holds deleted text.** Publish "secret" and free it. `region.bytes` still contains it, and does after `format` too. NOTES.md says so of `format` alone. That matters if the file is passed on.
+11. **A call's time grows with the number of roots.** With 10,000 roots, publishing a note at each and reading it back takes 0.14 s. With 100,000 it takes 14 s. The tickets only ask for a few roots.
