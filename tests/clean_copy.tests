@@ -1,7 +1,10 @@
 // What a saved pool gives away, if it's made ready to pass on as README.md says.
-import blockpool { Pool, Region }
+import random { Rng }
 
-import ./batches { write }
+import blockpool { Pool, PowerLost, Refusal, Region }
+
+import ./batches { in_batch, write }
+import ./model { Step, linked_notes, new_pool, perform, random_change }
 import ./moves { archive, outline, sample_outline, sample_pool }
 
 fn bytes_to_pass_on(pool: Pool) -> List<u8> { pool.region.bytes }
@@ -17,4 +20,41 @@ test "a pool that's passed on has its live notes, and not a freed one" {
   loaded = Pool.open(Region.from_bytes(saved))
   expect outline(loaded) == sample_outline
   expect loaded.block_count == 4 and loaded.free_bytes() == 3456
+}
+
+// Makes the change, or leaves its text behind in one of the ways that don't publish it.
+fn make_or_drop(edit rng: Rng, edit pool: Pool, step: Step) {
+  match rng.below(8) {
+    0 => {
+      reservation = pool.reserve(step.text.size)
+      pool.fill(reservation, step.text)
+      pool.cancel(take reservation)
+    }
+    1 => in_batch(edit pool, :abandon, (edit inside) => perform(edit inside, step))
+    2 => {
+      pool.cut_power_after(rng.below(12))
+      perform(edit pool, step) catch PowerLost(_) | Refusal(_) {}
+      pool = Pool.open(pool.region.after_crash(:tear(rng.below(1000))))
+    }
+    else => perform(edit pool, step)
+  }
+}
+
+test "what's passed on depends only on the live notes, and has them all" (seed: u32) {
+  var rng = random.new(seed), pool = new_pool(2048)
+  capacity = pool.free_bytes()
+  for _ in 0..60 {
+    step = random_change(edit rng, linked_notes(pool, capacity), 200, may_move: true)
+    make_or_drop(edit rng, edit pool, step) catch Refusal(_) {}
+  }
+
+  notes = linked_notes(pool, capacity)
+  var without_past = new_pool(2048)
+  for path in notes.keys().sorted() {
+    perform(edit without_past, Step { action: :publish, path, text: notes[path] })
+  }
+
+  saved = bytes_to_pass_on(pool)
+  expect saved == bytes_to_pass_on(without_past)
+  expect linked_notes(Pool.open(Region.from_bytes(saved)), capacity) == notes
 }
