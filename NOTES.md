@@ -31,6 +31,7 @@
 - A `Block`, a reservation or a batch is only for the pool that it came from. Using a reservation or a batch in an earlier or later opening of its region panics, so after a crash, cancel or abandon it in the old pool.
 - Once the power is cut, later calls of `reserve`, `publish`, `free`, `move`, `follow`, `read`, `begin_batch` and `commit_batch` all fail with `PowerLost`. `fill`, `cancel` and `abandon_batch` never fail.
 - A block keeps its lines, even in a move, so a reservation can be refused while enough bytes are free in separate runs.
+- Freeing stays cheap, so it doesn't erase, and nor does replacing or canceling. Only a copy of the live notes in a new region is free of deleted text.
 - `format` erases any pool that's there, but not the old notes' bytes. If a crash interrupts it, the region holds the old contents, no pool, or the new pool.
 - `format` accepts any region that leaves a line for blocks. With seven fields or more even an empty block takes several, so such a pool may have room for none.
 - A schema can't repeat a name among its roots, or among its fields. Neither the schema nor the region's size can change after formatting.

@@ -14,3 +14,7 @@ report=$(stet check 2>&1)
 echo "$report"
 case $report in *"unproved guard"*) exit 1 ;; esac
 test "$(stet run)" = "Sample A is inert"
+
+# README.md's way to make a clean copy has to be the one that's tested.
+recipe() { sed -n '/^fn clean_copy(/,/^}/p' "$1"; }
+test "$(recipe src/main.stet)" = "$(recipe "$package/tests/clean_copy.tests")"

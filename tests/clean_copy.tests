@@ -1,13 +1,31 @@
 // What a saved pool gives away, if it's made ready to pass on as README.md says.
 import random { Rng }
 
-import blockpool { Pool, PowerLost, Refusal, Region }
+import blockpool { Link, Pool, PowerLost, Refusal, Region }
 
 import ./batches { in_batch, write }
 import ./model { Step, linked_notes, new_pool, perform, random_change }
 import ./moves { archive, outline, sample_outline, sample_pool }
 
-fn bytes_to_pass_on(pool: Pool) -> List<u8> { pool.region.bytes }
+// test/importer.sh checks that this is just what README.md shows.
+fn clean_copy(pool: Pool) -> Pool {
+  var region = Region.new(pool.region.bytes.size)
+  blockpool.format(edit region, pool.schema())
+  var clean = Pool.open(region)
+  var links = pool.schema().roots.map(name => (Link.root(name), Link.root(name)))
+  while links.pop() is some((old_link, new_link)) {
+    note = pool.follow(old_link) else continue
+    bytes = pool.read(note)
+    reservation = clean.reserve(bytes.size)
+    clean.fill(reservation, bytes)
+    new_note = clean.publish(take reservation, new_link)
+    for name in pool.schema().fields { links.push((:field(note, name), :field(new_note, name))) }
+  }
+
+  clean
+}
+
+fn bytes_to_pass_on(pool: Pool) -> List<u8> { clean_copy(pool).region.bytes }
 
 test "a pool that's passed on has its live notes, and not a freed one" {
   (start, _) = sample_pool()
