@@ -5,7 +5,7 @@ import tasks
 
 import blockpool { Batch, Crash, Pool, Region, Reservation }
 
-import ./model { new_pool }
+import ./model { Step, new_pool, perform }
 
 const wrong_pool = "the reservation is from another pool"
 
@@ -116,4 +116,22 @@ test "a publication survives in a pool that was restored by a plain store" {
   var pool = Pool.open(region)
   note = pool.publish(pool.reserve(0), :root("notes"))
   expect Pool.open(pool.region.after_crash(:lose_all)).follow(:root("notes")) == note
+}
+
+type Shelf { pool: Pool, others: List<Pool> }
+
+fn restart(edit pool: Pool, crash: Crash) { pool = Pool.open(pool.region.after_crash(crash)) }
+
+test "no restart copies the region, wherever the pool is kept" (
+  crash: Crash,
+  steps: u8,
+  is_in_list: Bool,
+) {
+  size = 1 << 20
+  var shelf = Shelf { pool: new_pool(size), others: [new_pool(size)] }
+  edit pool = if is_in_list { shelf.others[0] } else { shelf.pool }
+  pool.cut_power_after(steps % 20)
+  perform(edit pool, Step { action: :publish, path: "notes", text: "A" }) catch _ {}
+  expect sim.bytes_allocated(() => restart(edit pool, crash) catch _ {}) < size / 16
+  expect pool.follow(:root("notes")) succeeds
 }
