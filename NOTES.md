@@ -16,6 +16,7 @@
 9. A batch that's abandoned or lost spoils no note and costs no space, and its handles never lead to another note.
 10. After any crash, a move has happened whole or not at all.
 11. A move changes no note's data, spoils no handle, and leaves the count of blocks and the free bytes as they were.
+12. Saving time or memory changes nothing about what a crash keeps or loses.
 
 ## Other rules
 - In a crash, an unflushed line may vanish, survive, or survive in part, in aligned words of 8 bytes. A flush counts only once a fence has followed it.
@@ -28,7 +29,7 @@
 - Published data isn't edited in place. To change a note, publish its replacement.
 - A block that still owns others can't be freed, unless they're all under the one field that's kept.
 - A `Block` stays good across crashes. Once it's freed or replaced it's refused, even if its lines have been reused, unless that was in a batch which is then abandoned or lost.
-- A `Block`, a reservation or a batch is only for the pool that it came from. Using a reservation or a batch in an earlier or later opening of its region panics, so after a crash, cancel or abandon it in the old pool.
+- A `Block`, a reservation or a batch is only for the pool that it came from. Using a reservation or a batch in an earlier or later opening of its region panics, so cancel or abandon it in the old pool, and before `reopen`, which counts as an opening even if it fails.
 - Once the power is cut, later calls of `reserve`, `publish`, `free`, `move`, `follow`, `read`, `begin_batch` and `commit_batch` all fail with `PowerLost`. `fill`, `cancel` and `abandon_batch` never fail.
 - A block keeps its lines, even in a move, so a reservation can be refused while enough bytes are free in separate runs.
 - Freeing stays cheap, so it doesn't erase, and nor does replacing or canceling. Only a copy of the live notes in a new region is free of deleted text.

@@ -143,19 +143,36 @@ pub fn recover(edit region: Region) fails NotFormatted | Damaged | PowerLost {
 // Recovers a formatted region, and rebuilds its free lists from the bitmap. Any stores that the
 // caller hasn't made durable are made so now, since publications will depend on them.
 pub fn Pool.open(take region: Region) -> Pool fails NotFormatted | Damaged | PowerLost {
-  // Whatever was reserved, each line is now either published or free.
   claim if succeeds {
-    result.has_no_leak()
-      and result.pending is none
-      and every line: Int { not result.is_reserved(line) }
+    result.is_newly_opened() and result.region.is_next_opening(old region)
   }
 
-  claim if succeeds { result.region.has_power }
-  claim if succeeds { result.region.openings == (old region).openings + 1 }
+  take_over(edit region)
+}
 
-  // No crash can take away anything that the pool starts with.
+// Crashes the pool's region and opens it again, in place, so that the region is never copied.
+// Cancel any reservations and abandon any batch first. If the opening fails, the pool keeps the
+// crashed region, as far as it was recovered, with the power off.
+pub fn reopen(edit pool: Pool, crash: Crash) fails NotFormatted | Damaged | PowerLost {
+  claim succeeds == pool.region.has_power
+  claim pool.region.is_next_opening(old pool.region)
+  claim if succeeds { pool.is_newly_opened() }
+
+  var region = replace(edit pool.region, Region.new(0)).after_crash(crash)
+  pool = take_over(edit region) catch e {
+    region.cut_power()  // The old free lists don't match it, so no call may use them.
+    pool.region = take region
+    fail e
+  }
+}
+
+// Opens a pool, and moves the region into it. If this fails, the caller still has the region.
+fn take_over(edit region: Region) -> Pool fails NotFormatted | Damaged | PowerLost {
+  claim if succeeds { result.is_newly_opened() }
   claim if succeeds {
-    result.is_recoverable() and every line: Int { result.region.is_durable(line) }
+    result.region.is_next_opening(old region)
+  } else {
+    region.is_next_opening(old region)
   }
 
   region.count_opening()
@@ -164,7 +181,13 @@ pub fn Pool.open(take region: Region) -> Pool fails NotFormatted | Damaged | Pow
   last_sequence = redo.recover(edit region, found)
   proof layout.same_layout((old region).bytes, region.bytes, found)
   (space, block_count) = bitmap.scan(bitmap.bitmap_of(region.bytes, found), found)
-  Pool { region, layout: found, space, last_sequence, block_count }
+  Pool {
+    region: replace(edit region, Region.new(0)),
+    layout: found,
+    space,
+    last_sequence,
+    block_count,
+  }
 }
 
 pub fn Pool.schema(self) -> read Schema { @layout.schema }

@@ -130,6 +130,23 @@ test "opening doesn't look at the notes" {
   expect reopened.follow(notes) fails Damaged.block
 }
 
+test "a pool that can't be reopened keeps its bytes, with the power off" {
+  var pool = new_pool()
+  first = pool.add(notes, "First")
+  at = each(0, word_size, pool.layout.bitmap_line * line_size)
+  pool.region.store_word(at, pool.region.word(at) ^ 1)
+  var damaged = copy pool.region.bytes
+  for _ in 0..2 {
+    expect reopen(edit pool, :keep_all) fails NotFormatted(_) | Damaged(_)
+    expect pool.read(first) fails PowerLost {}
+    expect pool.reserve_and_cancel(1) fails PowerLost {}
+    expect pool.region.bytes == damaged
+  }
+
+  damaged[at] ^= 1
+  expect Pool.open(Region.from_bytes(damaged)).text_at(notes) == "First"
+}
+
 test "a free survives a crash, and its space can be used again" {
   var pool = new_pool()
   all = pool.free_bytes()

@@ -97,6 +97,17 @@ internal spec fn Pool.is_recoverable(self) -> Bool {
     and every line in 0..@layout.roots_at / line_size { @region.is_durable(line) }
 }
 
+// Whatever was reserved, each line is now either published or free, and no crash can take away
+// anything that the pool starts with.
+spec fn Pool.is_newly_opened(self) -> Bool {
+  @region.has_power
+    and @has_no_leak()
+    and @pending is none
+    and (every line: Int { not @is_reserved(line) })
+    and @is_recoverable()
+    and every line: Int { @region.is_durable(line) }
+}
+
 internal spec fn Pool.last_record(self) -> Record? { redo.records_in(@region.bytes).last() }
 
 proof fn writing_blocks(was: Pool, now: Pool) {

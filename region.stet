@@ -220,6 +220,8 @@ pub fn Region.fence(edit self) fails PowerLost {
 // Lets `steps` more stores, flushes and fences happen, and cuts the power just before the next.
 pub fn Region.cut_power_after(edit self, steps: Size) { @steps_left = steps }
 
+internal fn Region.cut_power(edit self) { @has_power = false }
+
 fn Region.take_step(edit self) -> Bool {
   if @steps_left is some(steps) {
     if steps == 0 { @has_power = false } else { @steps_left = steps - 1 }
@@ -266,8 +268,9 @@ fn Region.lines_unlike(self, at: Size, earlier: [u8]) -> List<Int> {
   lines
 }
 
-// Returns the region that a program would find if the machine crashed now and started again. If the
-// caller has finished with this region, its memory is reused, and nothing large is copied.
+// Returns the region that a program would find if the machine crashed now and started again. Its
+// memory is reused if the caller owns this region and has finished with it. Otherwise the whole of
+// it may be copied, which `blockpool.reopen` never does.
 pub fn Region.after_crash(take self, crash: Crash) -> Region {
   // No crash changes a durable line.
   claim (old self).survives_in(result.bytes)

@@ -82,6 +82,10 @@ pub spec fn Region.has_fenced(self, was: Region) -> Bool {
   }
 }
 
+internal spec fn Region.is_next_opening(self, was: Region) -> Bool {
+  @openings == was.openings + 1 and @bytes.size == was.bytes.size
+}
+
 // Only a line's own bytes and flushes decide whether it ends clean.
 proof fn still_ends_clean(was: Region, now: Region, count: Int, line: Int) {
   require 0 <= count <= now.unfenced.parts.size

@@ -12,7 +12,7 @@ fn Notebook.write(edit self, text: Str) {
   @notes.push(@pool.publish(take reservation, :root("notes"), :before("next")))
 }
 
-fn Notebook.restart(edit self) { @pool = Pool.open(@pool.region.after_crash(:lose_all)) }
+fn Notebook.restart(edit self) { blockpool.reopen(edit @pool, :lose_all) }
 
 fn main() {
   start = Clock.monotonic()

@@ -3,8 +3,9 @@ import runtime
 import sim
 import tasks
 
-import blockpool { Batch, Crash, Pool, Region, Reservation }
+import blockpool { Batch, Crash, Pool, PowerLost, Region, Reservation }
 
+import ./batches { in_batch }
 import ./model { Step, new_pool, perform }
 
 const wrong_pool = "the reservation is from another pool"
@@ -41,7 +42,7 @@ test "a reservation from before a crash can't cancel one from after it" {
   expect panic_in(() => cancel_across_crash()) == wrong_pool
 }
 
-type Restart = reopen | reformat | crash(Crash)
+type Restart = reopen | reformat | crash(Crash) | in_place(Crash)
 type Restarts = List<Restart> where 1 <= it.size <= 3
 type Use = unfilled | fill | cancel | publish
 
@@ -51,6 +52,11 @@ fn restarted(pool: Pool, restart: Restart) -> Pool {
     :reopen => {}
     :reformat => blockpool.format(edit region, pool.schema()) catch _ { panic("it should format") }
     :crash(crash) => region = region.after_crash(crash)
+    :in_place(crash) => {
+      var later = copy pool
+      blockpool.reopen(edit later, crash) catch _ { panic("the pool should open") }
+      return later
+    }
   }
 
   opened(region)
@@ -120,7 +126,7 @@ test "a publication survives in a pool that was restored by a plain store" {
 
 type Shelf { pool: Pool, others: List<Pool> }
 
-fn restart(edit pool: Pool, crash: Crash) { pool = Pool.open(pool.region.after_crash(crash)) }
+fn restart_in_helper(edit pool: Pool, crash: Crash) { blockpool.reopen(edit pool, crash) }
 
 test "no restart copies the region, wherever the pool is kept" (
   crash: Crash,
@@ -132,6 +138,23 @@ test "no restart copies the region, wherever the pool is kept" (
   edit pool = if is_in_list { shelf.others[0] } else { shelf.pool }
   pool.cut_power_after(steps % 20)
   perform(edit pool, Step { action: :publish, path: "notes", text: "A" }) catch _ {}
-  expect sim.bytes_allocated(() => restart(edit pool, crash) catch _ {}) < size / 16
+  expect sim.bytes_allocated(() => restart_in_helper(edit pool, crash) catch _ {}) < size / 16
   expect pool.follow(:root("notes")) succeeds
+}
+
+test "reopening in place leaves just what a crash and an opening would" (crash: Crash, steps: u8) {
+  var pool = new_pool(4096)
+  pool.cut_power_after(steps % 50)
+  {
+    perform(edit pool, Step { action: :publish, path: "notes", text: "A".repeat(100) })
+    in_batch(edit pool, :commit, (edit inside) => {
+      perform(edit inside, Step { action: :replace, path: "notes", text: "B" })
+    })
+  } catch PowerLost(_) {}
+
+  wanted = Pool.open(pool.region.after_crash(crash))
+  blockpool.reopen(edit pool, crash)
+  expect pool.region.bytes == wanted.region.bytes and pool.region.lines_at_risk().is_empty()
+  expect pool.region.flushes == wanted.region.flushes and pool.region.fences == wanted.region.fences
+  expect pool.block_count == wanted.block_count and pool.free_bytes() == wanted.free_bytes()
 }
