@@ -83,6 +83,42 @@ test "a move to the link that the block is in writes nothing" {
   expect pool.region.bytes == start.region.bytes and pool.region.fences == start.region.fences
 }
 
+fn move_each_to_where_it_is(edit pool: Pool, sample: Sample) {
+  Sample { a, b, c, .. } = sample
+  pool.move(next(b), next(c), along: "next")
+  pool.move(next(a), next(b), along: "next")
+  pool.move(notes, next(a), along: "next")
+  pool.move(next(a), remarks(b), along: "remarks")
+}
+
+test "nor does a move along a field, to that same field of the block" {
+  (start, sample) = sample_pool()
+  var pool = copy start
+  move_each_to_where_it_is(edit pool, sample)
+  expect pool.region.bytes == start.region.bytes
+  expect pool.region.flushes == start.region.flushes and pool.region.fences == start.region.fences
+}
+
+test "a batch of such moves commits in a full pool" {
+  (start, sample) = sample_pool()
+  var pool = copy start
+  for _ in 0..54 { _ = write(edit pool, archive, "N", :before("next")) }
+  expect pool.free_bytes() == 0
+  in_batch(edit pool, :commit, (edit inside) => move_each_to_where_it_is(edit inside, sample))
+  expect outline(pool) == sample_outline + "N".repeat(54) and pool.block_count == 58
+}
+
+test "the moves that are most like those are refused" {
+  (start, sample) = sample_pool()
+  Sample { a, b, c, r } = sample
+  var pool = copy start
+  expect pool.move(next(b), next(c)) fails :into_itself
+  expect pool.move(next(a), remarks(b), along: "next") fails :into_itself
+  expect pool.move(next(a), next(r), along: "next") fails :into_itself
+  expect pool.move(next(a), next(b)) fails :occupied_link
+  expect pool.region.bytes == start.region.bytes
+}
+
 test "a move is refused as other calls are, and then changes nothing" {
   (start, sample) = sample_pool()
   Sample { b, c, .. } = sample
