@@ -48,6 +48,14 @@ spec fn Pool.is_move_for(
     }
 }
 
+// Whether the destination is a link that the move would take along with the block.
+spec fn Pool.goes_with_block(self, source: Link, destination: Link, along: Str?) -> Bool {
+  @locate(source) returns source_at
+    and destination is :field(owner, name)
+    and not (owner.first == @target_at(source_at) and along == name)
+    and not @never_reaches(@target_at(source_at), owner.first, @along_at(source_at, along))
+}
+
 // Whether that many links lead from one block to another, without the one at the offset `except`.
 spec fn Pool.reaches(self, from: Int, to: Int, except: Int, steps: Int) -> Bool {
   if steps <= 0 { return from == to }
@@ -77,4 +85,36 @@ proof fn all_dead_ends(pool: Pool, from: Int, to: Int, except: Int) {
   }
 
   claim pool.never_reaches(from, to, except)
+}
+
+spec fn Pool.reaches_within(self, from: Int, to: Int, except: Int, most: Int) -> Bool {
+  any steps in 0..most + 1 { @reaches(from, to, except, steps) }
+}
+
+proof fn one_link_further(pool: Pool, from: Int, owner: Int, field: Int, except: Int, steps: Int) {
+  spec at = offset_of_field(owner, field)
+
+  require 0 <= field < pool.layout.schema.fields.size, at != except, pool.target_at(at) != 0
+  require steps >= 0
+
+  claim if pool.reaches(from, owner, except, steps) {
+    pool.reaches(from, pool.target_at(at), except, steps + 1)
+  }
+
+  if steps == 0 { return }
+  prove every first in 0..pool.layout.schema.fields.size {
+    next = pool.target_at(offset_of_field(from, first))
+    if pool.reaches(next, owner, except, steps - 1) {
+      pool.reaches(next, pool.target_at(at), except, steps)
+    }
+  } by {
+    one_link_further(
+      pool,
+      pool.target_at(offset_of_field(from, first)),
+      owner,
+      field,
+      except,
+      steps - 1,
+    )
+  }
 }

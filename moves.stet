@@ -15,6 +15,9 @@ pub fn Pool.move(edit self, source: Link, destination: Link, along: Str? = none)
   claim if stays or fails Refusal(_) { identical(self, old self) }
   claim @region.flushes <= old @region.flushes + 4 and @region.fences <= old @region.fences + 1
 
+  // It's only refused as going into itself if the destination is a link that goes with the block.
+  claim if fails Refusal(:into_itself) { (old self).goes_with_block(source, destination, along) }
+
   // It needs no space, and allocates and frees nothing.
   claim never fails Refusal(:out_of_space)
   claim identical(@space, old @space), @block_count == old @block_count
@@ -57,6 +60,7 @@ pub fn Pool.move(edit self, source: Link, destination: Link, along: Str? = none)
 // Makes every check, and changes nothing. Returns none if the block is already there.
 fn Pool.plan_move(self, source: Link, destination: Link, along: Str?) -> Record? {
   claim never fails Refusal(:out_of_space)
+  claim if fails Refusal(:into_itself) { @goes_with_block(source, destination, along) }
   claim if succeeds { (result is none) == @is_same_link(source, destination) }
   claim if succeeds and result is some(record) {
     @can_commit(record) and @is_move_for(record, source, destination, along)
@@ -95,23 +99,33 @@ fn Pool.plan_move(self, source: Link, destination: Link, along: Str?) -> Record?
 // Whether the block at the line `wanted` is the one at `top`, or is reached from it by any links
 // but the one at the offset `except`. No block records its owner, so this has to search downward.
 fn Pool.leads_to(self, top: Size, wanted: Size, except: Size) -> Bool {
-  claim if succeeds and not result { @never_reaches(top, wanted, except) }
+  claim if succeeds { result != @never_reaches(top, wanted, except) }
 
   var unvisited: List<Size> = [top]
-  for _ in 0..@block_count + 1 {
+  for seen in 0..@block_count + 1 {
+    invariant every block in unvisited { @reaches_within(top, block, except, seen) }
     invariant if @none_reaches(unvisited, wanted, except) { @never_reaches(top, wanted, except) }
 
     first = unvisited.pop() else return false
     if first == wanted { return true }
     spec others = unvisited
     for field in 0..@layout.schema.fields.size {
+      invariant every block in unvisited { @reaches_within(top, block, except, seen + 1) }
       invariant if @none_reaches(unvisited, wanted, except) {
         @none_reaches(others, wanted, except)
           and every done in 0..field { @is_dead_end(first, done, wanted, except) }
       }
 
       at = field_at(first, field)
-      if at != except and @target_of(at) is some(owned) { unvisited.push(owned.first) }
+      if at != except and @target_of(at) is some(owned) {
+        prove every steps in 0..seen + 1 {
+          if @reaches(top, first, except, steps) { @reaches(top, owned.first, except, steps + 1) }
+        } by {
+          one_link_further(self, top, first, field, except, steps)
+        }
+
+        unvisited.push(owned.first)
+      }
     }
 
     proof if @none_reaches(unvisited, wanted, except) { all_dead_ends(self, first, wanted, except) }

@@ -6,7 +6,9 @@ import blockpool { Block, Crash, Pool, PowerLost, Refusal }
 
 import ./batches { Ending, in_batch }
 import ./crashes { recovers, reopened }
-import ./model { Notes, after, footprint, link_at, linked_notes, new_pool, perform, random_change }
+import ./model {
+  Notes, after, footprint, link_at, linked_notes, new_pool, perform, random_change, stays,
+}
 
 type Run {
   rng: Rng,
@@ -40,7 +42,7 @@ fn Run.change(edit self, edit pool: Pool) {
     return
   }
 
-  if step.action is :move(move) and move.destination == step.path { return }
+  if step.action is :move(move) and stays(step.path, move) { return }
   @changes += 1
   if step.action is :free | :splice(_) | :move(_) { return }
   block = block_at(pool, step.path)

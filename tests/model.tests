@@ -59,10 +59,16 @@ pub fn after(notes: Notes, step: Step) -> Notes? {
   next
 }
 
+// Whether the move asks for the note to be where it is.
+pub fn stays(source: Str, move: Move) -> Bool {
+  move.destination == source
+    or (move.along is some(field) and move.destination == "{source}/{field}")
+}
+
 fn after_move(notes: Notes, source: Str, move: Move) -> Notes? {
   destination = move.destination
   if not notes.has(source) { return none }
-  if destination == source { return notes }
+  if stays(source, move) { return notes }
   field = move.along else {
     if notes.has(destination) or is_under(destination, source) { return none }
     return moved(notes, source, destination)
@@ -174,7 +180,7 @@ test "a pool agrees with the model, and flushes little" (seed: u32, may_move: Bo
       perform(edit pool, step)
       notes = next
       (most_flushes, wanted_fences) = match step.action {
-        :move(move) if move.destination == step.path => (0, 0)
+        :move(move) if stays(step.path, move) => (0, 0)
         :free | :splice(_) | :move(_) => (4, 1)
         :publish | :push(_) => (footprint(pool, step.text) / 64 + 4, 2)
         :replace => (footprint(pool, step.text) / 64 + 6, 2)
@@ -209,6 +215,7 @@ test "every move between any two links agrees with the model" (seed: u32) {
       wanted = after(notes, step)
       expect (perform(edit trial, step) succeeds) == (wanted is not none)
       expect linked_notes(trial, capacity) == (wanted else notes)
+      if (wanted else notes) == notes { expect trial.region.bytes == pool.region.bytes }
     }
   }
 }
