@@ -1,8 +1,7 @@
 # Notes
 
 ## Open questions about the spec
-- **What should a move into the block itself do?** The ticket lets any field be the destination, even one of the moved block or of a block that goes with it. Those blocks would then own each other, and stay allocated with no root leading to them, against rule 1. So it's refused, with `:into_itself`. That includes a move along a field to that same field of the block, which could instead be taken to change nothing.
-- **May a move to a field take longer when the block owns more?** The ticket limits only its flushes and fences. No block records its owner, so the check above reads all that goes with the block, and a batch that keeps moving a long list to fields pays for that each time. An index of owners would slow the other calls, so there's none.
+None.
 
 ## Rules that must always hold
 1. After a crash, a block is either allocated, filled and linked, or free and unlinked.
@@ -17,6 +16,8 @@
 10. After any crash, a move has happened whole or not at all.
 11. A move changes no note's data, spoils no handle, and leaves the count of blocks and the free bytes as they were.
 12. Saving time or memory changes nothing about what a crash keeps or loses.
+13. After any move, with or without a crash, a root still leads to every block.
+14. A move that leaves a block where it is writes nothing.
 
 ## Other rules
 - In a crash, an unflushed line may vanish, survive, or survive in part, in aligned words of 8 bytes. A flush counts only once a fence has followed it.
@@ -47,8 +48,9 @@
 - Pools that were saved before there were batches open, and take batches.
 - A plain move takes a block and all that it owns to an empty link, and leaves the source empty.
 - In a move along a field, the source takes over what that field led to, and the field takes over what the destination led to. What's under the block's other fields goes with it.
-- A move to the link that the block is already in succeeds and writes nothing. It isn't one of a batch's changes, and any other move is one.
+- A move to the link that the block is already in succeeds and writes nothing. So does a move along a field to that same field of the block, wherever it is in its list. Neither is one of a batch's changes, and any other move is one.
+- Every other move into the block, or into what goes with it, is refused with `:into_itself`.
 - A move checks the source's block and name, the destination's, and then the field's name. Then it's refused for an empty source, for a plain move's occupied destination, and for going into itself, in that order.
-- A move to a block's field reads the links of all that goes with the moved block, so its time grows with that. A move to a root doesn't.
+- A move to a block's field reads the links of all that goes with the moved block, so its time grows with that, in a batch too. A move to a root doesn't. There's no index of owners.
 - Outside a batch, a move works in a full pool, and takes at most six flushes and two fences, however much the block owns.
 - Pools that were saved before there were moves open, and take moves.

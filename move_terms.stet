@@ -1,8 +1,14 @@
 // The words in which claims describe a move, and what a block owns.
 part of blockpool
 
-spec fn Pool.is_same_link(self, a: Link, b: Link) -> Bool {
-  @locate(a) returns a_at and @locate(b) returns b_at and a_at == b_at
+// Whether the move asks for the block to be where it is.
+spec fn Pool.is_in_place(self, source: Link, destination: Link, along: Str?) -> Bool {
+  @locate(source) returns source_at
+    and @locate(destination) returns destination_at
+    and (destination_at == source_at
+      or (destination is :field(owner, name)
+        and owner.first == @target_at(source_at)
+        and along == name))
 }
 
 // The offset of the field that a move from that link goes along, or `no_link` for a plain move.

@@ -4,13 +4,14 @@ part of blockpool
 // Moves the block that `source` leads to, with all that it owns, to `destination`, in one step. The
 // destination has to be empty, unless the move is `along` one of the block's fields, as in a list.
 // Then the source takes over what that field led to, and the field takes over what the destination
-// led to. A move to the link that the block is already in changes nothing.
+// led to. A move to the link that the block is already in changes nothing, and nor does one along a
+// field to that same field of the block.
 //
-// The destination can't be in the block, or in what goes with it. To see to that, a move to a field
-// reads the links of all that goes with the block.
+// Otherwise the destination can't be in the block, or in what goes with it. To see to that, a move
+// to a field reads the links of all that goes with the block.
 pub fn Pool.move(edit self, source: Link, destination: Link, along: Str? = none)
     fails Refusal | Damaged | PowerLost {
-  spec stays = (old self).is_same_link(source, destination)
+  spec stays = (old self).is_in_place(source, destination, along)
 
   claim if stays or fails Refusal(_) { identical(self, old self) }
   claim @region.flushes <= old @region.flushes + 4 and @region.fences <= old @region.fences + 1
@@ -61,7 +62,7 @@ pub fn Pool.move(edit self, source: Link, destination: Link, along: Str? = none)
 fn Pool.plan_move(self, source: Link, destination: Link, along: Str?) -> Record? {
   claim never fails Refusal(:out_of_space)
   claim if fails Refusal(:into_itself) { @goes_with_block(source, destination, along) }
-  claim if succeeds { (result is none) == @is_same_link(source, destination) }
+  claim if succeeds { (result is none) == @is_in_place(source, destination, along) }
   claim if succeeds and result is some(record) {
     @can_commit(record) and @is_move_for(record, source, destination, along)
   }
@@ -71,6 +72,9 @@ fn Pool.plan_move(self, source: Link, destination: Link, along: Str?) -> Record?
   field = along.map(name => position_of(@layout.schema.fields, name))
   block = @target_of(source_at) else fail Refusal.empty_link
   if source_at == destination_at { return none }
+  if destination is :field(owner, name) and owner.first == block.first and along == name {
+    return none
+  }
 
   var at_source = Relink { at: source_at, target: 0 }, at_field = no_relink
   if field is some(position) {

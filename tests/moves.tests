@@ -145,7 +145,7 @@ test "a block can't move into itself, or into what goes with it" {
   Sample { a, b, c, r } = sample
   var pool = copy start
   for link in [remarks(a), next(c), next(r)] { expect pool.move(notes, link) fails :into_itself }
-  for link in [next(b), remarks(b), next(r), remarks(r)] {
+  for link in [remarks(b), next(r), remarks(r)] {
     expect pool.move(next(a), link, along: "next") fails :into_itself
   }
 
@@ -157,11 +157,12 @@ test "a block can't move into itself, or into what goes with it" {
 }
 
 test "with the power off, even a move that would change nothing fails" {
-  (start, _) = sample_pool()
+  (start, sample) = sample_pool()
   var pool = copy start
   pool.cut_power_after(0)
   expect pool.move(notes, archive) fails PowerLost {}
   expect pool.move(notes, notes) fails PowerLost {}
+  expect pool.move(notes, next(sample.a), along: "next") fails PowerLost {}
   expect pool.move(archive, notes) fails PowerLost {}
 }
 
