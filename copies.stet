@@ -62,11 +62,16 @@ pub fn Copies.clear(edit self) {
   @buffer.clear()
 }
 
+pub fn Copies.shrink_to_fit(edit self) {
+  @parts.shrink_to_fit()
+  @buffer.shrink_to_fit()
+}
+
 // Replaces the parts from the one at `start` on with these pieces of them, which are in order.
 pub fn Copies.keep_only(edit self, start: Size, pieces: [Part]) {
-  require start < @parts.size
+  require start <= @parts.size
 
-  var from = @parts[start].from
+  var from = @parts.get(start)?.from else @buffer.size
   @parts.truncate(start)
   for piece in pieces {
     if piece.from != from { @buffer.copy_items(piece.from, from, piece.size) }

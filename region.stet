@@ -18,6 +18,9 @@ pub const bits_per_line = line_size * 8
 // Stet leaves a list of zeros that's longer than this in small pages of memory.
 const small_pages_above = 64 << 20
 
+// The move to huge pages may raise the peak of memory by this much, and otherwise it waits.
+const move_allowance = 64 << 20
+
 // The power has been cut. Nothing more reaches the region, so go on from `Region.after_crash`.
 pub data PowerLost {}
 
@@ -40,6 +43,7 @@ pub type Region {
   pub readonly bytes: List<u8>,
   blank_from: Size,  // The lines from this offset on have never been written or flushed.
   internal readonly has_small_pages: Bool,
+  most_dirty_bytes: Int = 0,  // The most that the undo log has had to hold, while in small pages.
 
   // What's durable is `bytes`, with the undo log rolled back, and then the overwrites.
   undo: UndoLog,
@@ -129,7 +133,9 @@ fn Region.make_dirty(edit self, first: Size, end: Size) {
   proved require @blank_from >= min(end * line_size, @bytes.size)
 
   @undo.make_dirty(@bytes, first, end)
-  if @has_small_pages and @is_well_used() { @move_to_huge_pages() }
+  if not @has_small_pages { return }
+  @most_dirty_bytes = max(@most_dirty_bytes, @undo.dirty_bytes())
+  if @is_well_used() and @has_room_to_move() { @move_to_huge_pages() }
 }
 
 fn Region.use_lines_before(edit self, end: Size) {
@@ -141,11 +147,18 @@ fn Region.is_well_used(self) -> Bool {
   min(@blank_from / line_size, @flushes) >= @bytes.size / line_size / 32
 }
 
+// The move holds the used bytes twice. That has to fit in what the whole region and its undo log
+// take at other times.
+fn Region.has_room_to_move(self) -> Bool {
+  2 * @blank_from + @undo.dirty_bytes() <= @bytes.size + @most_dirty_bytes + move_allowance
+}
+
 // Scattered reads are about a fifth faster in huge pages, which a list gets if its room is
 // reserved. But then the blank bytes take memory too, so a region doesn't start that way.
 fn Region.move_to_huge_pages(edit self) {
   claim @bytes == old @bytes
 
+  @undo.shrink()
   size = @bytes.size
   var moved = List<u8>()
   moved.reserve_exact(size)
@@ -296,7 +309,11 @@ pub fn Region.after_crash(take self, crash: Crash) -> Region {
     }
   }
 
-  Region { ..Region.holding(take @bytes, @blank_from, @has_small_pages), openings: @openings }
+  Region {
+    ..Region.holding(take @bytes, @blank_from, @has_small_pages),
+    most_dirty_bytes: @most_dirty_bytes,
+    openings: @openings,
+  }
 }
 
 fn Region.copy_lines(self, lines: [Int]) -> Copies {

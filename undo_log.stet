@@ -54,6 +54,8 @@ pub fn UndoLog.dirty_lines(self) -> List<Int> {
   lines
 }
 
+pub fn UndoLog.dirty_bytes(self) -> Int { @dirty_count * line_size }
+
 pub fn UndoLog.prefetch(self, line: Int) { @dirty.prefetch(line >> 6) }
 
 // Call this before writing to the lines from `first` up to `end`.
@@ -132,13 +134,22 @@ pub fn UndoLog.each_original(self, visit: fn(Size, [u8])) {
   for part in newest_copies(@copies.parts, edit unseen) { visit(part.at, @copies.bytes_of(part)) }
 }
 
+// Drops every stale copy, and gives its memory back.
+pub fn UndoLog.shrink(edit self) {
+  @compact_from(0)
+  @copies.shrink_to_fit()
+}
+
 // What earlier compactions kept is only looked at again when most of it is stale.
 fn UndoLog.compact(edit self) {
+  @compact_from(if @kept_bytes > 2 * @dirty_bytes() { 0 } else { @kept_parts })
+}
+
+fn UndoLog.compact_from(edit self, start: Size) {
   claim every line: Int {
     if @has(line) { (old self).has(line) }
   }
 
-  start = if @kept_bytes > 2 * @dirty_count * line_size { 0 } else { @kept_parts }
   live = newest_copies(@copies.parts[start..], edit @dirty)
   for part in live {
     invariant every line: Int {
