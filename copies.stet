@@ -68,6 +68,7 @@ pub fn Copies.shrink_to_fit(edit self) {
 }
 
 // Replaces the parts from the one at `start` on with these pieces of them, which are in order.
+// Pieces that follow on in the region are joined, so that many short stores don't cost a part each.
 pub fn Copies.keep_only(edit self, start: Size, pieces: [Part]) {
   require start <= @parts.size
 
@@ -75,7 +76,12 @@ pub fn Copies.keep_only(edit self, start: Size, pieces: [Part]) {
   @parts.truncate(start)
   for piece in pieces {
     if piece.from != from { @buffer.copy_items(piece.from, from, piece.size) }
-    @parts.push(Part { ..piece, from })
+    if @parts.size > start and @parts.last() is some(last) and last.at + last.size == piece.at {
+      @parts[@parts.size - 1].size += piece.size
+    } else {
+      @parts.push(Part { ..piece, from })
+    }
+
     from += piece.size
   }
 

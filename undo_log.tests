@@ -12,3 +12,14 @@ test "stale copies are dropped, and a line that stays dirty keeps its first cont
   log.each_original((at, original) => originals.push((at, copy original)))
   expect originals == [(70 * line_size, List.filled(line_size, u8(1)))]
 }
+
+test "a long store's copy doesn't go on top of one that was kept, and has since gone stale" {
+  image = List.filled(4 * batch_size, u8(1))
+  lines = image.size / line_size
+  var log = UndoLog.new(image.size)
+  log.make_dirty(image, 1, lines)
+  log.make_dirty(image, 0, 1)
+  log.make_clean(0, lines)
+  log.make_dirty(image, 0, lines)
+  expect log.copies.buffer.size == image.size
+}
