@@ -38,6 +38,10 @@ pub type Crash =
 // A clean line that was written and flushed in one go, and what it held before.
 type Overwrite { line: Size, before: [u8; line_size] }
 
+// The lines from `first` up to `end`, which were flushed in one step.
+type Flush { first: Size, end: Size }
+  claim @first < @end
+
 pub type Region {
   // What a program sees when it reads, including the stores that a crash could still lose.
   pub readonly bytes: List<u8>,
@@ -48,10 +52,11 @@ pub type Region {
   // What's durable is `bytes`, with the undo log rolled back, and then the overwrites.
   undo: UndoLog,
 
-  // The flushes since the last fence. The overwrites came first, and the others have copies of
-  // their lines as they were flushed.
+  // The flushes since the last fence. The overwrites came first, and then those that have copies of
+  // their lines as they were flushed. The rest came after the latest store, so they need none yet.
   overwrites: List<Overwrite> = [],
   unfenced: Copies = Copies.new(),
+  uncopied: List<Flush> = [],
   steps_left: Size? = none,
   pub readonly has_power: Bool = true,
 
@@ -66,6 +71,7 @@ pub type Region {
   claim every at in @blank_from..@bytes.size { @bytes[at] == 0 }
   claim every at in @blank_from..@bytes.size { @is_durable(at / line_size) }
   claim are_flushes(@unfenced)
+  claim every flush in @uncopied { (flush.end - 1) * line_size < @bytes.size }
 
 // Makes a region of `size` bytes, all zero.
 pub fn Region.new(size: Size) -> Region {
@@ -101,9 +107,11 @@ pub fn Region.store_word(edit self, at: Int, value: u64) {
   claim @only_wrote(old self, at, at + word_size)
 
   if not @take_step() { return }
+  @copy_flushes()
+  spec copied = self
   @prepare_to_store(at, at + word_size)
   @bytes.store_le64(at, value)
-  proof others_stay_flushed(old self, self, at, at + word_size)
+  proof others_stay_flushed(copied, self, at, at + word_size)
 }
 
 pub fn Region.store(edit self, at: Int, bytes: [u8]) {
@@ -116,9 +124,22 @@ pub fn Region.store(edit self, at: Int, bytes: [u8]) {
   claim @only_wrote(old self, at, at + bytes.size)
 
   if not @take_step() or bytes.is_empty() { return }
+  @copy_flushes()
+  spec copied = self
   @prepare_to_store(at, at + bytes.size)
   @bytes[at..at + bytes.size].copy_from(bytes)
-  proof others_stay_flushed(old self, self, at, at + bytes.size)
+  proof others_stay_flushed(copied, self, at, at + bytes.size)
+}
+
+// A fence usually follows a flush before any store does, so a large note's is never copied.
+inline fn Region.copy_flushes(edit self) {
+  claim @uncopied.is_empty(), every line: Int { @is_as_safe(old self, line) }
+
+  for Flush { first, end } in @uncopied {
+    @unfenced.add(first * line_size, lines_of(@bytes, first, end))
+  }
+
+  @uncopied.clear()
 }
 
 inline fn Region.prepare_to_store(edit self, at: Size, end: Size) {
@@ -184,9 +205,8 @@ pub fn Region.flush(edit self, first: Int, count: Int = 1) {
 
   if not @take_step() { return }
   @use_lines_before(first + count)
-  @unfenced.add(first * line_size, lines_of(@bytes, first, first + count))
+  @uncopied.push(Flush { first, end: first + count })
   @flushes += count
-  proof others_stay_flushed(old self, self, first * line_size, (first + count) * line_size)
 }
 
 // Flushes whichever lines may need it, so that the next fence leaves the whole region durable.
@@ -196,6 +216,7 @@ internal fn Region.flush_all(edit self) {
     every line: Int { @is_flushed(line) }
   }
 
+  @copy_flushes()
   lines = @undo.dirty_lines() + @unfenced.lines()
   for done, next in lines {
     invariant if @has_power {
@@ -225,6 +246,8 @@ pub fn Region.fence(edit self) fails PowerLost {
     @undo.make_durable(@bytes, flush.first_line(), flush.end_line(), @unfenced.bytes_of(flush))
   }
 
+  for flush in @uncopied { @undo.make_clean(flush.first, flush.end) }
+  @uncopied.clear()
   @unfenced.clear()
   @overwrites.clear()
   @fences += 1
@@ -301,6 +324,7 @@ pub fn Region.after_crash(take self, crash: Crash) -> Region {
     :tear(seed) => {
       // A word may be left as it was at any of its flushes, as well as at its latest store.
       var rng = random.new(seed)
+      @copy_flushes()
       latest = @copy_lines(@lines_at_risk())
       overwritten = @roll_back()
       write_back(edit @bytes, overwritten, () => rng.below(4) == 0)

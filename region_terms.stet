@@ -6,6 +6,7 @@ part of region
 pub spec fn Region.is_durable(self, line: Int) -> Bool {
   not @undo.has(line)
     and not @unfenced.covers(line)
+    and not have_line(@uncopied, line)
     and every overwrite in @overwrites { overwrite.line != line }
 }
 
@@ -18,7 +19,12 @@ pub spec fn Region.survives_in(self, image: [u8]) -> Bool {
 
 // Whether the line has been flushed since it was last written, so that it needs at most a fence.
 pub spec fn Region.is_flushed(self, line: Int) -> Bool {
-  ends_clean(@bytes, @unfenced, @unfenced.parts.size, line, not @undo.has(line))
+  have_line(@uncopied, line)
+    or ends_clean(@bytes, @unfenced, @unfenced.parts.size, line, not @undo.has(line))
+}
+
+spec fn have_line(flushes: [Flush], line: Int) -> Bool {
+  any flush in flushes { flush.first <= line < flush.end }
 }
 
 // Whether the line is clean once a fence has gone through the first `count` flushes.

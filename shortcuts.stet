@@ -146,7 +146,7 @@ fn Region.word_with_bit(self, bit: Size, is_set: Bool) -> u64 {
 // Takes all of the steps or none. There's no shortcut after a plain flush, which has to be fenced
 // line by line, and has to stay after all the overwrites.
 inline fn Region.take_shortcut(edit self, steps: Size) -> Bool {
-  if not @has_power or not @unfenced.parts.is_empty() { return false }
+  if not @has_power or not @unfenced.parts.is_empty() or not @uncopied.is_empty() { return false }
   left = @steps_left else return true
   if left >= steps { @steps_left = left - steps }
   left >= steps
