@@ -18,16 +18,34 @@ pub fn Part.narrowed(self, first: Size, end: Size) -> Part {
   Part { at, size: min(end * line_size, @at + @size) - at, from: @from + at - @at }
 }
 
+// Returns the pieces of these parts that are in those lines. They have to be in the region's order.
+pub fn parts_in(parts: [Part], first: Size, end: Size) -> List<Part> {
+  claim every line: Int {
+    if cover(result, line) { first <= line < end }
+  }
+
+  var pieces = List<Part>()
+  for part in parts[parts.partition_point(earlier => earlier.end_line() <= first)..] {
+    if part.first_line() >= end { break }
+    pieces.push(part.narrowed(max(first, part.first_line()), end))
+  }
+
+  pieces
+}
+
+pub spec fn cover(parts: [Part], line: Int) -> Bool {
+  any part in parts { part.covers(line) }
+}
+
+// Whether two images differ only in lines that these parts cover.
+pub spec fn cover_changes(parts: [Part], was: [u8], now: [u8]) -> Bool {
+  now.size == was.size
+    and every at in 0..now.size { now[at] == was[at] or cover(parts, at / line_size) }
+}
+
 pub type Copies { pub readonly parts: List<Part> = [], pub readonly buffer: List<u8> = [] }
 
-pub spec fn Copies.covers(self, line: Int) -> Bool {
-  any part in @parts { part.covers(line) }
-}
-
-// Whether two images differ only in lines that have a copy here.
-pub spec fn Copies.covers_changes(self, was: [u8], now: [u8]) -> Bool {
-  now.size == was.size and every at in 0..now.size { now[at] == was[at] or @covers(at / line_size) }
-}
+pub spec fn Copies.covers(self, line: Int) -> Bool { cover(@parts, line) }
 
 pub fn Copies.new() -> Copies { Copies {} }
 
@@ -37,6 +55,13 @@ pub inline fn Copies.add(edit self, at: Size, bytes: [u8]) {
 }
 
 pub fn Copies.bytes_of(self, part: Part) -> [u8] { @buffer[part.from..part.from + part.size] }
+
+// Exchanges a part's bytes with those at its place in the image.
+pub fn Copies.swap_with(edit self, part: Part, edit image: [u8]) {
+  edit kept = @buffer[part.from..][..part.size]
+  edit place = image[part.at..][..part.size]
+  for i in 0..part.size { swap(edit kept[i], edit place[i]) }
+}
 
 // Returns the number of each line that has a copy, once for each copy.
 pub fn Copies.lines(self) -> List<Int> {

@@ -7,7 +7,7 @@ part region_terms, shortcuts
 
 import random
 
-import ./copies { Copies, is_copied, lines_of }
+import ./copies { Copies, Part, cover, cover_changes, is_copied, lines_of, parts_in }
 import ./memory { has_bits_written, is_same_outside, line_bytes, storing_a_bit, with_bit }
 import ./undo_log { UndoLog }
 
@@ -317,19 +317,20 @@ pub fn Region.after_crash(take self, crash: Crash) -> Region {
     :keep_all => {}
     :lose_all => _ = @roll_back()
     :keep_lines(lines) => {
-      latest = @copy_lines(@lines_at_risk().filter(line => lines.has(line)))
-      _ = @roll_back()
-      write_back(edit @bytes, latest, () => true)
+      (_, latest) = @roll_back()
+      write_back(edit @bytes, @undo.copies, latest, at => lines.has(at / line_size))
     }
     :tear(seed) => {
       // A word may be left as it was at any of its flushes, as well as at its latest store.
       var rng = random.new(seed)
-      @copy_flushes()
-      latest = @copy_lines(@lines_at_risk())
-      overwritten = @roll_back()
-      write_back(edit @bytes, overwritten, () => rng.below(4) == 0)
-      write_back(edit @bytes, @unfenced, () => rng.below(4) == 0)
-      write_back(edit @bytes, latest, () => rng.below(2) == 0)
+      (overwritten, latest) = @roll_back()
+      write_back(edit @bytes, overwritten, overwritten.parts, _ => rng.below(4) == 0)
+      write_back(edit @bytes, @unfenced, @unfenced.parts, _ => rng.below(4) == 0)
+      for Flush { first, end } in @uncopied {
+        write_back(edit @bytes, @undo.copies, parts_in(latest, first, end), _ => rng.below(4) == 0)
+      }
+
+      write_back(edit @bytes, @undo.copies, latest, _ => rng.below(2) == 0)
     }
   }
 
@@ -340,27 +341,16 @@ pub fn Region.after_crash(take self, crash: Crash) -> Region {
   }
 }
 
-fn Region.copy_lines(self, lines: [Int]) -> Copies {
-  claim every line: Int {
-    if result.covers(line) { lines.has(line) }
-  }
-
-  var copied = Copies.new()
-  for line in lines {
-    copied.add(line * line_size, lines_of(@bytes, line, line + 1))
-  }
-
-  copied
-}
-
-// Leaves only what's durable in `bytes`. Returns the overwrites' lines as they were flushed.
-fn Region.roll_back(edit self) -> Copies {
+// Leaves only what's durable in `bytes`, and what was there in the undo log's copies. Returns the
+// overwrites' lines as they were flushed, and those copies' parts in the region's order.
+fn Region.roll_back(edit self) -> (Copies, List<Part>) {
   claim (old self).survives_in(@bytes)
   claim every line: Int {
-    if result.covers(line) { not @is_durable(line) }
+    if result.0.covers(line) or cover(result.1, line) { not (old self).is_durable(line) }
   }
 
-  @undo.each_original((at, original) => @bytes[at..at + original.size].copy_from(original))
+  for Overwrite { line, .. } in @overwrites { @undo.make_dirty(@bytes, line, line + 1) }
+  latest = @undo.swap_with(edit @bytes)
 
   var newest_first = List<(Size, List<u8>)>(), flushed = Copies.new()
   for Overwrite { line, before } in reverse @overwrites {
@@ -374,18 +364,19 @@ fn Region.roll_back(edit self) -> Copies {
   }
 
   for (at, bytes) in reverse newest_first { flushed.add(at, bytes) }
-  flushed
+  (flushed, latest)
 }
 
-// Copies each word that differs into the image, if `survives` says so.
-fn write_back(edit image: [u8], newer: Copies, survives: fn() -> Bool) {
-  claim newer.covers_changes(old image, image)
+// Copies each word of those parts that differs into the image, if `survives` says so for its
+// offset.
+fn write_back(edit image: [u8], newer: Copies, parts: [Part], survives: fn(Int) -> Bool) {
+  claim cover_changes(parts, old image, image)
 
-  for part in newer.parts {
+  for part in parts {
     for offset in 0..part.size by word_size {
       word = newer.bytes_of(part)[offset..min(offset + word_size, part.size)]
       edit place = image[part.at + offset..][..word.size]
-      if place != word and survives() { place.copy_from(word) }
+      if place != word and survives(part.at + offset) { place.copy_from(word) }
     }
   }
 }

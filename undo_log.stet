@@ -3,7 +3,7 @@
 //
 // A line is copied as it becomes dirty. Making it clean only clears its bit, and its copy stays in
 // the log until that's compacted. So only the newest copy of a dirty line counts.
-import ./copies { Copies, Part, is_copied, line_size, lines_of }
+import ./copies { Copies, Part, cover, cover_changes, is_copied, line_size, lines_of }
 
 // Most copies are soon stale, so new ones are compacted while they're still in the processor's
 // cache, before they pass this many bytes.
@@ -12,7 +12,7 @@ const batch_size = 32 << 10
 pub type UndoLog {
   dirty: List<u64>,  // A bit for each line.
   dirty_count: Int = 0,
-  copies: Copies = Copies.new(),
+  pub readonly copies: Copies = Copies.new(),
 
   // How many parts and bytes the last compaction left.
   kept_parts: Size = 0,
@@ -132,6 +132,21 @@ pub fn UndoLog.make_durable(edit self, image: [u8], first: Size, end: Size, flus
 pub fn UndoLog.each_original(self, visit: fn(Size, [u8])) {
   var unseen = copy @dirty
   for part in newest_copies(@copies.parts, edit unseen) { visit(part.at, @copies.bytes_of(part)) }
+}
+
+// Exchanges each dirty line with its copy, so that a crash has both without making a third. Returns
+// the copies' parts, in the region's order.
+pub fn UndoLog.swap_with(edit self, edit image: [u8]) -> List<Part> {
+  claim cover_changes(result, old image, image)
+  claim every line: Int {
+    if cover(result, line) { @has(line) }
+  }
+
+  var unseen = copy @dirty
+  var parts = newest_copies(@copies.parts, edit unseen)
+  parts.sort_by_int(part => part.at)
+  for part in parts { @copies.swap_with(part, edit image) }
+  parts
 }
 
 // Drops every stale copy, and gives its memory back.
