@@ -107,7 +107,7 @@ pub fn Region.store_word(edit self, at: Int, value: u64) {
   claim @only_wrote(old self, at, at + word_size)
 
   if not @take_step() { return }
-  @copy_flushes()
+  if not @uncopied.is_empty() { @copy_flushes() }
   spec copied = self
   @prepare_to_store(at, at + word_size)
   @bytes.store_le64(at, value)
@@ -124,7 +124,7 @@ pub fn Region.store(edit self, at: Int, bytes: [u8]) {
   claim @only_wrote(old self, at, at + bytes.size)
 
   if not @take_step() or bytes.is_empty() { return }
-  @copy_flushes()
+  if not @uncopied.is_empty() { @copy_flushes() }
   spec copied = self
   @prepare_to_store(at, at + bytes.size)
   @bytes[at..at + bytes.size].copy_from(bytes)
@@ -132,7 +132,7 @@ pub fn Region.store(edit self, at: Int, bytes: [u8]) {
 }
 
 // A fence usually follows a flush before any store does, so a large note's is never copied.
-inline fn Region.copy_flushes(edit self) {
+fn Region.copy_flushes(edit self) {
   claim @uncopied.is_empty(), every line: Int { @is_as_safe(old self, line) }
 
   for Flush { first, end } in @uncopied {
@@ -152,6 +152,8 @@ inline fn Region.prepare_to_store(edit self, at: Size, end: Size) {
 
 fn Region.make_dirty(edit self, first: Size, end: Size) {
   proved require @blank_from >= min(end * line_size, @bytes.size)
+
+  claim every line in first..end { @undo.has(line) }
 
   @undo.make_dirty(@bytes, first, end)
   if not @has_small_pages { return }
@@ -349,13 +351,20 @@ fn Region.roll_back(edit self) -> (Copies, List<Part>) {
     if result.0.covers(line) or cover(result.1, line) { not (old self).is_durable(line) }
   }
 
-  for Overwrite { line, .. } in @overwrites { @undo.make_dirty(@bytes, line, line + 1) }
+  for Overwrite { line, .. } in @overwrites {
+    invariant every dirty: Int {
+      if @undo.has(dirty) { not (old self).is_durable(dirty) }
+    }
+
+    @undo.make_dirty(@bytes, line, line + 1)
+  }
+
   latest = @undo.swap_with(edit @bytes)
 
   var newest_first = List<(Size, List<u8>)>(), flushed = Copies.new()
   for Overwrite { line, before } in reverse @overwrites {
     invariant every (at, bytes) in newest_first {
-      at % line_size == 0 and bytes.size == line_size and not @is_durable(at / line_size)
+      at % line_size == 0 and bytes.size == line_size and not (old self).is_durable(at / line_size)
     }
 
     edit place = @bytes.chunk(line, line_size)

@@ -123,6 +123,7 @@ spec fn leaves_alone(was: Region, now: Region, line: Int) -> Bool {
 }
 
 proof fn others_stay_flushed(was: Region, now: Region, from: Int, to: Int) {
+  require was.uncopied.is_empty()
   require every line: Int { is_touched(line, from, to) or leaves_alone(was, now, line) }
 
   claim every line: Int {

@@ -130,8 +130,7 @@ pub fn UndoLog.make_durable(edit self, image: [u8], first: Size, end: Size, flus
 // Visits what each dirty line would go back to, once, with its offset. They come in runs of lines,
 // in no particular order.
 pub fn UndoLog.each_original(self, visit: fn(Size, [u8])) {
-  var unseen = copy @dirty
-  for part in newest_copies(@copies.parts, edit unseen) { visit(part.at, @copies.bytes_of(part)) }
+  for part in @live_parts() { visit(part.at, @copies.bytes_of(part)) }
 }
 
 // Exchanges each dirty line with its copy, so that a crash has both without making a third. Returns
@@ -142,8 +141,7 @@ pub fn UndoLog.swap_with(edit self, edit image: [u8]) -> List<Part> {
     if cover(result, line) { @has(line) }
   }
 
-  var unseen = copy @dirty
-  var parts = newest_copies(@copies.parts, edit unseen)
+  var parts = @live_parts()
   parts.sort_by_int(part => part.at)
   for part in parts { @copies.swap_with(part, edit image) }
   parts
@@ -151,20 +149,23 @@ pub fn UndoLog.swap_with(edit self, edit image: [u8]) -> List<Part> {
 
 // Drops every stale copy, and gives its memory back.
 pub fn UndoLog.shrink(edit self) {
-  @compact_from(0)
+  @copies.keep_only(0, @live_parts())
   @copies.shrink_to_fit()
+  (@kept_parts, @kept_bytes) = (@copies.parts.size, @copies.buffer.size)
+}
+
+fn UndoLog.live_parts(self) -> List<Part> {
+  var unseen = copy @dirty
+  newest_copies(@copies.parts, edit unseen)
 }
 
 // What earlier compactions kept is only looked at again when most of it is stale.
 fn UndoLog.compact(edit self) {
-  @compact_from(if @kept_bytes > 2 * @dirty_bytes() { 0 } else { @kept_parts })
-}
-
-fn UndoLog.compact_from(edit self, start: Size) {
   claim every line: Int {
     if @has(line) { (old self).has(line) }
   }
 
+  start = if @kept_bytes > 2 * @dirty_bytes() { 0 } else { @kept_parts }
   live = newest_copies(@copies.parts[start..], edit @dirty)
   for part in live {
     invariant every line: Int {
