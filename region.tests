@@ -224,3 +224,19 @@ test "a large region keeps each kind of write when it moves to huge pages" {
   expect not region.has_small_pages and region.bytes.size == small_pages_above + line_size
   expect region.word(at) == 1 and region.word(0) == 2
 }
+
+test "the move waits until a large write is no longer at risk, and keeps what still is" {
+  set_time_limit(120s)
+  var region = Region.new(70 << 20)
+  lines = (69 << 20) / line_size
+  region.store(0, List.filled(lines * line_size, u8(1)))
+  region.flush(0, lines)
+  region.store_word(lines * line_size, 2)
+  expect region.has_small_pages
+
+  region.fence()
+  region.store_word(0, 3)
+  expect not region.has_small_pages and region.lines_at_risk() == [0, lines]
+  region = region.after_crash(:keep_lines(Set.of([lines])))
+  expect region.bytes[0] == 1 and region.word(lines * line_size) == 2
+}
