@@ -1,0 +1,45 @@
+// What a pool says when it has no room, and how a caller keeps some back.
+import blockpool { Damaged, Pool, PowerLost, Refusal }
+
+import ./batches { in_batch, write }
+import ./moves { Sample, archive, next, outline, remarks, sample_outline, sample_pool }
+
+const no_room = "the pool has no room: a reservation needs one free run, and a commit 64 free bytes for each change"
+
+// The sample, with that many more notes at "archive".
+fn crowded_pool(count: Size) -> (Pool, Sample) {
+  (start, sample) = sample_pool()
+  var pool = copy start
+  add_to_archive(edit pool, count)
+  (pool, sample)
+}
+
+fn add_to_archive(edit pool: Pool, count: Size) {
+  for _ in 0..count { _ = write(edit pool, archive, "N", :before("next")) }
+}
+
+fn free_b(edit pool: Pool, sample: Sample) {
+  pool.free(remarks(sample.b))
+  pool.free(next(sample.a), keeping: "next")
+}
+
+// Returns the text of the call's refusal for space, or none if it succeeds.
+fn reason_for(call: fn() fails Refusal | Damaged | PowerLost) -> Text? {
+  call() catch Refusal(refusal) {
+    expect refusal == :out_of_space
+    return refusal.text()
+  }
+
+  none
+}
+
+test "a commit and a reservation that have no room are refused alike" {
+  (start, sample) = crowded_pool(53)
+  var pool = copy start
+  expect reason_for(
+    () => in_batch(edit pool, :commit, (edit inside) => free_b(edit inside, sample))
+  ) == no_room
+  expect outline(pool) == sample_outline + "N".repeat(53)
+  expect pool.block_count == 57 and pool.free_bytes() == 64
+  expect reason_for(() => pool.cancel(pool.reserve(33))) == no_room
+}
