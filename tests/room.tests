@@ -43,3 +43,25 @@ test "a commit and a reservation that have no room are refused alike" {
   expect pool.block_count == 57 and pool.free_bytes() == 64
   expect reason_for(() => pool.cancel(pool.reserve(33))) == no_room
 }
+
+test "a refusal for space names what the call lacked" (holes: u8, changes: u8, size: u8) {
+  (start, sample) = crowded_pool(0)
+  var pool = copy start
+  for _ in 0..27 {
+    for link in [archive, next(sample.c)] { _ = write(edit pool, link, "N", :before("next")) }
+  }
+
+  // No two free lines touch, so the longest run holds 32 bytes of data.
+  for _ in 0..holes % 8 { pool.free(next(sample.c), keeping: "next") }
+  free_bytes = pool.free_bytes()
+  for_reservation = reason_for(() => pool.cancel(pool.reserve(size % 64)))
+  expect (for_reservation is none) == (free_bytes > 0 and size % 64 <= 32)
+  if for_reservation is some(text) { expect text.contains("free run") }
+
+  for_commit = reason_for(() => in_batch(edit pool, :commit, (edit inside) => {
+    for _ in 0..changes % 8 { inside.free(archive, keeping: "next") }
+  }))
+
+  expect (for_commit is none) == (free_bytes >= 64 * Int(changes % 8))
+  if for_commit is some(text) { expect text.contains("64 free bytes for each change") }
+}
