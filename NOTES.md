@@ -43,6 +43,7 @@ None.
 - A reservation can be made before a batch and published in it, or stay open past its end. One that's canceled in a batch is free at once.
 - Space that a batch frees can't be reserved until it ends, and `free_bytes` leaves it out until then.
 - Only free space limits a batch. It may borrow 64 bytes for each change and 128 more, in any runs, until it ends. A commit that can't borrow enough is refused for space, and abandons the batch.
+- A reservation and a commit get the same refusal for space, `:out_of_space`, whose text says what each of them needs.
 - A batch's time grows in proportion to its size, apart from what its moves have to read.
 - Outside a batch, a free works in a full pool.
 - Pools that were saved before there were batches open, and take batches.

@@ -70,7 +70,7 @@ pub type Refusal =
 pub Refusal is Shown {
   fn text(self) -> Text {
     match self {
-      :out_of_space => "the pool has no free run that's long enough"
+      :out_of_space => "the pool has no room: a reservation needs one free run, and a commit 64 free bytes for each change"
       :unknown_name(name) => "the schema has no such link as {name}"
       :freed_block => "the block has been freed"
       :not_filled => "the reservation hasn't been filled to its end"

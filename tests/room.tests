@@ -6,14 +6,6 @@ import ./moves { Sample, archive, next, outline, remarks, sample_outline, sample
 
 const no_room = "the pool has no room: a reservation needs one free run, and a commit 64 free bytes for each change"
 
-// The sample, with that many more notes at "archive".
-fn crowded_pool(count: Size) -> (Pool, Sample) {
-  (start, sample) = sample_pool()
-  var pool = copy start
-  add_to_archive(edit pool, count)
-  (pool, sample)
-}
-
 fn add_to_archive(edit pool: Pool, count: Size) {
   for _ in 0..count { _ = write(edit pool, archive, "N", :before("next")) }
 }
@@ -34,8 +26,9 @@ fn reason_for(call: fn() fails Refusal | Damaged | PowerLost) -> Text? {
 }
 
 test "a commit and a reservation that have no room are refused alike" {
-  (start, sample) = crowded_pool(53)
+  (start, sample) = sample_pool()
   var pool = copy start
+  add_to_archive(edit pool, 53)
   expect reason_for(
     () => in_batch(edit pool, :commit, (edit inside) => free_b(edit inside, sample))
   ) == no_room
@@ -45,7 +38,7 @@ test "a commit and a reservation that have no room are refused alike" {
 }
 
 test "a refusal for space names what the call lacked" (holes: u8, changes: u8, size: u8) {
-  (start, sample) = crowded_pool(0)
+  (start, sample) = sample_pool()
   var pool = copy start
   for _ in 0..27 {
     for link in [archive, next(sample.c)] { _ = write(edit pool, link, "N", :before("next")) }
@@ -64,4 +57,18 @@ test "a refusal for space names what the call lacked" (holes: u8, changes: u8, s
 
   expect (for_commit is none) == (free_bytes >= 64 * Int(changes % 8))
   if for_commit is some(text) { expect text.contains("64 free bytes for each change") }
+}
+
+test "a reservation that's canceled just before a commit leaves it room" {
+  (start, sample) = sample_pool()
+  var pool = copy start
+  spare = pool.reserve(96)
+  add_to_archive(edit pool, 52) catch _ { panic("the notes should fit") }
+  free_when_full = pool.free_bytes()
+  batch = pool.begin_batch() catch _ { panic("the batch should begin") }
+  free_b(edit pool, sample) catch _ { panic("a free needs no room") }
+  pool.cancel(take spare)
+  pool.commit_batch(take batch)
+  expect free_when_full == 0 and outline(pool) == "AC | " + "N".repeat(52)
+  expect pool.block_count == 54 and pool.free_bytes() == 256
 }
