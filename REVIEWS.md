@@ -1,4 +1,5 @@
 # Reviews
+Gaps 2, 7 and 8 below have since been mended, and README.md now warns of 10. The owner has accepted the others as limits.
 
 ## 2027-01-08, at 4a1bbf4 (after moves were added)
 **No bug found.** Five known gaps could hurt a user, and are listed below for the owner.
