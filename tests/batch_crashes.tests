@@ -1,73 +1,41 @@
 // Cuts the power at every step of a batch, and of its recovery, and checks what a restart finds.
 import blockpool { Crash, Pool, PowerLost, Region }
 
-import ./batches { Entry, expect_entry, in_batch, index, new_pool, notes, write, write_entry }
 import ./crashes { all_crashes, recovers, reopened }
+import ./helpers { SavedLine, in_batch, new_pool, next, note_at, notes, remarks, saved_pool, write }
+import ./samples { Entry, entry_in, expect_entry, second_root, write_entry }
 
-// The words that aren't 0 in a pool with the entry's notes, as saved before there were batches.
-const saved_words: List<(Int, u64)> = [
-  (0, 0x31304c4f4f504b42),
-  (8, 0x531d174218e14bc6),
-  (16, 0x1000),
-  (24, 0x21),
-  (64, 4),
-  (72, 0x108),
-  (80, 9),
-  (88, 9),
-  (96, 1),
-  (120, 0xecb47bc8e73731eb),
-  (128, 3),
-  (136, 0x198),
-  (144, 8),
-  (152, 8),
-  (160, 1),
-  (184, 0x517760be99d0c527),
-  (192, 2),
-  (200, 0x69057365746f6e05),
-  (208, 0x78656e047865646e),
-  (216, 0x6b72616d65720774),
-  (224, 0x73),
-  (256, 6),
-  (264, 9),
-  (320, 0xff000),
-  (384, 1),
-  (392, 1),
-  (408, 8),
-  (416, 'A'),
-  (448, 1),
-  (456, 2),
-  (480, 'R'),
-  (512, 1),
-  (520, 3),
-  (528, 7),
-  (544, 'S'),
-  (576, 1),
-  (584, 4),
-  (608, 'I'),
+// A pool with the entry's notes, as saved before there were batches. Its second root is "index".
+const saved_lines: List<SavedLine> = [
+  (0, [0x31304c4f4f504b42, 0x531d174218e14bc6, 0x1000, 0x21, 0, 0, 0, 0]),
+  (1, [4, 0x108, 9, 9, 1, 0, 0, 0xecb47bc8e73731eb]),
+  (2, [3, 0x198, 8, 8, 1, 0, 0, 0x517760be99d0c527]),
+  (3, [2, 0x69057365746f6e05, 0x78656e047865646e, 0x6b72616d65720774, 0x73, 0, 0, 0]),
+  (4, [6, 9, 0, 0, 0, 0, 0, 0]),
+  (5, [0xff000, 0, 0, 0, 0, 0, 0, 0]),
+  (6, [1, 1, 0, 8, 'A', 0, 0, 0]),
+  (7, [1, 2, 0, 0, 'R', 0, 0, 0]),
+  (8, [1, 3, 7, 0, 'S', 0, 0, 0]),
+  (9, [1, 4, 0, 0, 'I', 0, 0, 0]),
 ]
 
-fn saved_pool() -> (Pool, Entry) {
-  var image = List.filled(4096, u8(0))
-  for (at, word) in saved_words { image.store_le64(at, word) }
-  pool = Pool.open(Region.from_bytes(image))
-  a = pool.follow(notes) else panic("A is missing")
-  s = pool.follow(:field(a, "remarks")) else panic("S is missing")
-  r = pool.follow(:field(s, "next")) else panic("R is missing")
-  i = pool.follow(index) else panic("I is missing")
-  (pool, Entry { a, r, s, i })
+fn saved_entry() -> (Pool, Entry) {
+  pool = saved_pool(saved_lines)
+  (pool, entry_in(pool))
 }
 
-fn batched_pool() -> (Pool, Entry) {
+fn batched_entry() -> (Pool, Entry) {
   var pool = new_pool()
   entry = in_batch(edit pool, :commit, (edit inside) => write_entry(edit inside))
   (pool, entry)
 }
 
 fn revises(edit pool: Pool) -> Bool {
+  index = second_root(pool)
   in_batch(edit pool, :commit, (edit inside) => {
     b = write(edit inside, notes, "B", :replacing)
-    inside.free(:field(b, "remarks"), keeping: "next")
-    _ = write(edit inside, index, "J", :replacing)
+    inside.free(remarks(b), keeping: "next")
+    _ = write(edit inside, :root(index), "J", :replacing)
   }) catch PowerLost(_) {
     return false
   }
@@ -77,16 +45,15 @@ fn revises(edit pool: Pool) -> Bool {
 
 // Checks that the pool holds the whole revision or none of it, and returns which.
 fn is_revised(pool: Pool, entry: Entry) -> Bool {
-  b = pool.follow(notes) else panic("the note is missing")
+  b = note_at(pool, notes)
   if b == entry.a {
     expect_entry(pool, entry)
     expect pool.free_bytes() == 3456
     return false
   }
 
-  j = pool.follow(index) else panic("the index is missing")
-  expect pool.follow(:field(b, "remarks")) == entry.r
-    and pool.follow(:field(entry.r, "next")) is none
+  j = note_at(pool, :root(second_root(pool)))
+  expect pool.follow(remarks(b)) == entry.r and pool.follow(next(entry.r)) is none
   expect [b, entry.r, j].map(block => pool.read(block).utf8_lossy()).join("") == "BRJ"
   for block in [entry.a, entry.s, entry.i] { expect pool.read(block) fails :freed_block }
   expect pool.block_count == 3 and pool.free_bytes() == 3520
@@ -109,7 +76,7 @@ fn check_every_cut_in_recovery(crashed: Region, entry: Entry, wanted: Bool) {
 
 test "a cut anywhere in a batch, and again in its recovery, leaves all of it or none" {
   set_time_limit(120s)
-  (pool, entry) = if each(false, true) { saved_pool() } else { batched_pool() }
+  (pool, entry) = if each(false, true) { saved_entry() } else { batched_entry() }
   for steps in 0..100 {
     var trial = copy pool
     trial.cut_power_after(steps)

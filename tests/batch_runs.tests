@@ -4,10 +4,10 @@ import random { Rng }
 
 import blockpool { Block, Crash, Pool, PowerLost, Refusal }
 
-import ./batches { Ending, in_batch }
 import ./crashes { recovers, reopened }
+import ./helpers { Ending, in_batch, new_pool, note_at }
 import ./model {
-  Notes, after, footprint, link_at, linked_notes, new_pool, perform, random_change, stays,
+  Notes, after, footprint, link_at, linked_notes, perform, random_change, stays, wide_schema,
 }
 
 type Run {
@@ -24,9 +24,7 @@ type Run {
   own_lines: Int = 0,
 }
 
-fn block_at(pool: Pool, path: Str) -> Block {
-  pool.follow(link_at(pool, path)) else panic("no note is at {path}")
-}
+fn block_at(pool: Pool, path: Str) -> Block { note_at(pool, link_at(pool, path)) }
 
 // Tries a step, which has to be refused if the model refuses it. Any other may run out of space.
 fn Run.change(edit self, edit pool: Pool) {
@@ -141,7 +139,7 @@ test "a long life with batches and crashes agrees with the model" (
   may_move: Bool,
 ) {
   set_time_limit(120s)
-  var pool = if is_wide { new_pool(4096, 7) } else { new_pool(2560) }
+  var pool = if is_wide { new_pool(4096, wide_schema(7)) } else { new_pool(2560) }
   var run = Run { rng: random.new(seed), capacity: pool.free_bytes(), may_move }
   for _ in 0..40 { run.round(edit pool) }
 }

@@ -1,69 +1,10 @@
-// What a batch's calls answer, and what its end leaves. These use only what a user of the package
-// can.
-import blockpool {
-  Block, Crash, Damaged, Link, Placement, Pool, PowerLost, Refusal, Region, Schema,
+// What a batch's calls answer, and what its end leaves.
+import blockpool { Crash, PowerLost }
+
+import ./helpers {
+  Ending, archive, in_batch, new_pool, next, notes, remarks, reserve_and_cancel, restarted, write,
 }
-
-pub const notes = Link.root("notes")
-pub const index = Link.root("index")
-
-// It has 3,712 bytes free, and a note of one letter takes 64.
-pub fn new_pool() -> Pool {
-  var region = Region.new(4096)
-  blockpool.format(edit region, Schema { roots: ["notes", "index"], fields: ["next", "remarks"] })
-  Pool.open(region)
-}
-
-pub fn write(edit pool: Pool, link: Link, text: Str, placement: Placement = :into_empty) -> Block {
-  reservation = pool.reserve(text.size)
-  pool.fill(reservation, text)
-  pool.publish(take reservation, link, placement)
-}
-
-pub type Ending = commit | abandon
-
-// Begins a batch, does the work and ends the batch. If the work fails, the batch is abandoned.
-pub fn in_batch<R>(
-  edit pool: Pool,
-  ending: Ending,
-  work: fn(edit Pool) -> R fails Refusal | Damaged | PowerLost,
-) -> R {
-  batch = pool.begin_batch()
-  outcome = work(edit pool) catch e {
-    pool.abandon_batch(take batch)
-    fail e
-  }
-
-  match ending {
-    :commit => pool.commit_batch(take batch)
-    :abandon => pool.abandon_batch(take batch)
-  }
-
-  outcome
-}
-
-fn restarted(pool: Pool, crash: Crash = :lose_all) -> Pool {
-  Pool.open(pool.region.after_crash(crash))
-}
-
-fn reserve_and_cancel(edit pool: Pool, size: Size) { pool.cancel(pool.reserve(size)) }
-
-// A note, its two remarks and its line in the index.
-pub data Entry { a: Block, r: Block, s: Block, i: Block }
-
-pub fn write_entry(edit pool: Pool) -> Entry {
-  a = write(edit pool, notes, "A")
-  r = write(edit pool, :field(a, "remarks"), "R", :before("next"))
-  s = write(edit pool, :field(a, "remarks"), "S", :before("next"))
-  Entry { a, r, s, i: write(edit pool, index, "I") }
-}
-
-pub fn expect_entry(pool: Pool, entry: Entry) {
-  Entry { a, r, s, i } = entry
-  expect pool.block_count == 4 and pool.follow(notes) == a and pool.follow(index) == i
-  expect pool.follow(:field(a, "remarks")) == s and pool.follow(:field(s, "next")) == r
-  expect [a, r, s, i].map(block => pool.read(block).utf8_lossy()).join("") == "ARSI"
-}
+import ./samples { expect_entry, write_entry }
 
 test "an entry is written in one batch" {
   var pool = new_pool()
@@ -84,7 +25,7 @@ test "an abandoned batch puts everything back, and leaves a reservation open" {
   kept = pool.reserve(10)
   {
     in_batch(edit pool, :abandon, (edit inside) => {
-      for _ in 0..2 { inside.free(:field(entry.a, "remarks"), keeping: "next") }
+      for _ in 0..2 { inside.free(remarks(entry.a), keeping: "next") }
       inside.free(notes)
       _ = write(edit inside, notes, "C")
       expect inside.read(entry.a) fails :freed_block
@@ -98,7 +39,7 @@ test "an abandoned batch puts everything back, and leaves a reservation open" {
   }
 
   pool.fill(kept, "0123456789")
-  late = pool.publish(take kept, :field(entry.a, "next"))
+  late = pool.publish(take kept, next(entry.a))
   expect restarted(pool).read(late) == "0123456789".bytes
 }
 
@@ -127,14 +68,14 @@ test "a refused call leaves the batch open, with its earlier changes" {
   (a, r, s) = in_batch(edit pool, :commit, (edit inside) => {
     owner = write(edit inside, notes, "A")
     expect write(edit inside, notes, "B") fails :occupied_link
-    remark = write(edit inside, :field(owner, "remarks"), "R")
+    remark = write(edit inside, remarks(owner), "R")
     expect inside.free(notes) fails :owns_blocks
     expect in_batch(edit inside, :abandon, (edit _) => {}) fails :batch_is_open
-    (owner, remark, write(edit inside, :field(owner, "remarks"), "S", :replacing))
+    (owner, remark, write(edit inside, remarks(owner), "S", :replacing))
   })
 
   pool = each(copy pool, restarted(pool))
-  expect pool.follow(notes) == a and pool.follow(:field(a, "remarks")) == s
+  expect pool.follow(notes) == a and pool.follow(remarks(a)) == s
   expect pool.read(a) == "A".bytes and pool.read(s) == "S".bytes
   expect pool.read(r) fails :freed_block
   expect pool.block_count == 2 and pool.free_bytes() == 3584
@@ -143,11 +84,11 @@ test "a refused call leaves the batch open, with its earlier changes" {
 test "a batch works in scattered space" {
   var pool = new_pool()
   for _ in 0..29 {
-    for link in [notes, index] { _ = write(edit pool, link, "N", :before("next")) }
+    for link in [notes, archive] { _ = write(edit pool, link, "N", :before("next")) }
   }
 
   expect pool.free_bytes() == 0
-  for _ in 0..29 { pool.free(index, keeping: "next") }
+  for _ in 0..29 { pool.free(archive, keeping: "next") }
   expect pool.free_bytes() == 1856
   expect reserve_and_cancel(edit pool, 33) fails :out_of_space
 
@@ -162,17 +103,17 @@ test "a batch works in scattered space" {
 test "a commit needs a free line for each change, and abandons the batch if it's refused" {
   var pool = new_pool()
   entry = write_entry(edit pool)
-  _ = write(edit pool, :field(entry.i, "next"), "x".repeat(3456 - 3 * 64 - 32))
+  _ = write(edit pool, next(entry.i), "x".repeat(3456 - 3 * 64 - 32))
   expect in_batch(edit pool, :commit, (edit inside) => {
     _ = write(edit inside, notes, "B", :before("next"))
-    for _ in 0..2 { inside.free(:field(entry.a, "remarks"), keeping: "next") }
+    for _ in 0..2 { inside.free(remarks(entry.a), keeping: "next") }
   }) fails :out_of_space
 
   pool = each(copy pool, restarted(pool, :keep_all))
   expect pool.follow(notes) == entry.a and pool.read(entry.s) == "S".bytes
   expect pool.block_count == 5 and pool.free_bytes() == 3 * 64
   in_batch(edit pool, :commit, (edit inside) => {
-    for _ in 0..2 { inside.free(:field(entry.a, "remarks"), keeping: "next") }
+    for _ in 0..2 { inside.free(remarks(entry.a), keeping: "next") }
     inside.free(notes)
   })
 
@@ -199,7 +140,7 @@ test "a reservation from before a batch can be published in it, or outlast its c
   first = pool.publish(take early, notes) catch _ { panic("the link is empty") }
   pool.commit_batch(take batch) catch _ { panic("the batch should commit") }
   pool.fill(late, "!")
-  second = pool.publish(take late, :field(first, "next"))
+  second = pool.publish(take late, next(first))
 
   pool = restarted(pool)
   expect pool.read(first) == "E".bytes and pool.read(second) == "L!".bytes
@@ -213,7 +154,7 @@ test "with the power off, a batch can be abandoned, but not begun or committed" 
     in_batch(edit pool, ending, (edit inside) => {
       _ = write(edit inside, notes, "B", :before("next"))
       inside.cut_power_after(0)
-      _ = write(edit inside, index, "J", :replacing) catch PowerLost(_) {}
+      _ = write(edit inside, archive, "J", :replacing) catch PowerLost(_) {}
     })
 
     true

@@ -3,9 +3,9 @@ import random { Rng }
 
 import blockpool { Link, Pool, PowerLost, Refusal, Region }
 
-import ./batches { in_batch, write }
-import ./model { Step, linked_notes, new_pool, perform, random_change }
-import ./moves { archive, outline, sample_outline, sample_pool }
+import ./helpers { archive, in_batch, new_pool, outline, write }
+import ./model { Step, linked_notes, perform, random_change }
+import ./samples { sample_outline, sample_pool }
 
 // test/importer.sh checks that this is just what README.md shows.
 fn clean_copy(pool: Pool) -> Pool {

@@ -3,7 +3,8 @@ import random
 
 import blockpool { Crash, Pool, PowerLost, Refusal, Region }
 
-import ./model { Notes, Step, after, linked_notes, new_pool, perform, random_change }
+import ./helpers { new_pool }
+import ./model { Notes, Step, after, linked_notes, perform, random_change, wide_schema }
 
 // Every choice of which lines survive, and some crashes that tear lines.
 pub fn all_crashes(region: Region) -> List<Crash> {
@@ -56,7 +57,7 @@ fn check_every_crash(pool: Pool, step: Step, capacity: Int) {
 
 // One of each kind of step, with a block that has others on both sides of it.
 const kinds: List<Step> = [
-  Step { action: :publish, path: "drafts", text: "a draft that's long enough to take two lines" },
+  Step { action: :publish, path: "archive", text: "a note that's long enough to take two lines" },
   Step { action: :push("next"), path: "notes/next", text: "pushed" },
   Step { action: :replace, path: "notes", text: "a replacement, which also takes two lines" },
   Step { action: :free, path: "notes/remarks" },
@@ -91,7 +92,7 @@ test "the same holds when a block's two bits are in different lines of the bitma
   // This leaves lines 255 to 261, and the bitmap's second line starts at 256.
   perform(edit pool, Step {
     action: :publish,
-    path: "drafts",
+    path: "archive",
     text: "x".repeat(capacity - 7 * 64 - 32),
   })
 
@@ -139,7 +140,7 @@ test "nor does one whose fields reach beyond a block's first line" (
   may_move: Bool,
 ) {
   set_time_limit(120s)
-  live_through_crashes(new_pool(3072, 5 + unused % 10), seed, may_move)
+  live_through_crashes(new_pool(3072, wide_schema(5 + unused % 10)), seed, may_move)
 }
 
 fn live_through_crashes(take pool: Pool, seed: Int, may_move: Bool) {
@@ -193,15 +194,15 @@ test "reservations can be held and filled side by side, and published in any ord
   pool.fill(first, "fi")
   pool.fill(second, "seco")
   pool.fill(first, "rs")
-  _ = pool.publish(take second, :root("drafts")) catch e {
+  _ = pool.publish(take second, :root("archive")) catch e {
     pool.cancel(take first)
     fail e
   }
 
   midway = pool.region.after_crash(each(Crash.lose_all, Crash.keep_all))
   _ = pool.publish(take first, :root("notes"))
-  expect linked_notes(reopened(midway), capacity) == Map.of_pairs([("drafts", "seco")])
-  expect linked_notes(pool, capacity) == Map.of_pairs([("notes", "firs"), ("drafts", "seco")])
+  expect linked_notes(reopened(midway), capacity) == Map.of_pairs([("archive", "seco")])
+  expect linked_notes(pool, capacity) == Map.of_pairs([("notes", "firs"), ("archive", "seco")])
 }
 
 // Replaying a publication and then its free sets the link and the bits, and clears them again.

@@ -3,12 +3,12 @@ import xxh
 
 import blockpool { Damaged, Link, Pool, Region }
 
-import ./batches { in_batch }
-import ./model { Step, new_pool, perform }
+import ./helpers { archive, in_batch, new_pool, next, note_at, notes, remarks }
+import ./model { Step, perform }
 
 fn sample_image(size: Size = 1024) -> List<u8> {
   var pool = new_pool(size)
-  for path in ["notes", "notes/next", "notes/remarks", "notes/next/next", "drafts"] {
+  for path in ["notes", "notes/next", "notes/remarks", "notes/next/next", "archive"] {
     perform(edit pool, Step { action: :publish, path, text: path.repeat(3) })
   }
 
@@ -30,14 +30,14 @@ fn use_up(edit pool: Pool, link: Link, depth: Size) {
 
 fn open_and_use_up(image: [u8]) -> Int {
   var pool = Pool.open(Region.from_bytes(image))
-  for root in ["notes", "drafts"] { use_up(edit pool, :root(root), 3) }
+  for root in ["notes", "archive"] { use_up(edit pool, :root(root), 3) }
   pool.block_count
 }
 
 fn open_and_use_up_in_batch(image: [u8]) -> Int {
   var pool = Pool.open(Region.from_bytes(image))
   in_batch(edit pool, :commit, (edit inside) => {
-    for root in ["notes", "drafts"] { use_up(edit inside, :root(root), 3) }
+    for root in ["notes", "archive"] { use_up(edit inside, :root(root), 3) }
   })
 
   pool.block_count
@@ -67,10 +67,10 @@ test "nor does one in a pool that's changed by a batch" {
 
 fn open_and_move(image: [u8]) {
   var pool = Pool.open(Region.from_bytes(image))
-  draft = pool.follow(:root("drafts")) else return
-  pool.move(:root("notes"), :field(draft, "remarks"), along: "next")
-  pool.move(:root("notes"), :field(draft, "next"))
-  pool.move(:field(draft, "next"), :root("drafts"), along: "next")
+  archived = pool.follow(archive) else return
+  pool.move(notes, remarks(archived), along: "next")
+  pool.move(notes, next(archived))
+  pool.move(next(archived), archive, along: "next")
   _ = Pool.open(pool.region)
 }
 
@@ -89,8 +89,8 @@ test "a move reports a loop among the links that it reads" {
   var image = sample_image()
   image.store_le64(10 * 64 + 16, each(6, 7, 10))  // The last note's "next" leads to a note again.
   var pool = Pool.open(Region.from_bytes(image))
-  draft = pool.follow(:root("drafts")) else panic("the draft is missing")
-  expect pool.move(:root("notes"), :field(draft, "next")) fails Damaged.block
+  archived = note_at(pool, archive)
+  expect pool.move(notes, next(archived)) fails Damaged.block
   expect pool.region.bytes == image
 }
 
@@ -98,8 +98,8 @@ test "a move reports a block that owns itself" {
   var image = sample_image()
   image.store_le64(6 * 64 + 16, 6)  // The first note's "next".
   var pool = Pool.open(Region.from_bytes(image))
-  note = pool.follow(:root("notes")) else panic("the note is missing")
-  expect pool.move(:field(note, "next"), :root("drafts"), along: "next") fails Damaged.block
+  note = note_at(pool, notes)
+  expect pool.move(next(note), archive, along: "next") fails Damaged.block
   expect pool.region.bytes == image
 }
 
@@ -112,7 +112,7 @@ test "no overwritten words cause a panic" (words: List<(u8, u64)>) {
 test "a link that leads outside the blocks is reported" {
   var image = sample_image()
   image.store_le64(4 * 64, each(1, 15, 16, u64.max_value()))  // The first root.
-  expect Pool.open(Region.from_bytes(image)).follow(:root("notes")) fails Damaged.block
+  expect Pool.open(Region.from_bytes(image)).follow(notes) fails Damaged.block
 }
 
 // Leaves one record with the right checksum, as a file that was made by another program might.
@@ -128,9 +128,9 @@ fn image_with_record(words: [u64; 7]) -> List<u8> {
 test "a record whose number has no next is reported when a change needs one" {
   // Its link is the second root, and its target is the note that's there.
   var pool = Pool.open(Region.from_bytes(image_with_record([1 << 56, 4 * 64 + 8, 12, 0, 0, 0, 0])))
-  expect pool.free(:root("drafts")) fails Damaged.record
-  expect pool.publish(pool.reserve(0), :root("drafts"), :replacing) fails Damaged.record
-  expect pool.follow(:root("drafts"))?.size == 18
+  expect pool.free(archive) fails Damaged.record
+  expect pool.publish(pool.reserve(0), archive, :replacing) fails Damaged.record
+  expect pool.follow(archive)?.size == 21
 }
 
 test "a batch isn't begun unless there are numbers left for its commit" {
@@ -147,8 +147,8 @@ test "a batch isn't begun unless there are numbers left for its commit" {
   if left < 3 {
     expect in_batch(edit pool, :commit, (edit _) => {}) fails Damaged.record
   } else {
-    in_batch(edit pool, :commit, (edit inside) => inside.free(:root("drafts")))
-    expect Pool.open(pool.region).follow(:root("drafts")) is none
+    in_batch(edit pool, :commit, (edit inside) => inside.free(archive))
+    expect Pool.open(pool.region).follow(archive) is none
   }
 }
 

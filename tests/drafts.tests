@@ -4,9 +4,9 @@ import random { Rng }
 
 import blockpool { Crash, Pool, PowerLost, Refusal, Reservation }
 
+import ./helpers { new_pool }
 import ./model {
-  Notes, Step, after, footprint, link_at, linked_notes, new_pool, perform, placement_for,
-  random_step,
+  Notes, Step, after, footprint, link_at, linked_notes, perform, placement_for, random_step,
 }
 
 const open_at_once = 4

@@ -4,9 +4,13 @@
 import random { Rng }
 import xxh { Xxh64 }
 
-import blockpool { Crash, Pool }
+import blockpool { Crash, Pool, Schema }
 
-import ./model { Notes, after, linked_notes, new_pool, perform, random_step }
+import ./helpers { new_pool }
+import ./model { Notes, after, linked_notes, perform, random_step }
+
+// The digests cover the names too.
+const schema = Schema { roots: ["notes", "drafts"], fields: ["next", "remarks"] }
 
 fn observe(edit digest: Xxh64, pool: Pool) {
   region = pool.region
@@ -31,10 +35,11 @@ fn fill_and_cancel(edit pool: Pool, bytes: [u8]) {
 }
 
 fn history(seed: Int, region_size: Size, max_size: Size) -> u64 {
-  var rng = random.new(seed), pool = new_pool(region_size), notes = Notes(), digest = Xxh64.new()
+  var rng = random.new(seed), pool = new_pool(region_size, schema)
+  var notes = Notes(), digest = Xxh64.new()
   capacity = pool.free_bytes()
   for _ in 0..400 {
-    step = random_step(edit rng, notes, max_size)
+    step = random_step(edit rng, notes, max_size, schema.roots)
     if rng.chance(0.1) { pool.cut_power_after(rng.below(40)) }
     if rng.chance(0.2) { fill_and_cancel(edit pool, rng.bytes(rng.below(max_size))) }
     notes = {

@@ -2,10 +2,11 @@
 // of the package can.
 import random { Rng }
 
-import blockpool { Block, Link, Pool, Region, Schema }
+import blockpool { Block, Link, Pool, Schema }
 
-const roots: List<Text> = ["notes", "drafts"]
-const fields: List<Text> = ["next", "remarks"]
+import ./helpers { new_pool, usual_schema }
+
+const fields = usual_schema.fields
 
 // Each note's text, by the links that lead to it, as in "notes/next/remarks".
 pub type Notes = Map<Text, Text>
@@ -14,16 +15,15 @@ pub type Action = publish | push(Text) | replace | free | splice(Text) | move(Mo
 pub data Move { destination: Text, along: Text? }
 pub data Step { action: Action, path: Text, text: Text = "" }
 
-// Unused names go between the two roots, and between the two fields, to move their links apart.
-pub fn new_pool(size: Size, unused_names: Size = 0) -> Pool {
-  var region = Region.new(size), schema = Schema { roots, fields }
+// Unused names go between the two roots, and between the two fields, to set their links apart.
+pub fn wide_schema(unused_names: Size) -> Schema {
+  var schema = copy usual_schema
   for number in 0..unused_names {
     schema.roots.insert(1, "{number}")
     schema.fields.insert(1, "{number}")
   }
 
-  blockpool.format(edit region, schema)
-  Pool.open(region)
+  schema
 }
 
 fn is_under(path: Str, top: Str) -> Bool { path == top or path.starts_with("{top}/") }
@@ -88,13 +88,23 @@ fn after_move(notes: Notes, source: Str, move: Move) -> Notes? {
   moved(moved(closed_up, place, "held/{field}"), "held", place)
 }
 
-fn links_in(notes: Notes) -> List<Text> {
+fn links_in(notes: Notes, roots: [Text] = usual_schema.roots) -> List<Text> {
   roots + notes.keys().flat_map(path => fields.map(field => "{path}/{field}"))
 }
 
 // Picks a step on a link that exists. It may be one that has to be refused.
-pub fn random_step(edit rng: Rng, notes: Notes, max_size: Size) -> Step {
-  paths = if rng.chance(0.5) and not notes.is_empty() { notes.keys() } else { links_in(notes) }
+pub fn random_step(
+  edit rng: Rng,
+  notes: Notes,
+  max_size: Size,
+  roots: [Text] = usual_schema.roots,
+) -> Step {
+  paths = if rng.chance(0.5) and not notes.is_empty() {
+    notes.keys()
+  } else {
+    links_in(notes, roots)
+  }
+
   field = fields[rng.below(fields.size)]
   actions: List<Action> = [:publish, :push(field), :replace, :free, :splice(field)]
   letter = Char(u8(rng.between('a', 'z')))
@@ -150,7 +160,7 @@ pub fn placement_for(action: Action) -> blockpool.Placement {
 // Returns what the links lead to. It also checks that this is exactly what's allocated: that no
 // block is linked twice, and that all the other space is free.
 pub fn linked_notes(pool: Pool, capacity: Int) -> Notes {
-  var notes = Notes(), seen = List<Block>(), paths = copy roots
+  var notes = Notes(), seen = List<Block>(), paths = copy pool.schema().roots
   while paths.pop() is some(path) {
     block = pool.follow(link_at(pool, path)) else continue
     expect not seen.has(block)

@@ -2,15 +2,13 @@
 // restart finds.
 import blockpool { Damaged, Pool, PowerLost, Refusal, Region }
 
-import ./batches { in_batch, notes, write }
 import ./crashes { all_crashes, recovers, reopened }
-import ./moves {
-  Sample, archive, expect_sample, next, outline, remarks, sample_outline, sample_pool,
-}
+import ./helpers { SavedLine, archive, in_batch, next, notes, outline, remarks, saved_pool, write }
+import ./samples { Sample, expect_sample, sample_in, sample_outline, sample_pool }
 
-// The lines that aren't blank in a pool with the sample's notes, as saved before there were moves.
-// C and R are in a batch whose log was still open.
-const saved_lines: List<(Int, [u64; 8])> = [
+// A pool with the sample's notes, as saved before there were moves. C and R are in a batch whose
+// log was still open.
+const saved_lines: List<SavedLine> = [
   (0, [0x31304c4f4f504b42, 0x1183f3fe2104609f, 0x1000, 35, 0, 0, 0, 0]),
   (1, [4, 0, 10, 0, 0, 0, 0, 0x4e4853d8dcffd7cf]),
   (2, [3, 0, 0, 0, 0, 0, 0, 0x739b26856dcc1d9]),
@@ -24,20 +22,6 @@ const saved_lines: List<(Int, [u64; 8])> = [
   (10, [11, 464, 8, 8, 1, 0, 0, 0x62270cab0cda61dd]),
   (11, [0, 472, 9, 9, 1, 0, 0, 0x562fefd5c723155d]),
 ]
-
-fn saved_pool() -> (Pool, Sample) {
-  var image = List.filled(4096, u8(0))
-  for (line, words) in saved_lines {
-    for position, word in words { image.store_le64(line * 64 + position * 8, word) }
-  }
-
-  pool = Pool.open(Region.from_bytes(image))
-  a = pool.follow(notes) else panic("A is missing")
-  b = pool.follow(next(a)) else panic("B is missing")
-  c = pool.follow(next(b)) else panic("C is missing")
-  r = pool.follow(remarks(b)) else panic("R is missing")
-  (pool, Sample { a, b, c, r })
-}
 
 // Gives `check` each pool that a cut in the work can leave, and whether the work had returned.
 fn check_every_cut(
@@ -81,7 +65,8 @@ fn check_every_cut_in_recovery(crashed: Region, wanted: Pool) {
 
 test "a cut anywhere in a move, and again in its recovery, leaves all of it or none" {
   set_time_limit(120s)
-  (pool, sample) = if each(false, true) { saved_pool() } else { sample_pool() }
+  saved = saved_pool(saved_lines)
+  (pool, sample) = if each(false, true) { (saved, sample_in(saved)) } else { sample_pool() }
   check_every_cut(
     pool,
     (edit trial) => trial.move(next(sample.a), archive, along: "next"),
@@ -110,7 +95,8 @@ test "so does a cut in a move that comes straight after another" {
 
 test "so does a cut in a batch that has moves" {
   set_time_limit(120s)
-  (pool, sample) = saved_pool()
+  pool = saved_pool(saved_lines)
+  sample = sample_in(pool)
   check_every_cut(
     pool,
     (edit trial) => in_batch(edit trial, :commit, (edit inside) => {

@@ -1,50 +1,8 @@
-// What a move answers, and what it leaves. These use only what a user of the package can.
-import blockpool { Block, Crash, Link, Pool, PowerLost, Region, Schema }
+// What a move answers, and what it leaves.
+import blockpool { Crash, Pool, PowerLost }
 
-import ./batches { in_batch, notes, write }
-
-pub const archive = Link.root("archive")
-
-// The list A, B, C, and B's remark R.
-pub data Sample { a: Block, b: Block, c: Block, r: Block }
-
-pub const sample_outline = "AB(R)C | "
-
-pub fn next(block: Block) -> Link { :field(block, "next") }
-pub fn remarks(block: Block) -> Link { :field(block, "remarks") }
-
-pub fn sample_pool() -> (Pool, Sample) {
-  var region = Region.new(4096)
-  blockpool.format(edit region, Schema { roots: ["notes", "archive"], fields: ["next", "remarks"] })
-  var pool = Pool.open(region)
-  a = write(edit pool, notes, "A")
-  b = write(edit pool, next(a), "B")
-  c = write(edit pool, next(b), "C")
-  r = write(edit pool, remarks(b), "R")
-  (pool, Sample { a, b, c, r })
-}
-
-// Returns the lists at "notes" and "archive", with each note's remarks after it in parentheses.
-pub fn outline(pool: Pool) -> Text { "{list_at(pool, notes)} | {list_at(pool, archive)}" }
-
-fn list_at(pool: Pool, link: Link) -> Text {
-  note = pool.follow(link) else return ""
-  var text = pool.read(note).utf8_lossy()
-  if pool.follow(remarks(note)) is not none { text.add("({list_at(pool, remarks(note))})") }
-  text + list_at(pool, next(note))
-}
-
-// Checks where the four notes are, and that nothing else about them has changed.
-pub fn expect_sample(pool: Pool, sample: Sample, wanted: Str) {
-  Sample { a, b, c, r } = sample
-  expect outline(pool) == wanted
-  expect [a, b, c, r].map(block => pool.read(block).utf8_lossy()).join("") == "ABCR"
-  expect pool.block_count == 4 and pool.free_bytes() == 3456
-}
-
-fn restarted(pool: Pool, crash: Crash = :lose_all) -> Pool {
-  Pool.open(pool.region.after_crash(crash))
-}
+import ./helpers { archive, in_batch, next, notes, outline, remarks, restarted, write }
+import ./samples { Sample, expect_sample, sample_outline, sample_pool }
 
 test "notes are archived with their remarks, and keep their handles" {
   (start, sample) = sample_pool()

@@ -5,8 +5,8 @@ import tasks
 
 import blockpool { Batch, Crash, Pool, PowerLost, Region, Reservation }
 
-import ./batches { in_batch }
-import ./model { Step, new_pool, perform }
+import ./helpers { in_batch, new_pool }
+import ./model { Step, perform }
 
 const wrong_pool = "the reservation is from another pool"
 

@@ -1,8 +1,8 @@
 // What a pool says when it has no room, and how a caller keeps some back.
 import blockpool { Damaged, Pool, PowerLost, Refusal }
 
-import ./batches { in_batch, write }
-import ./moves { Sample, archive, next, outline, remarks, sample_outline, sample_pool }
+import ./helpers { archive, in_batch, next, outline, remarks, reserve_and_cancel, write }
+import ./samples { Sample, sample_outline, sample_pool }
 
 const no_room = "the pool has no room: a reservation needs one free run, and a commit 64 free bytes for each change"
 
@@ -34,7 +34,7 @@ test "a commit and a reservation that have no room are refused alike" {
   ) == no_room
   expect outline(pool) == sample_outline + "N".repeat(53)
   expect pool.block_count == 57 and pool.free_bytes() == 64
-  expect reason_for(() => pool.cancel(pool.reserve(33))) == no_room
+  expect reason_for(() => reserve_and_cancel(edit pool, 33)) == no_room
 }
 
 test "a refusal for space names what the call lacked" (holes: u8, changes: u8, size: u8) {
@@ -47,7 +47,7 @@ test "a refusal for space names what the call lacked" (holes: u8, changes: u8, s
   // No two free lines touch, so the longest run holds 32 bytes of data.
   for _ in 0..holes % 8 { pool.free(next(sample.c), keeping: "next") }
   free_bytes = pool.free_bytes()
-  for_reservation = reason_for(() => pool.cancel(pool.reserve(size % 64)))
+  for_reservation = reason_for(() => reserve_and_cancel(edit pool, size % 64))
   expect (for_reservation is none) == (free_bytes > 0 and size % 64 <= 32)
   if for_reservation is some(text) { expect text.contains("free run") }
 
