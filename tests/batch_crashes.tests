@@ -1,8 +1,8 @@
 // Cuts the power at every step of a batch, and of its recovery, and checks what a restart finds.
-import blockpool { Crash, Pool, PowerLost, Region }
+import blockpool { Crash, Pool }
 
-import ./crashes { all_crashes, recovers, reopened }
 import ./helpers { SavedLine, in_batch, new_pool, next, note_at, notes, remarks, saved_pool, write }
+import ./power_cuts { each_cut, each_cut_in_work_and_recovery, reopened }
 import ./samples { Entry, entry_in, expect_entry, second_root, write_entry }
 
 // A pool with the entry's notes, as saved before there were batches. Its second root is "index".
@@ -30,17 +30,13 @@ fn batched_entry() -> (Pool, Entry) {
   (pool, entry)
 }
 
-fn revises(edit pool: Pool) -> Bool {
+fn revise(edit pool: Pool) {
   index = second_root(pool)
   in_batch(edit pool, :commit, (edit inside) => {
     b = write(edit inside, notes, "B", :replacing)
     inside.free(remarks(b), keeping: "next")
     _ = write(edit inside, :root(index), "J", :replacing)
-  }) catch PowerLost(_) {
-    return false
-  }
-
-  true
+  })
 }
 
 // Checks that the pool holds the whole revision or none of it, and returns which.
@@ -60,39 +56,15 @@ fn is_revised(pool: Pool, entry: Entry) -> Bool {
   true
 }
 
-// However a recovery is interrupted, the next one has to leave the notes that it would have.
-fn check_every_cut_in_recovery(crashed: Region, entry: Entry, wanted: Bool) {
-  for steps in 0..100 {
-    var region = copy crashed
-    region.cut_power_after(steps)
-    if recovers(edit region) { return }
-    for crash in all_crashes(region) {
-      expect is_revised(reopened(region.after_crash(crash)), entry) == wanted
-    }
-  }
-
-  panic("the recovery never finished")
-}
-
 test "a cut anywhere in a batch, and again in its recovery, leaves all of it or none" {
   set_time_limit(120s)
   (pool, entry) = if each(false, true) { saved_entry() } else { batched_entry() }
-  for steps in 0..100 {
-    var trial = copy pool
-    trial.cut_power_after(steps)
-    has_returned = revises(edit trial)
-    for crash in all_crashes(trial.region) {
-      crashed = trial.region.after_crash(crash)
-      has_happened = is_revised(reopened(crashed), entry)
-      expect has_happened or not has_returned
-      expect not has_happened or trial.region.fences >= pool.region.fences + 2
-      check_every_cut_in_recovery(crashed, entry, has_happened)
-    }
-
-    if has_returned { return }
-  }
-
-  panic("the batch never finished")
+  each_cut_in_work_and_recovery(pool, revise, (found, cut) => {
+    has_happened = is_revised(found, entry)
+    expect has_happened or not cut.has_returned
+    expect not has_happened or cut.region.fences >= pool.region.fences + 2
+    expect cut.has_returned == cut.region.has_power
+  })
 }
 
 test "the space that a batch frees or borrows comes back at its end, and can be written over" {
@@ -106,23 +78,20 @@ test "the space that a batch frees or borrows comes back at its end, and can be 
 
   expect pool.free_bytes() == 3712
   text = "y".repeat(3680)
-  for steps in 0..100 {
-    var trial = copy pool
-    trial.cut_power_after(steps)
-    _ = write(edit trial, notes, text) catch PowerLost(_) {}
-    some_lines = Set.of(trial.region.lines_at_risk().filter(line => line % 2 == steps % 2))
-    for crash in [Crash.lose_all, :keep_all, :keep_lines(some_lines), :tear(steps)] {
-      found = reopened(trial.region.after_crash(crash))
-      expect found.read(first) fails :freed_block
-      if found.follow(notes) is some(note) {
-        expect found.read(note) == text.bytes and found.free_bytes() == 0
-      } else {
-        expect found.free_bytes() == 3712 and not trial.region.has_power
+  each_cut(
+    pool,
+    (edit trial) => { _ = write(edit trial, notes, text) },
+    cut => {
+      some_lines = Set.of(cut.region.lines_at_risk().filter(line => line % 2 == cut.steps % 2))
+      for crash in [Crash.lose_all, :keep_all, :keep_lines(some_lines), :tear(cut.steps)] {
+        found = reopened(cut.region.after_crash(crash))
+        expect found.read(first) fails :freed_block
+        if found.follow(notes) is some(note) {
+          expect found.read(note) == text.bytes and found.free_bytes() == 0
+        } else {
+          expect found.free_bytes() == 3712 and not cut.region.has_power
+        }
       }
-    }
-
-    if trial.region.has_power { return }
-  }
-
-  panic("the publication never finished")
+    },
+  )
 }

@@ -4,11 +4,11 @@ import random { Rng }
 
 import blockpool { Block, Crash, Pool, PowerLost, Refusal }
 
-import ./crashes { recovers, reopened }
 import ./helpers { Ending, in_batch, new_pool, note_at }
 import ./model {
   Notes, after, footprint, link_at, linked_notes, perform, random_change, stays, wide_schema,
 }
+import ./power_cuts { reopened_despite_cuts }
 
 type Run {
   rng: Rng,
@@ -85,14 +85,8 @@ fn scribble(edit pool: Pool) {
 
 fn Run.restarted(edit self, pool: Pool) -> Pool {
   crashes: List<Crash> = [:lose_all, :keep_all, :tear(@rng.below(1000)), :tear(@rng.below(1000))]
-  var region = pool.region.after_crash(crashes[@rng.below(crashes.size)])
-  while @rng.chance(0.4) {
-    region.cut_power_after(@rng.below(60))
-    _ = recovers(edit region)
-    region = region.after_crash(:tear(@rng.below(1000)))
-  }
-
-  reopened(region)
+  crashed = pool.region.after_crash(crashes[@rng.below(crashes.size)])
+  reopened_despite_cuts(edit @rng, crashed, chance: 0.4, steps: 60)
 }
 
 // A handle reads its own text if its block is linked, and is refused for good otherwise.

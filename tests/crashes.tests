@@ -1,58 +1,27 @@
 // Cuts the power at every step of an operation, and checks what a restart finds.
 import random
 
-import blockpool { Crash, Pool, PowerLost, Refusal, Region }
+import blockpool { Crash, Pool, PowerLost, Refusal }
 
 import ./helpers { new_pool }
 import ./model { Notes, Step, after, linked_notes, perform, random_change, wide_schema }
-
-// Every choice of which lines survive, and some crashes that tear lines.
-pub fn all_crashes(region: Region) -> List<Crash> {
-  lines = region.lines_at_risk()
-  var choices: List<List<Int>> = [[]]
-  for line in lines { choices.append(choices.map(kept => kept + [line])) }
-  var crashes: List<Crash> = choices.map(kept => Crash.keep_lines(Set.of(kept)))
-  if not lines.is_empty() { crashes.append(List.filled_by(4, seed => Crash.tear(seed))) }
-  crashes
-}
-
-// Opens a crashed region, and checks that a second recovery would change nothing.
-pub fn reopened(crashed: Region) -> Pool {
-  pool = Pool.open(crashed)
-  expect pool.region.lines_at_risk().is_empty()
-
-  var again = pool.region.after_crash(:lose_all)
-  blockpool.recover(edit again)
-  expect again.bytes == pool.region.bytes
-  pool
-}
-
-fn completes(edit pool: Pool, step: Step) -> Bool {
-  perform(edit pool, step) catch PowerLost(_) { return false }
-  true
-}
-
-pub fn recovers(edit region: Region) -> Bool {
-  blockpool.recover(edit region) catch PowerLost(_) { return false }
-  true
+import ./power_cuts {
+  all_crashes, completes, each_cut, each_cut_in_recovery, recovers, reopened, reopened_despite_cuts,
 }
 
 fn check_every_crash(pool: Pool, step: Step, capacity: Int) {
   before = linked_notes(pool, capacity)
   wanted = after(before, step) else panic("the step should be allowed")
-  for steps in 0..100 {
-    var trial = copy pool
-    trial.cut_power_after(steps)
-    has_returned = completes(edit trial, step)
-    for crash in all_crashes(trial.region) {
-      found = linked_notes(reopened(trial.region.after_crash(crash)), capacity)
-      expect found == wanted or (found == before and not has_returned)
-    }
-
-    if trial.region.has_power { return }
-  }
-
-  panic("the step never finished")
+  each_cut(
+    pool,
+    (edit trial) => perform(edit trial, step),
+    cut => {
+      for crash in all_crashes(cut.region) {
+        found = linked_notes(reopened(cut.region.after_crash(crash)), capacity)
+        expect found == wanted or (found == before and not cut.has_returned)
+      }
+    },
+  )
 }
 
 // One of each kind of step, with a block that has others on both sides of it.
@@ -111,20 +80,11 @@ test "a recovery that's interrupted anywhere ends with the same notes" {
   capacity = pool.free_bytes()
   add_sample_notes(edit pool)
   pool.cut_power_after(each(0..18))
-  _ = completes(edit pool, kinds[each(2, 4)])
+  step = kinds[each(2, 4)]
+  perform(edit pool, step) catch PowerLost(_) {}
   crashed = pool.region.after_crash(each(Crash.lose_all, Crash.tear(1)))
   wanted = linked_notes(reopened(crashed), capacity)
-
-  for steps in 0..100 {
-    var region = copy crashed
-    region.cut_power_after(steps)
-    if recovers(edit region) { return }
-    for crash in all_crashes(region) {
-      expect linked_notes(Pool.open(region.after_crash(crash)), capacity) == wanted
-    }
-  }
-
-  panic("the recovery never finished")
+  each_cut_in_recovery(crashed, found => { expect linked_notes(found, capacity) == wanted })
 }
 
 // The pool is small, so that lines are reused all the time, and space often runs out.
@@ -151,7 +111,7 @@ fn live_through_crashes(take pool: Pool, seed: Int, may_move: Bool) {
     wanted = after(notes, step) else continue
     will_crash = rng.chance(0.3)
     if will_crash { pool.cut_power_after(rng.below(20)) }
-    has_returned = completes(edit pool, step) catch Refusal(:out_of_space) {
+    has_returned = completes(() => perform(edit pool, step)) catch Refusal(:out_of_space) {
       pool = reopened(pool.region.after_crash(:tear(rng.below(1000))))
       expect linked_notes(pool, capacity) == notes
       continue
@@ -159,14 +119,8 @@ fn live_through_crashes(take pool: Pool, seed: Int, may_move: Bool) {
 
     if will_crash {
       scribble(edit pool, rng.below(200))
-      var region = pool.region.after_crash(:tear(rng.below(1000)))
-      while rng.chance(0.3) {
-        region.cut_power_after(rng.below(15))
-        _ = recovers(edit region)
-        region = region.after_crash(:tear(rng.below(1000)))
-      }
-
-      pool = reopened(region)
+      crashed = pool.region.after_crash(:tear(rng.below(1000)))
+      pool = reopened_despite_cuts(edit rng, crashed, chance: 0.3, steps: 15)
     }
 
     found = linked_notes(pool, capacity)

@@ -1,9 +1,8 @@
 // Cuts the power at every step of a move, of its recovery and of what follows it, and checks what a
 // restart finds.
-import blockpool { Damaged, Pool, PowerLost, Refusal, Region }
 
-import ./crashes { all_crashes, recovers, reopened }
 import ./helpers { SavedLine, archive, in_batch, next, notes, outline, remarks, saved_pool, write }
+import ./power_cuts { each_cut_in_work_and_recovery, reopened }
 import ./samples { Sample, expect_sample, sample_in, sample_outline, sample_pool }
 
 // A pool with the sample's notes, as saved before there were moves. C and R are in a batch whose
@@ -23,55 +22,15 @@ const saved_lines: List<SavedLine> = [
   (11, [0, 472, 9, 9, 1, 0, 0, 0x562fefd5c723155d]),
 ]
 
-// Gives `check` each pool that a cut in the work can leave, and whether the work had returned.
-fn check_every_cut(
-  pool: Pool,
-  work: fn(edit Pool) fails Refusal | Damaged | PowerLost,
-  check: fn(Pool, Bool) fails Refusal | Damaged | PowerLost,
-) {
-  for steps in 0..100 {
-    var trial = copy pool, has_returned = true
-    trial.cut_power_after(steps)
-    work(edit trial) catch PowerLost(_) { has_returned = false }
-    for crash in all_crashes(trial.region) + [:lose_all, :keep_all] {
-      crashed = trial.region.after_crash(crash)
-      found = reopened(crashed)
-      check(found, has_returned)
-      check_every_cut_in_recovery(crashed, found)
-    }
-
-    if trial.region.has_power { return }
-  }
-
-  panic("the work never finished")
-}
-
-// However a recovery is interrupted, the next one has to leave the notes that it would have.
-fn check_every_cut_in_recovery(crashed: Region, wanted: Pool) {
-  wanted_outline = outline(wanted)
-  for steps in 0..100 {
-    var region = copy crashed
-    region.cut_power_after(steps)
-    if recovers(edit region) { return }
-    for crash in all_crashes(region) {
-      found = Pool.open(region.after_crash(crash))
-      expect outline(found) == wanted_outline
-      expect found.block_count == wanted.block_count and found.free_bytes() == wanted.free_bytes()
-    }
-  }
-
-  panic("the recovery never finished")
-}
-
 test "a cut anywhere in a move, and again in its recovery, leaves all of it or none" {
   set_time_limit(120s)
   saved = saved_pool(saved_lines)
   (pool, sample) = if each(false, true) { (saved, sample_in(saved)) } else { sample_pool() }
-  check_every_cut(
+  each_cut_in_work_and_recovery(
     pool,
     (edit trial) => trial.move(next(sample.a), archive, along: "next"),
-    (found, has_returned) => {
-      has_happened = has_returned or found.follow(archive) is not none
+    (found, cut) => {
+      has_happened = cut.has_returned or found.follow(archive) is not none
       expect_sample(found, sample, if has_happened { "AC | B(R)" } else { sample_outline })
     },
   )
@@ -83,11 +42,11 @@ test "so does a cut in a move that comes straight after another" {
   (start, sample) = sample_pool()
   var pool = copy start
   pool.move(notes, archive, along: "next")
-  check_every_cut(
+  each_cut_in_work_and_recovery(
     pool,
     (edit trial) => trial.move(notes, archive, along: "next"),
-    (found, has_returned) => {
-      has_happened = has_returned or found.follow(archive) != sample.a
+    (found, cut) => {
+      has_happened = cut.has_returned or found.follow(archive) != sample.a
       expect_sample(found, sample, if has_happened { "C | B(R)A" } else { "B(R)C | A" })
     },
   )
@@ -97,15 +56,15 @@ test "so does a cut in a batch that has moves" {
   set_time_limit(120s)
   pool = saved_pool(saved_lines)
   sample = sample_in(pool)
-  check_every_cut(
+  each_cut_in_work_and_recovery(
     pool,
     (edit trial) => in_batch(edit trial, :commit, (edit inside) => {
       d = write(edit inside, archive, "D")
       inside.move(next(sample.a), next(d), along: "next")
       inside.move(remarks(sample.b), remarks(sample.a))
     }),
-    (found, has_returned) => {
-      if has_returned or found.block_count != 4 {
+    (found, cut) => {
+      if cut.has_returned or found.block_count != 4 {
         expect outline(found) == "A(R)C | DB"
         expect found.block_count == 5 and found.free_bytes() == 3392
       } else {
@@ -134,22 +93,23 @@ test "a move works in a full pool, and its record spoils no later note" {
   for _ in 0..54 { _ = write(edit pool, archive, "N", :before("next")) }
   expect pool.free_bytes() == 0
   pool.move(remarks(b), remarks(a))
-  check_every_cut(
+  each_cut_in_work_and_recovery(
     pool,
     (edit trial) => trial.free(next(a), keeping: "next"),
-    (found, has_returned) => {
+    (found, cut) => {
       expect found.follow(remarks(a)) == r
-      expect found.follow(next(a)) == c or (found.follow(remarks(b)) is none and not has_returned)
+      expect found.follow(next(a)) == c
+        or (found.follow(remarks(b)) is none and not cut.has_returned)
     },
   )
 
   pool.free(next(a), keeping: "next")
   text = "x".repeat(32)
-  check_every_cut(
+  each_cut_in_work_and_recovery(
     pool,
     (edit trial) => { _ = write(edit trial, next(c), text) },
-    (found, has_returned) => {
-      ending = if has_returned or found.free_bytes() == 0 { text[..] } else { "" }
+    (found, cut) => {
+      ending = if cut.has_returned or found.free_bytes() == 0 { text[..] } else { "" }
       expect outline(found) == "A(R)C{ending} | {"N".repeat(54)}"
     },
   )
