@@ -156,6 +156,6 @@ test "in a crowded class, a request is refused only if no run fits" (
   churn_in_class(seed, 16 << (shift % 6), 2 * Int(count))
 }
 
-test "and requests and refusals stay quick there, as runs come and go" {
+test "requests and refusals stay quick in a crowded class, as runs come and go" {
   churn_in_class(1, each(16, 64), crowd)
 }

@@ -1,7 +1,7 @@
 // The claims in proved.stet are about calls that succeed, so this shows that real ones do.
 import ./layout { Schema }
 
-test "a pool with a note gets through each of them" {
+test "a pool with a note gets through each function of proved.stet" {
   var region = Region.new(4096)
   blockpool.format(edit region, Schema { roots: ["notes"], fields: [] })
   var pool = Pool.open(region)

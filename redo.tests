@@ -47,8 +47,7 @@ test "a record reads back" (sequence: Size, link_at: Size, target: Size, sizes: 
 }
 
 test "a commit is replayed if its link and bits were lost" {
-  (empty, layout) = empty_pool()
-  var region = copy empty
+  var (region, layout) = empty_pool()
   commit(edit region, layout, publication(layout, block))
   region = region.after_crash(:lose_all)
   expect state(region, layout) == (false, false)
@@ -57,8 +56,7 @@ test "a commit is replayed if its link and bits were lost" {
 }
 
 test "two records are replayed in order, even if only the newer one's line survived" {
-  (empty, layout) = empty_pool()
-  var region = copy empty
+  var (region, layout) = empty_pool()
   commit(edit region, layout, publication(layout, block))
   region.cut_power_after(1)
   freeing = Record { sequence: 2, link_at: layout.roots_at, target: 0, freed: block }
@@ -69,8 +67,7 @@ test "two records are replayed in order, even if only the newer one's line survi
 }
 
 test "a marker uses up a number, and changes nothing else" {
-  (empty, layout) = empty_pool()
-  var region = copy empty
+  var (region, layout) = empty_pool()
   commit(edit region, layout, publication(layout, block))
   before = copy region.bytes
   commit_marker(edit region, layout, 2)
@@ -82,8 +79,7 @@ test "a marker uses up a number, and changes nothing else" {
 }
 
 test "a second torn record can't complete the first" {
-  (empty, layout) = empty_pool()
-  var region = copy empty
+  var (region, layout) = empty_pool()
   at = line_for(1) * line_size
 
   // Everything but the sequence number survives the first crash, and only that survives the second.
@@ -98,7 +94,7 @@ test "a second torn record can't complete the first" {
 }
 
 test "a whole record that makes no sense is refused before anything is written" {
-  (empty, layout) = empty_pool()
+  var (region, layout) = empty_pool()
   good = publication(layout, block)
   bad = each(
     Record { ..good, link_at: 0 },
@@ -113,7 +109,6 @@ test "a whole record that makes no sense is refused before anything is written" 
     Record { ..good, sequence: 5 },
   )
 
-  var region = copy empty
   region.store(line_for(2) * line_size, plain_encode(Record { ..good, sequence: 2 }))
   region.store(line_for(1) * line_size, plain_encode(bad))
   before = copy region.bytes
@@ -150,9 +145,8 @@ test "a move's record reads back" (sequence: Size, first: Relink, second: Relink
 }
 
 test "a move is replayed if its links were lost" {
-  (empty, layout) = empty_pool()
+  var (region, layout) = empty_pool()
   links = [layout.roots_at, 720, 656]
-  var region = copy empty
   commit(edit region, layout, three_links(layout))
   region = region.after_crash(:lose_all)
   expect links.map(at => region.word(at)) == [0, 0, 0]
@@ -163,7 +157,7 @@ test "a move is replayed if its links were lost" {
 }
 
 test "a move that names a stray link, or one link twice, is refused before anything is written" {
-  (empty, layout) = empty_pool()
+  var (region, layout) = empty_pool()
   good = three_links(layout)
   stray = Relink { at: each(no_link, 8, 721, 4096), target: 10 }
   bad = each(
@@ -175,7 +169,6 @@ test "a move that names a stray link, or one link twice, is refused before anyth
     Record { ..good, third: good.second },
   )
 
-  var region = copy empty
   region.store(line_for(1) * line_size, plain_encode_move(bad))
   before = copy region.bytes
   expect replay(edit region, layout) fails Damaged.record
@@ -191,12 +184,12 @@ fn two_changes(layout: Layout) -> List<Record> {
 }
 
 test "a batch is recovered whole from the moment when its marker is durable" {
-  (empty, layout) = empty_pool()
-  var region = copy empty
+  var (region, layout) = empty_pool()
+  fences = region.fences
   region.cut_power_after(each(0..30))
   commit_batch(edit region, layout, 1, two_changes(layout), log_lines) catch PowerLost(_) {}
 
-  has_happened = region.fences >= empty.fences + 2
+  has_happened = region.fences >= fences + 2
   region = region.after_crash(:lose_all)
   expect recover(edit region, layout) == if has_happened { 2 } else { 0 }
   expect state(region.after_crash(:lose_all), layout) == (has_happened, has_happened)
@@ -204,8 +197,7 @@ test "a batch is recovered whole from the moment when its marker is durable" {
 }
 
 test "a log isn't read again once its commit has returned" {
-  (empty, layout) = empty_pool()
-  var region = copy empty
+  var (region, layout) = empty_pool()
   commit_batch(edit region, layout, 1, two_changes(layout), log_lines)
   region = region.after_crash(:lose_all)
   for line in log_lines { region.store_word(line * line_size, 99) }
@@ -213,7 +205,7 @@ test "a log isn't read again once its commit has returned" {
 }
 
 test "a log that makes no sense is refused before any of it is applied" {
-  (empty, layout) = empty_pool()
+  var (region, layout) = empty_pool()
   good = publication(layout, block)
   var flipped = plain_encode(Record { ..good, sequence: 0 })
   flipped[16] ^= 1
@@ -226,7 +218,6 @@ test "a log that makes no sense is refused before any of it is applied" {
     plain_encode(Record { ..good, sequence: 40 }),
   )
 
-  var region = copy empty
   region.store(40 * line_size, plain_encode(Record { ..good, sequence: 30 }))
   region.store(30 * line_size, second)
   commit_marker(edit region, layout, 1, 40)
@@ -236,8 +227,7 @@ test "a log that makes no sense is refused before any of it is applied" {
 }
 
 test "a log whose marker has the last number there is can't be closed" {
-  (empty, layout) = empty_pool()
-  var region = copy empty
+  var (region, layout) = empty_pool()
   write_log(edit region, two_changes(layout), log_lines)
   commit_marker(edit region, layout, 1 << 56, log_lines[0])
   expect recover(edit region, layout) fails Damaged.record

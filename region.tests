@@ -178,7 +178,7 @@ test "a few lines agree with the plain simulation" (seed: u32, size: u8, steps: 
   compare_with_plain(seed, 64 + 3 * Int(size), 1 + steps % 8)
 }
 
-test "so do many lines, written until the undo log has been compacted many times" {
+test "many lines agree with the plain simulation, through many compactions of the undo log" {
   set_time_limit(120s)
   compare_with_plain(each(0..4), each(4096, 40_003), 1500)
 }

@@ -28,8 +28,7 @@ fn clean_copy(pool: Pool) -> Pool {
 fn bytes_to_pass_on(pool: Pool) -> List<u8> { clean_copy(pool).region.bytes }
 
 test "a pool that's passed on has its live notes, and not a freed one" {
-  (start, _) = sample_pool()
-  var pool = copy start
+  var (pool, _) = sample_pool()
   _ = write(edit pool, archive, "secret")
   pool.free(archive)
 

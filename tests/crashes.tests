@@ -53,7 +53,7 @@ test "every crash in every pair of steps leaves all of the step or none of it" {
   }
 }
 
-test "the same holds when a block's two bits are in different lines of the bitmap" {
+test "a crash leaves all of a step or none, when its two bits are in different lines" {
   set_time_limit(120s)
   var pool = new_pool(262 * 64)
   capacity = pool.free_bytes()
@@ -94,7 +94,7 @@ test "a long life with many crashes loses nothing and leaks nothing" (seed: u32,
 }
 
 // With seven fields or more, a link can be where a later block has its size or its number.
-test "nor does one whose fields reach beyond a block's first line" (
+test "crashes lose nothing and leak nothing when fields reach beyond a block's first line" (
   seed: u32,
   unused: u8,
   may_move: Bool,

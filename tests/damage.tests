@@ -43,26 +43,29 @@ fn open_and_use_up_in_batch(image: [u8]) -> Int {
   pool.block_count
 }
 
-test "no flipped bit causes a panic" {
-  set_time_limit(120s)
-  var image = sample_image()
-  expect open_and_use_up(image) == 0
-  for bit in 0..image.size * 8 {
+// Flips each bit of the image's first `size` bytes in turn. The work may fail, but mustn't panic.
+fn each_flipped_bit<E>(take image: List<u8>, size: Size, work: fn([u8]) fails E) {
+  for bit in 0..size * 8 {
     image[bit / 8] ^= u8(1) << (bit % 8)
-    _ = open_and_use_up(image) catch _ { 0 }
+    work(image) catch _ {}
     image[bit / 8] ^= u8(1) << (bit % 8)
   }
 }
 
-test "nor does one in a pool that's changed by a batch" {
+test "no flipped bit causes a panic" {
   set_time_limit(120s)
-  var image = sample_image(2048)
+  image = sample_image()
+  expect open_and_use_up(image) == 0
+  each_flipped_bit(image, image.size, flipped => { _ = open_and_use_up(flipped) })
+}
+
+test "no flipped bit causes a panic in a batch" {
+  set_time_limit(120s)
+  image = sample_image(2048)
   expect open_and_use_up_in_batch(image) == 0
-  for bit in 0..1024 * 8 {  // The rest is free space.
-    image[bit / 8] ^= u8(1) << (bit % 8)
-    _ = open_and_use_up_in_batch(image) catch _ { 0 }
-    image[bit / 8] ^= u8(1) << (bit % 8)
-  }
+
+  // The second half is free space.
+  each_flipped_bit(image, 1024, flipped => { _ = open_and_use_up_in_batch(flipped) })
 }
 
 fn open_and_move(image: [u8]) {
@@ -74,15 +77,11 @@ fn open_and_move(image: [u8]) {
   _ = Pool.open(pool.region)
 }
 
-test "nor does one in a pool whose notes are moved" {
+test "no flipped bit causes a panic in a move" {
   set_time_limit(120s)
-  var image = sample_image()
+  image = sample_image()
   expect open_and_move(image) succeeds
-  for bit in 0..image.size * 8 {
-    image[bit / 8] ^= u8(1) << (bit % 8)
-    open_and_move(image) catch _ {}
-    image[bit / 8] ^= u8(1) << (bit % 8)
-  }
+  each_flipped_bit(image, image.size, flipped => open_and_move(flipped))
 }
 
 test "a move reports a loop among the links that it reads" {

@@ -37,10 +37,9 @@ test "a cut anywhere in a move, and again in its recovery, leaves all of it or n
 }
 
 // The first move's links are still at risk, and the second changes them again.
-test "so does a cut in a move that comes straight after another" {
+test "a cut in a move that comes straight after another leaves all of it or none" {
   set_time_limit(120s)
-  (start, sample) = sample_pool()
-  var pool = copy start
+  var (pool, sample) = sample_pool()
   pool.move(notes, archive, along: "next")
   each_cut_in_work_and_recovery(
     pool,
@@ -52,7 +51,7 @@ test "so does a cut in a move that comes straight after another" {
   )
 }
 
-test "so does a cut in a batch that has moves" {
+test "a cut in a batch that has moves leaves all of it or none" {
   set_time_limit(120s)
   pool = saved_pool(saved_lines)
   sample = sample_in(pool)
@@ -75,11 +74,11 @@ test "so does a cut in a batch that has moves" {
 }
 
 test "a move succeeds, and is durable, just if the power lasts through its fence" {
-  (start, sample) = sample_pool()
-  var pool = copy start
+  var (pool, sample) = sample_pool()
+  before = copy pool.region
   pool.cut_power_after(each(0..10))
   has_returned = pool.move(notes, archive) succeeds
-  expect has_returned == (pool.region.fences > start.region.fences)
+  expect has_returned == (pool.region.fences > before.fences)
   found = reopened(pool.region.after_crash(:lose_all))
   expect_sample(found, sample, if has_returned { " | AB(R)C" } else { sample_outline })
 }
@@ -87,9 +86,8 @@ test "a move succeeds, and is durable, just if the power lasts through its fence
 // The move's record names a link in B, whose line is the only one that the new note can have.
 test "a move works in a full pool, and its record spoils no later note" {
   set_time_limit(120s)
-  (start, sample) = sample_pool()
+  var (pool, sample) = sample_pool()
   Sample { a, b, c, r } = sample
-  var pool = copy start
   for _ in 0..54 { _ = write(edit pool, archive, "N", :before("next")) }
   expect pool.free_bytes() == 0
   pool.move(remarks(b), remarks(a))

@@ -5,8 +5,7 @@ import ./helpers { archive, in_batch, next, notes, outline, remarks, restarted, 
 import ./samples { Sample, expect_sample, sample_outline, sample_pool }
 
 test "notes are archived with their remarks, and keep their handles" {
-  (start, sample) = sample_pool()
-  var pool = copy start
+  var (pool, sample) = sample_pool()
   pool.move(next(sample.a), archive, along: "next")
   expect_sample(pool, sample, "AC | B(R)")
   pool.move(notes, archive, along: "next")
@@ -14,16 +13,15 @@ test "notes are archived with their remarks, and keep their handles" {
 }
 
 test "a plain move takes a whole list" {
-  (start, sample) = sample_pool()
-  var pool = copy start
+  var (pool, sample) = sample_pool()
+  before = copy pool.region
   pool.move(notes, archive)
   expect_sample(pool, sample, " | AB(R)C")
-  expect pool.follow(archive) == sample.a and pool.region.flushes == start.region.flushes + 3
+  expect pool.follow(archive) == sample.a and pool.region.flushes == before.flushes + 3
 }
 
 test "a note moves up or down its own list" {
-  (start, sample) = sample_pool()
-  var pool = copy start
+  var (pool, sample) = sample_pool()
   pool.move(next(sample.b), notes, along: "next")
   expect_sample(pool, sample, "CAB(R) | ")
   pool.move(notes, next(sample.a), along: "next")
@@ -33,12 +31,12 @@ test "a note moves up or down its own list" {
 }
 
 test "a move to the link that the block is in writes nothing" {
-  (start, sample) = sample_pool()
-  var pool = copy start
+  var (pool, sample) = sample_pool()
+  before = copy pool.region
   link = each(notes, next(sample.a), remarks(sample.b))
   pool.move(link, link)
   pool.move(link, link, along: each("next", "remarks"))
-  expect pool.region.bytes == start.region.bytes and pool.region.fences == start.region.fences
+  expect pool.region.bytes == before.bytes and pool.region.fences == before.fences
 }
 
 fn move_each_to_where_it_is(edit pool: Pool, sample: Sample) {
@@ -49,38 +47,37 @@ fn move_each_to_where_it_is(edit pool: Pool, sample: Sample) {
   pool.move(next(a), remarks(b), along: "remarks")
 }
 
-test "nor does a move along a field, to that same field of the block" {
-  (start, sample) = sample_pool()
-  var pool = copy start
+test "a move along a field, to that same field of the block, writes nothing" {
+  var (pool, sample) = sample_pool()
+  before = copy pool.region
   move_each_to_where_it_is(edit pool, sample)
-  expect pool.region.bytes == start.region.bytes
-  expect pool.region.flushes == start.region.flushes and pool.region.fences == start.region.fences
+  expect pool.region.bytes == before.bytes
+  expect pool.region.flushes == before.flushes and pool.region.fences == before.fences
 }
 
-test "a batch of such moves commits in a full pool" {
-  (start, sample) = sample_pool()
-  var pool = copy start
+test "a batch of moves that leave each note where it is commits in a full pool" {
+  var (pool, sample) = sample_pool()
   for _ in 0..54 { _ = write(edit pool, archive, "N", :before("next")) }
   expect pool.free_bytes() == 0
   in_batch(edit pool, :commit, (edit inside) => move_each_to_where_it_is(edit inside, sample))
   expect outline(pool) == sample_outline + "N".repeat(54) and pool.block_count == 58
 }
 
-test "the moves that are most like those are refused" {
-  (start, sample) = sample_pool()
+test "a move to the block's own field is refused, unless it's along that field" {
+  var (pool, sample) = sample_pool()
   Sample { a, b, c, r } = sample
-  var pool = copy start
+  before = copy pool.region
   expect pool.move(next(b), next(c)) fails :into_itself
   expect pool.move(next(a), remarks(b), along: "next") fails :into_itself
   expect pool.move(next(a), next(r), along: "next") fails :into_itself
   expect pool.move(next(a), next(b)) fails :occupied_link
-  expect pool.region.bytes == start.region.bytes
+  expect pool.region.bytes == before.bytes
 }
 
 test "a move is refused as other calls are, and then changes nothing" {
-  (start, sample) = sample_pool()
+  var (pool, sample) = sample_pool()
   Sample { b, c, .. } = sample
-  var pool = copy start
+  before = copy pool.region
   expect pool.move(archive, next(c)) fails :empty_link
   expect pool.move(archive, archive) fails :empty_link
   expect pool.move(remarks(b), notes) fails :occupied_link
@@ -89,25 +86,25 @@ test "a move is refused as other calls are, and then changes nothing" {
   expect pool.move(notes, notes, along: "later") fails :unknown_name("later")
   expect pool.move(:root("next"), archive) fails :unknown_name("next")
   expect pool.move(notes, :field(b, "archive")) fails :unknown_name("archive")
-  expect pool.region.bytes == start.region.bytes
+  expect pool.region.bytes == before.bytes
 
   pool.free(next(b))
-  before = copy pool.region.bytes
+  without_c = copy pool.region.bytes
   expect pool.move(remarks(b), remarks(c)) fails :freed_block
   expect pool.move(remarks(c), archive) fails :freed_block
-  expect pool.region.bytes == before and outline(pool) == "AB(R) | "
+  expect pool.region.bytes == without_c and outline(pool) == "AB(R) | "
 }
 
 test "a block can't move into itself, or into what goes with it" {
-  (start, sample) = sample_pool()
+  var (pool, sample) = sample_pool()
   Sample { a, b, c, r } = sample
-  var pool = copy start
+  before = copy pool.region
   for link in [remarks(a), next(c), next(r)] { expect pool.move(notes, link) fails :into_itself }
   for link in [remarks(b), next(r), remarks(r)] {
     expect pool.move(next(a), link, along: "next") fails :into_itself
   }
 
-  expect pool.region.bytes == start.region.bytes
+  expect pool.region.bytes == before.bytes
 
   // R is under the field that A leaves behind.
   pool.move(notes, next(r), along: "next")
@@ -115,8 +112,7 @@ test "a block can't move into itself, or into what goes with it" {
 }
 
 test "with the power off, even a move that would change nothing fails" {
-  (start, sample) = sample_pool()
-  var pool = copy start
+  var (pool, sample) = sample_pool()
   pool.cut_power_after(0)
   expect pool.move(notes, archive) fails PowerLost {}
   expect pool.move(notes, notes) fails PowerLost {}
@@ -135,16 +131,14 @@ fn archive_after_new_note(edit pool: Pool, sample: Sample) {
 }
 
 test "a batch's moves are kept by its commit" {
-  (start, sample) = sample_pool()
-  var pool = copy start
+  var (pool, sample) = sample_pool()
   in_batch(edit pool, :commit, (edit inside) => archive_after_new_note(edit inside, sample))
   pool = each(copy pool, restarted(pool))
   expect outline(pool) == "A(R)C | DB" and pool.block_count == 5 and pool.free_bytes() == 3392
 }
 
 test "a batch's moves are gone if it's abandoned or lost" {
-  (start, sample) = sample_pool()
-  var pool = copy start
+  var (pool, sample) = sample_pool()
   during = in_batch(edit pool, :abandon, (edit inside) => {
     archive_after_new_note(edit inside, sample)
     copy inside
@@ -156,8 +150,7 @@ test "a batch's moves are gone if it's abandoned or lost" {
 }
 
 test "a commit borrows one line for a move, and none for one that changes nothing" {
-  (start, sample) = sample_pool()
-  var pool = copy start
+  var (pool, sample) = sample_pool()
   _ = write(edit pool, remarks(sample.c), "x".repeat(3456 - 64 - 32))
   expect pool.free_bytes() == 64
   in_batch(edit pool, :commit, (edit inside) => {

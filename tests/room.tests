@@ -26,8 +26,7 @@ fn reason_for(call: fn() fails Refusal | Damaged | PowerLost) -> Text? {
 }
 
 test "a commit and a reservation that have no room are refused alike" {
-  (start, sample) = sample_pool()
-  var pool = copy start
+  var (pool, sample) = sample_pool()
   add_to_archive(edit pool, 53)
   expect reason_for(
     () => in_batch(edit pool, :commit, (edit inside) => free_b(edit inside, sample))
@@ -38,8 +37,7 @@ test "a commit and a reservation that have no room are refused alike" {
 }
 
 test "a refusal for space names what the call lacked" (holes: u8, changes: u8, size: u8) {
-  (start, sample) = sample_pool()
-  var pool = copy start
+  var (pool, sample) = sample_pool()
   for _ in 0..27 {
     for link in [archive, next(sample.c)] { _ = write(edit pool, link, "N", :before("next")) }
   }
@@ -60,8 +58,7 @@ test "a refusal for space names what the call lacked" (holes: u8, changes: u8, s
 }
 
 test "a reservation that's canceled just before a commit leaves it room" {
-  (start, sample) = sample_pool()
-  var pool = copy start
+  var (pool, sample) = sample_pool()
   spare = pool.reserve(96)
   add_to_archive(edit pool, 52) catch _ { panic("the notes should fit") }
   free_when_full = pool.free_bytes()
