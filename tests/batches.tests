@@ -4,7 +4,9 @@ import blockpool { Crash, PowerLost }
 import ./helpers {
   Ending, archive, in_batch, new_pool, next, notes, remarks, reserve_and_cancel, restarted, write,
 }
-import ./samples { expect_entry, write_entry }
+import ./samples {
+  expect_entry, expect_sample, sample_outline, sample_pool, scattered_pool, write_entry,
+}
 
 test "an entry is written in one batch" {
   var pool = new_pool()
@@ -81,14 +83,23 @@ test "a refused call leaves the batch open, with its earlier changes" {
   expect pool.block_count == 2 and pool.free_bytes() == 3584
 }
 
-test "a batch works in scattered space" {
-  var pool = new_pool()
-  for _ in 0..29 {
-    for link in [notes, archive] { _ = write(edit pool, link, "N", :before("next")) }
-  }
+test "a note that's published, moved and freed in one batch leaves nothing behind" {
+  var (pool, sample) = sample_pool()
+  d = in_batch(edit pool, :commit, (edit inside) => {
+    note = write(edit inside, archive, "D")
+    inside.move(archive, next(sample.c))
+    inside.free(next(sample.c))
+    expect inside.block_count == 4 and inside.free_bytes() == 3392
+    note
+  })
 
-  expect pool.free_bytes() == 0
-  for _ in 0..29 { pool.free(archive, keeping: "next") }
+  pool = each(copy pool, restarted(pool))
+  expect_sample(pool, sample, sample_outline)
+  expect pool.read(d) fails :freed_block
+}
+
+test "a batch works in scattered space" {
+  var pool = scattered_pool()
   expect pool.free_bytes() == 1856
   expect reserve_and_cancel(edit pool, 33) fails :out_of_space
 

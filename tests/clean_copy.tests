@@ -3,9 +3,9 @@ import random { Rng }
 
 import blockpool { Link, Pool, PowerLost, Refusal, Region }
 
-import ./helpers { archive, in_batch, new_pool, outline, write }
+import ./helpers { archive, in_batch, new_pool, next, outline, write }
 import ./model { Step, linked_notes, perform, random_change }
-import ./samples { sample_outline, sample_pool }
+import ./samples { expect_sample, sample_outline, sample_pool, scattered_pool }
 
 // test/importer.sh checks that this is just what README.md shows.
 fn clean_copy(pool: Pool) -> Pool {
@@ -37,6 +37,27 @@ test "a pool that's passed on has its live notes, and not a freed one" {
   loaded = Pool.open(Region.from_bytes(saved))
   expect outline(loaded) == sample_outline
   expect loaded.block_count == 4 and loaded.free_bytes() == 3456
+}
+
+test "a clean copy that's made during a batch has its changes, even if it's then abandoned" {
+  var (pool, sample) = sample_pool()
+  var clean = in_batch(edit pool, :abandon, (edit inside) => {
+    inside.move(next(sample.a), archive, along: "next")
+    clean_copy(inside) catch _ { panic("the copy should be made") }
+  })
+
+  expect_sample(pool, sample, sample_outline)
+  blockpool.reopen(edit clean, :lose_all)
+  expect outline(clean) == "AC | B(R)" and clean.block_count == 4 and clean.free_bytes() == 3456
+}
+
+test "a clean copy of a pool with scattered space has it all in one run" {
+  var pool = scattered_pool(), clean = clean_copy(pool)
+  expect pool.block_count == 29 and pool.free_bytes() == 1856
+  expect clean.block_count == 29 and clean.free_bytes() == 1856
+  expect write(edit pool, archive, "x".repeat(33)) fails :out_of_space
+  _ = write(edit clean, archive, "x".repeat(1824))
+  expect clean.block_count == 30 and clean.free_bytes() == 0
 }
 
 // Makes the change, or leaves its text behind in one of the ways that don't publish it.

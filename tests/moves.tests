@@ -1,7 +1,7 @@
 // What a move answers, and what it leaves.
-import blockpool { Crash, Pool, PowerLost }
+import blockpool { Crash, Link, Pool, PowerLost, Schema }
 
-import ./helpers { archive, in_batch, next, notes, outline, remarks, restarted, write }
+import ./helpers { archive, in_batch, new_pool, next, notes, outline, remarks, restarted, write }
 import ./samples { Sample, expect_sample, sample_outline, sample_pool }
 
 test "notes are archived with their remarks, and keep their handles" {
@@ -93,6 +93,30 @@ test "a move is refused as other calls are, and then changes nothing" {
   expect pool.move(remarks(b), remarks(c)) fails :freed_block
   expect pool.move(remarks(c), archive) fails :freed_block
   expect pool.region.bytes == without_c and outline(pool) == "AB(R) | "
+}
+
+test "a move checks its source, then its destination, and then its field" {
+  var (pool, sample) = sample_pool()
+  Sample { b, c, .. } = sample
+  pool.free(next(b))
+  before = copy pool.region
+  expect pool.move(:field(c, "x"), :root("y"), along: "z") fails :freed_block
+  expect pool.move(:root("x"), :field(c, "y"), along: "z") fails :unknown_name("x")
+  expect pool.move(archive, :field(c, "y"), along: "z") fails :freed_block
+  expect pool.move(archive, :root("y"), along: "z") fails :unknown_name("y")
+  expect pool.move(archive, notes, along: "z") fails :unknown_name("z")
+  expect pool.region.bytes == before.bytes
+}
+
+test "a move tells a root from a field that has the same name" {
+  var pool = new_pool(schema: Schema { roots: ["next"], fields: ["next"] })
+  root = Link.root("next")
+  a = write(edit pool, root, "A")
+  b = write(edit pool, next(a), "B")
+  pool.move(next(a), root, along: "next")
+  blockpool.reopen(edit pool, :lose_all)
+  expect pool.follow(root) == b and pool.follow(next(b)) == a and pool.follow(next(a)) is none
+  expect pool.block_count == 2 and pool.free_bytes() == 3584
 }
 
 test "a block can't move into itself, or into what goes with it" {

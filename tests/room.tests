@@ -1,7 +1,9 @@
 // What a pool says when it has no room, and how a caller keeps some back.
-import blockpool { Damaged, Pool, PowerLost, Refusal }
+import blockpool { Damaged, Pool, PowerLost, Refusal, Schema }
 
-import ./helpers { archive, in_batch, next, outline, remarks, reserve_and_cancel, write }
+import ./helpers {
+  archive, in_batch, new_pool, next, notes, outline, remarks, reserve_and_cancel, write,
+}
 import ./samples { Sample, sample_outline, sample_pool }
 
 const no_room = "the pool has no room: a reservation needs one free run, and a commit 64 free bytes for each change"
@@ -68,4 +70,16 @@ test "a reservation that's canceled just before a commit leaves it room" {
   pool.commit_batch(take batch)
   expect free_when_full == 0 and outline(pool) == "AC | " + "N".repeat(52)
   expect pool.block_count == 54 and pool.free_bytes() == 256
+}
+
+test "a pool with seven fields can have a free line, and no room for a block" {
+  schema = Schema { roots: ["notes"], fields: ["a", "b", "c", "d", "e", "f", "g"] }
+  var pool = new_pool(448, schema)
+  expect pool.free_bytes() == 64
+  expect reserve_and_cancel(edit pool, 0) fails :out_of_space
+
+  pool = new_pool(512, schema)
+  expect reserve_and_cancel(edit pool, 57) fails :out_of_space
+  _ = write(edit pool, notes, "x".repeat(56))
+  expect pool.free_bytes() == 0
 }

@@ -1,4 +1,4 @@
-// The two small sets of notes that many tests start from.
+// The small sets of notes that many tests start from.
 import blockpool { Block, Pool }
 
 import ./helpers { archive, new_pool, next, note_at, notes, outline, remarks, write }
@@ -54,4 +54,16 @@ pub fn expect_entry(pool: Pool, entry: Entry) {
   Entry { a, r, s, i } = entry
   expect pool.block_count == 4 and entry_in(pool) == entry
   expect [a, r, s, i].map(block => pool.read(block).utf8_lossy()).join("") == "ARSI"
+}
+
+// It has 29 notes at "notes", and no two of its free lines touch.
+pub fn scattered_pool() -> Pool {
+  var pool = new_pool()
+  for _ in 0..29 {
+    for link in [notes, archive] { _ = write(edit pool, link, "N", :before("next")) }
+  }
+
+  expect pool.free_bytes() == 0
+  for _ in 0..29 { pool.free(archive, keeping: "next") }
+  pool
 }
