@@ -68,6 +68,16 @@ spec fn replayed(records: [Record], layout: Layout, bit: Int, was_set: Bool) -> 
   last.applied(layout, bit, replayed(records[..records.size - 1], layout, bit, was_set))
 }
 
+pub spec fn Record.blocks_changed(self) -> Int {
+  Int(@allocated != no_block) + Int(@freed != no_block)
+}
+
+pub spec fn Record.other_links(self) -> Int { Int(@second != no_relink) + Int(@third != no_relink) }
+
+pub spec fn Record.has_durable_block(self, region: Region) -> Bool {
+  every line in @allocated.first..@allocated.end() { region.is_durable(line) }
+}
+
 // What a bit of the region is once the record has been applied.
 spec fn Record.applied(self, layout: Layout, bit: Int, was_set: Bool) -> Bool {
   if @link_at == no_link { return was_set }
