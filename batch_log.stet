@@ -5,8 +5,6 @@
 // the log becomes durable. The changes are then applied, and once that's durable, a second marker
 // closes the log. Recovery only reads a log whose marker is the newest record, so from then on its
 // lines can be written over.
-//
-// A log's line is like a record's, but in place of a number it has the next line, or 0 at the end.
 part of redo
 
 // Makes all of the changes, with two records, of which the first has the next number in the
@@ -15,7 +13,7 @@ pub fn commit_batch(
   edit region: Region,
   layout: Layout,
   sequence: Size,
-  changes: [Record],
+  changes: [Change],
   lines: [Size],
 ) fails PowerLost {
   require lines.size == changes.size, not changes.is_empty()
@@ -97,11 +95,12 @@ pub fn recover(edit region: Region, layout: Layout) -> Size fails Damaged | Powe
 // Returns the first line of the log that the newest record leads to, if it does.
 pub fn open_log(records: [Record]) -> Size? {
   newest = try records.last()
-  if newest.link_at == no_link and newest.target != 0 { newest.target } else { none }
+  :marker(Marker { log_line }) = newest.content else return none
+  if log_line == no_line { none } else { log_line }
 }
 
 // Makes the log and the new blocks durable.
-fn save_batch(edit region: Region, layout: Layout, changes: [Record], lines: [Size])
+fn save_batch(edit region: Region, layout: Layout, changes: [Change], lines: [Size])
     fails PowerLost {
   proved require lines.size == changes.size, are_different(lines)
   proved require every line in lines { layout.has_block_lines(line, 1) }
@@ -140,7 +139,7 @@ fn save_batch(edit region: Region, layout: Layout, changes: [Record], lines: [Si
   prove every i in 0..changes.size { has_entry(region.bytes, changes, lines, i) }
 }
 
-fn write_log(edit region: Region, changes: [Record], lines: [Size]) {
+fn write_log(edit region: Region, changes: [Change], lines: [Size]) {
   proved require lines.size == changes.size, are_different(lines)
 
   claim only_wrote_lines(old region, region, lines)
@@ -160,20 +159,20 @@ fn write_log(edit region: Region, changes: [Record], lines: [Size]) {
       }
     }
 
-    entry = Record { ..change, sequence: lines.get(position + 1) else 0 }
+    entry = LogEntry { next_line: lines.get(position + 1) else no_line, content: :change(change) }
     spec was = region.bytes
-    region.store(lines[position] * line_size, line_bytes(encode(entry)))
+    region.store(lines[position] * line_size, line_bytes(entry.encode()))
     region.flush(lines[position])
-    prove if region.has_power { line_words(region.bytes, lines[position]) == encode(entry) }
+    prove if region.has_power { line_words(region.bytes, lines[position]) == entry.encode() }
     prove every i in 0..position {
-      record_in(region.bytes, lines[i]) == record_in(was, lines[i])
+      entry_in(region.bytes, lines[i]) == entry_in(was, lines[i])
     } by {
-      same_record(region.bytes, was, lines[i])
+      same_entry(region.bytes, was, lines[i])
     }
   }
 }
 
-fn flush_blocks(edit region: Region, changes: [Record]) {
+fn flush_blocks(edit region: Region, changes: [Change]) {
   claim region.flushes <= old region.flushes + own_lines(changes)
   claim region.stays_flushed(old region), old region.has_power or not region.has_power
   claim every line: Int {
@@ -201,32 +200,27 @@ fn flush_blocks(edit region: Region, changes: [Record]) {
 }
 
 // The log was durable before its marker was written, so no crash can have torn it.
-fn read_log(image: [u8], layout: Layout, first_line: Size) -> List<Record> fails Damaged {
+fn read_log(image: [u8], layout: Layout, first_line: Size) -> List<Change> fails Damaged {
   claim if succeeds {
     every change in result { change.fits(layout) }
   }
 
-  var changes = List<Record>(), line = first_line
-  while line != 0 {
-    decreases layout.line_count - changes.size
-
-    // A log that's longer than the region has a loop.
-    if not layout.has_block_lines(line, 1) or changes.size >= layout.line_count {
-      fail Damaged.record
-    }
-
+  var changes = List<Change>(), line = first_line
+  for _ in 0..layout.line_count {
+    if not layout.has_block_lines(line, 1) { fail Damaged.record }
     words = line_words(image, line)
-    entry = decode(words) else fail Damaged.record
-    if not is_whole(words) or not entry.fits(layout) { fail Damaged.record }
-    changes.push(entry)
-    line = entry.sequence
+    entry = LogEntry.decode(words) else fail Damaged.record
+    if not is_whole(words) or not entry.content.fits(layout) { fail Damaged.record }
+    if entry.content is :change(change) { changes.push(change) }
+    if entry.next_line == no_line { return changes }
+    line = entry.next_line
   }
 
-  changes
+  fail Damaged.record  // A log that's longer than the region has a loop.
 }
 
 // Unlike a single change, this waits for what it applies, since the log won't be there to redo it.
-fn finish_batch(edit region: Region, layout: Layout, closing: Size, changes: [Record])
+fn finish_batch(edit region: Region, layout: Layout, closing: Size, changes: [Change])
     fails PowerLost {
   proved require every change in changes { change.fits(layout) }
 

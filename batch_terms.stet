@@ -1,18 +1,18 @@
 // The words in which claims describe a batch's changes, and the log that holds them.
 part of redo
 
-pub spec fn allocates(changes: [Record], line: Int) -> Bool {
+pub spec fn allocates(changes: [Change], line: Int) -> Bool {
   any change in changes { change.allocated.has(line) }
 }
 
-pub spec fn frees(changes: [Record], line: Int) -> Bool {
+pub spec fn frees(changes: [Change], line: Int) -> Bool {
   any change in changes { change.freed.has(line) }
 }
 
-pub spec fn own_lines(changes: [Record]) -> Int { changes.sum(change => change.allocated.lines) }
+pub spec fn own_lines(changes: [Change]) -> Int { changes.sum(change => change.allocated.lines) }
 
 // Whether no line is allocated twice, or freed twice.
-pub spec fn are_distinct(changes: [Record]) -> Bool {
+pub spec fn are_distinct(changes: [Change]) -> Bool {
   every j, later in changes {
     every i in 0..j {
       changes[i].allocated.is_apart(later.allocated) and changes[i].freed.is_apart(later.freed)
@@ -22,7 +22,7 @@ pub spec fn are_distinct(changes: [Record]) -> Bool {
 
 // Whether each change from the one at `from` on allocates only unused lines, and frees only a whole
 // block, which is in the bitmap or is allocated before it.
-pub spec fn suit_bitmap(changes: [Record], from: Int, bits: [u8]) -> Bool {
+pub spec fn suit_bitmap(changes: [Change], from: Int, bits: [u8]) -> Bool {
   every j, change in changes {
     if j >= from {
       bitmap.is_unused(bits, change.allocated)
@@ -33,7 +33,7 @@ pub spec fn suit_bitmap(changes: [Record], from: Int, bits: [u8]) -> Bool {
   }
 }
 
-pub spec fn can_apply(changes: [Record], layout: Layout, image: [u8]) -> Bool {
+pub spec fn can_apply(changes: [Change], layout: Layout, image: [u8]) -> Bool {
   layout.line_count * line_size <= image.size
     and bitmap.is_sound(bitmap.bitmap_in(image, layout), layout)
     and are_distinct(changes)
@@ -42,7 +42,7 @@ pub spec fn can_apply(changes: [Record], layout: Layout, image: [u8]) -> Bool {
 
 // Whether the bitmap is sound, and has changed just as the first `count` changes say.
 pub spec fn have_marked(
-  changes: [Record],
+  changes: [Change],
   count: Int,
   layout: Layout,
   was: [u8],
@@ -58,7 +58,9 @@ pub spec fn have_marked(
 
 // Whether the newest record leads to a log, which recovery would apply.
 pub spec fn has_open_log(image: [u8]) -> Bool {
-  records_in(image).last() is some(newest) and newest.link_at == no_link and newest.target != 0
+  records_in(image).last() is some(newest)
+    and newest.content is :marker(marker)
+    and marker.log_line != no_line
 }
 
 // Whether all that recovery reads first is durable and sound, and leaves it no batch to finish.
@@ -66,7 +68,7 @@ pub spec fn has_closed_log(region: Region, layout: Layout, sequence: Int) -> Boo
   has_log(region, layout, sequence) and not has_open_log(region.bytes)
 }
 
-pub spec fn is_in_links(changes: [Record], at: Int) -> Bool {
+pub spec fn is_in_links(changes: [Change], at: Int) -> Bool {
   any change in changes { change.writes(at) }
 }
 
@@ -94,15 +96,20 @@ pub spec fn keeps_header(was: Region, now: Region, layout: Layout) -> Bool {
 }
 
 // Whether a line of the log holds its change, and leads to the next line.
-spec fn has_entry(image: [u8], changes: [Record], lines: [Size], position: Int) -> Bool {
+spec fn has_entry(image: [u8], changes: [Change], lines: [Size], position: Int) -> Bool {
   changes.get(position) is some(change)
     and lines.get(position) is some(line)
-    and record_in(image, line) == Record { ..change, sequence: lines.get(position + 1) else 0 }
+    and entry_in(image, line)
+      == LogEntry { next_line: lines.get(position + 1) else no_line, content: :change(change) }
+}
+
+spec fn entry_in(image: [u8], line: Int) -> LogEntry? {
+  if has_whole_line(image, line) { LogEntry.decode(line_words(image, line)) } else { none }
 }
 
 // Making one change leaves the bitmap fit for those after it.
 proof fn marking_next(
-  changes: [Record],
+  changes: [Change],
   done: Int,
   layout: Layout,
   first: [u8],
@@ -132,7 +139,7 @@ proof fn marking_next(
 }
 
 // No change allocates a line that an earlier one freed.
-proof fn freed_lines_are_not_reused(changes: [Record], layout: Layout, bits: [u8], later: Int) {
+proof fn freed_lines_are_not_reused(changes: [Change], layout: Layout, bits: [u8], later: Int) {
   require 0 <= later < changes.size, bitmap.is_sound(bits, layout)
   require every change in changes { change.fits(layout) }
   require are_distinct(changes), suit_bitmap(changes, 0, bits)
@@ -144,7 +151,7 @@ proof fn freed_lines_are_not_reused(changes: [Record], layout: Layout, bits: [u8
   }
 }
 
-pub proof fn freed_lines_are_taken(changes: [Record], layout: Layout, bits: [u8]) {
+pub proof fn freed_lines_are_taken(changes: [Change], layout: Layout, bits: [u8]) {
   require bitmap.is_sound(bits, layout), suit_bitmap(changes, 0, bits)
 
   claim every line: Int {
@@ -162,7 +169,7 @@ pub proof fn freed_lines_are_taken(changes: [Record], layout: Layout, bits: [u8]
 
 // A change can come next if it allocates lines that nothing has, and frees a block that's still
 // there.
-pub proof fn appending(changes: [Record], next: Record, layout: Layout, bits: [u8]) {
+pub proof fn appending(changes: [Change], next: Change, layout: Layout, bits: [u8]) {
   require bitmap.is_sound(bits, layout), are_distinct(changes), suit_bitmap(changes, 0, bits)
   require next.fits(layout), every change in changes { change.fits(layout) }
   require bitmap.is_unused(bits, next.allocated)
@@ -192,19 +199,19 @@ pub proof fn appending(changes: [Record], next: Record, layout: Layout, bits: [u
 }
 
 proof fn markers_are_applied(records: [Record], layout: Layout, image: [u8]) {
-  require every record in records { record.link_at == no_link }
+  require every record in records { record.content is :marker(_) }
 
-  claim are_applied(records, layout, image)
+  claim are_applied(changes_in(records), layout, image)
 
   if not records.is_empty() {
     markers_are_applied(records[..records.size - 1], layout, image)
   }
 }
 
-proof fn same_record(a: [u8], b: [u8], line: Size) {
+proof fn same_entry(a: [u8], b: [u8], line: Size) {
   require a.size == b.size, every at in 0..a.size { at / line_size != line or a[at] == b[at] }
 
-  claim record_in(a, line) == record_in(b, line)
+  claim entry_in(a, line) == entry_in(b, line)
 
   if line < a.size / line_size { same_words(a, b, line) }
 }

@@ -85,7 +85,7 @@ pub fn Pool.commit_batch(edit self, take batch: Batch) fails Refusal | PowerLost
   release_freed(edit @space, changes)
 }
 
-fn release_freed(edit space: FreeSpace, changes: [Record]) {
+fn release_freed(edit space: FreeSpace, changes: [Change]) {
   proved require redo.are_distinct(changes)
   proved require every line: Int { not (space.has(line) and redo.frees(changes, line)) }
 
@@ -110,7 +110,7 @@ pub fn Pool.abandon_batch(edit self, take batch: Batch) {
   @take_back(@close_batch(take batch))
 }
 
-fn Pool.close_batch(edit self, take batch: Batch) -> List<Record> {
+fn Pool.close_batch(edit self, take batch: Batch) -> List<Change> {
   claim result == (old self).changes(), @pending is none
 
   Batch { opening } = take batch
@@ -123,7 +123,7 @@ fn Pool.borrow_lines(edit self, count: Size) -> List<Size> {
   @space.lend(count) else fail Refusal.out_of_space
 }
 
-fn Pool.take_back(edit self, changes: [Record]) {
+fn Pool.take_back(edit self, changes: [Change]) {
   proved require @pending is none, @can_commit_all(changes)
 
   claim every line: Int {
@@ -142,10 +142,10 @@ fn Pool.take_back(edit self, changes: [Record]) {
 }
 
 // Completes a new block, and adds its change. It's flushed when the batch is committed.
-fn Pool.publish_in_batch(edit self, draft: Draft, plan: Publication) {
+fn Pool.publish_in_batch(edit self, draft: Draft, plan: Plan) {
   proved require draft.first >= @layout.first_block_line
-  proved require @can_commit(plan.record), @is_set_aside(plan.record.allocated)
-  proved require every earlier in @changes() { earlier.allocated.is_apart(plan.record.allocated) }
+  proved require @can_commit(plan), @is_set_aside(plan.change.allocated)
+  proved require every earlier in @changes() { earlier.allocated.is_apart(plan.change.allocated) }
 
   spec at = draft.first * line_size
 
@@ -153,17 +153,17 @@ fn Pool.publish_in_batch(edit self, draft: Draft, plan: Publication) {
   claim memory.is_same_outside(@region.bytes, old @region.bytes, at, at + @data_offset())
   claim @region.flushes == old @region.flushes and @region.fences == old @region.fences
   claim if (old self).is_recoverable() { @is_recoverable() }
-  claim @pending is not none, @changes() == (old self).changes() + [plan.record]
+  claim @pending is not none, @changes() == (old self).changes() + [plan.change]
   claim every line: Int {
-    @is_in_batch(line) == ((old self).is_in_batch(line) or plan.record.allocated.has(line))
+    @is_in_batch(line) == ((old self).is_in_batch(line) or plan.change.allocated.has(line))
   }
 
-  proof adding(self, plan.record)
+  proof adding(self, plan)
   @write_header(draft, plan)
-  @add_to_batch(plan.record)
+  @add_to_batch(plan.change)
 }
 
-fn Pool.write_header(edit self, draft: Draft, plan: Publication) {
+fn Pool.write_header(edit self, draft: Draft, plan: Plan) {
   proved require draft.first >= @layout.first_block_line
 
   spec at = draft.first * line_size
@@ -184,7 +184,7 @@ fn Pool.write_header(edit self, draft: Draft, plan: Publication) {
   proof writing_blocks(old self, self)
 }
 
-fn Pool.add_to_batch(edit self, change: Record) {
+fn Pool.add_to_batch(edit self, change: Change) {
   proved require @can_add(change)
 
   claim @pending is not none, @changes() == (old self).changes() + [change]

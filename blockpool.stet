@@ -13,7 +13,7 @@ import ./free_space { Extent, FreeSpace }
 import ./layout { Layout }
 import ./memory
 import ./pending { Pending }
-import ./redo { Record, Relink, no_block, no_relink }
+import ./redo { Change, Record, Relink, no_block, no_relink }
 import ./region { line_size, word_size }
 
 pub type Region = region.Region
@@ -86,10 +86,11 @@ pub Refusal is Shown {
 // What the pool knows of an open reservation. In a spare slot `first` is 0, as no block's is.
 type Draft { first: Size, size: Size, filled: Size = 0 }
 
-// A publication that has passed its checks.
-type Publication {
-  record: Record,
-  pushed_to: Int? = none,  // The field of the new block that gets the link's old target.
+// A publication, a free or a move that has passed its checks.
+type Plan {
+  sequence: Size,  // The number of its record, or of its batch.
+  change: Change,
+  pushed_to: Int? = none,  // The field of a new block that gets the link's old target.
 }
 
 pub type Pool {
@@ -311,22 +312,22 @@ pub fn Pool.publish(
   claim if succeeds and old @pending is not none {
     @changes().last() is some(change)
       and @changes() == (old self).changes() + [change]
-      and change.link_at == (old self).locate(link)
-      and change.target == result.first
+      and change.link.at == (old self).locate(link)
+      and change.link.target == result.first
       and change.allocated == @extent_of(result.first, result.size)
       and change.freed.first
-        == if placement is :replacing { (old self).link_word(change.link_at) } else { 0 }
+        == if placement is :replacing { (old self).link_word(change.link.at) } else { 0 }
   }
 
   // Otherwise if it returns, its record is durable, even if the power has since been cut.
   claim if succeeds and (old self).is_recoverable() and old @pending is none {
     @is_recoverable()
-      and @last_record() is some(record)
-      and record.link_at == (old self).locate(link)
-      and record.target == result.first
-      and record.allocated == @extent_of(result.first, result.size)
-      and record.freed.first
-        == if placement is :replacing { (old @region).word(record.link_at) } else { 0 }
+      and @last_change() is some(change)
+      and change.link.at == (old self).locate(link)
+      and change.link.target == result.first
+      and change.allocated == @extent_of(result.first, result.size)
+      and change.freed.first
+        == if placement is :replacing { (old @region).word(change.link.at) } else { 0 }
   }
 
   // Of the bytes that blocks can have, it only changes its own and the link's.
@@ -344,7 +345,7 @@ pub fn Pool.publish(
   }
 
   claim @region.fences <= old @region.fences + 2
-  claim before redo.commit(_, _, _) { Pool.save_block returned _ }
+  claim before redo.commit(_, _, _, _) { Pool.save_block returned _ }
 
   draft = @close(take reservation)
   plan = @plan_publication(draft, link, placement) catch e {
@@ -354,12 +355,12 @@ pub fn Pool.publish(
 
   if @pending is none {
     @save_block(draft, plan)
-    @commit(plan.record)
+    @commit(plan)
   } else {
     @publish_in_batch(draft, plan)
   }
 
-  Block { first: draft.first, sequence: u64(plan.record.sequence), size: draft.size }
+  Block { first: draft.first, sequence: u64(plan.sequence), size: draft.size }
 }
 
 // Frees the block that a link leads to and unlinks it, in one step. If `keeping` names one of its
@@ -378,20 +379,20 @@ pub fn Pool.free(edit self, link: Link, keeping: Str? = none) fails Refusal | Da
   claim if succeeds and old @pending is not none {
     @changes().last() is some(change)
       and @changes() == (old self).changes() + [change]
-      and change.link_at == (old self).locate(link)
+      and change.link.at == (old self).locate(link)
       and not change.is_move()
       and change.allocated == no_block
-      and change.freed.first == (old self).link_word(change.link_at)
+      and change.freed.first == (old self).link_word(change.link.at)
   }
 
   // Otherwise if it returns, its record is durable, even if the power has since been cut.
   claim if succeeds and (old self).is_recoverable() and old @pending is none {
     @is_recoverable()
-      and @last_record() is some(record)
-      and record.link_at == (old self).locate(link)
-      and record.allocated == no_block
-      and record.freed.first == (old @region).word(record.link_at)
-      and bitmap.has_block((old self).bits(), record.freed)
+      and @last_change() is some(change)
+      and change.link.at == (old self).locate(link)
+      and change.allocated == no_block
+      and change.freed.first == (old @region).word(change.link.at)
+      and bitmap.has_block((old self).bits(), change.freed)
   }
 
   // Of the bytes that blocks can have, it only changes the link's.
@@ -401,9 +402,9 @@ pub fn Pool.free(edit self, link: Link, keeping: Str? = none) fails Refusal | Da
     }
   }
 
-  record = @plan_free(link, keeping)
-  proof adding(self, record)
-  if @pending is none { @commit(record) } else { @add_to_batch(record) }
+  plan = @plan_free(link, keeping)
+  proof adding(self, plan)
+  if @pending is none { @commit(plan) } else { @add_to_batch(plan.change) }
 }
 
 // Returns the block that a link leads to, or none if it's empty.
@@ -429,44 +430,43 @@ pub fn Pool.read(self, block: Block) -> [u8] fails Refusal | PowerLost {
 }
 
 // Makes every check, and changes nothing.
-fn Pool.plan_publication(self, draft: Draft, link: Link, placement: Placement) -> Publication {
+fn Pool.plan_publication(self, draft: Draft, link: Link, placement: Placement) -> Plan {
   proved require @layout.has_block_lines(draft.first, @lines_for(draft.size))
 
   claim if succeeds {
-    @can_commit(result.record) and result.record.allocated == @extent_of(draft.first, draft.size)
+    @can_commit(result) and result.change.allocated == @extent_of(draft.first, draft.size)
   }
 
   claim if succeeds {
-    result.record.freed.first
-      == if placement is :replacing { @link_word(result.record.link_at) } else { 0 }
+    result.change.freed.first
+      == if placement is :replacing { @link_word(result.change.link.at) } else { 0 }
   }
 
   link_at = @locate(link)
   @region.prefetch_to_write(link_at / line_size)
   if draft.filled < draft.size { fail Refusal.not_filled }
-  record = Record {
-    sequence: @sequence_for_change(),
-    link_at,
-    target: draft.first,
+  sequence = @sequence_for_change()
+  change = Change {
+    link: Relink { at: link_at, target: draft.first },
     allocated: @extent_of(draft.first, draft.size),
   }
 
   match placement {
     :into_empty => {
       if @link_word(link_at) != 0 { fail Refusal.occupied_link }
-      Publication { record }
+      Plan { sequence, change }
     }
-    :before(name) => Publication { record, pushed_to: position_of(@layout.schema.fields, name) }
-    :replacing => Publication { record: Record { ..record, freed: @extent_to_free(link_at) } }
+    :before(name) => Plan { sequence, change, pushed_to: position_of(@layout.schema.fields, name) }
+    :replacing => Plan { sequence, change: Change { ..change, freed: @extent_to_free(link_at) } }
   }
 }
 
-fn Pool.plan_free(self, link: Link, keeping: Str?) -> Record {
-  claim if succeeds { @can_commit(result) and result.allocated == no_block }
+fn Pool.plan_free(self, link: Link, keeping: Str?) -> Plan {
+  claim if succeeds { @can_commit(result) and result.change.allocated == no_block }
   claim if succeeds {
-    result.link_at == @locate(link)
-      and result.freed.first == @link_word(result.link_at)
-      and result.freed != no_block
+    result.change.link.at == @locate(link)
+      and result.change.freed.first == @link_word(result.change.link.at)
+      and result.change.freed != no_block
   }
 
   link_at = @locate(link)
@@ -480,7 +480,8 @@ fn Pool.plan_free(self, link: Link, keeping: Str?) -> Record {
     heir = owned.first
   }
 
-  Record { sequence: @sequence_for_change(), link_at, target: heir, freed }
+  change = Change { link: Relink { at: link_at, target: heir }, freed }
+  Plan { sequence: @sequence_for_change(), change }
 }
 
 // A batch's changes share the number that it took when it began.
@@ -505,7 +506,7 @@ fn Pool.extent_to_free(self, link_at: Int) -> Extent {
 }
 
 // Completes a new block and makes it durable, which has to happen before its record is written.
-fn Pool.save_block(edit self, draft: Draft, plan: Publication) {
+fn Pool.save_block(edit self, draft: Draft, plan: Plan) {
   proved require draft.first >= @layout.first_block_line
 
   claim @bits() == (old self).bits()
@@ -534,64 +535,60 @@ fn Pool.save_block(edit self, draft: Draft, plan: Publication) {
 }
 
 // Returns one of the words before a new block's data. `link_word` reads a link that it inherits.
-inline fn Publication.header_word(
-  self,
-  draft: Draft,
-  position: Int,
-  link_word: fn(Int) -> u64,
-) -> u64 {
+inline fn Plan.header_word(self, draft: Draft, position: Int, link_word: fn(Int) -> u64) -> u64 {
   offset = position * word_size
   if offset == size_offset { return u64(draft.size) }
-  if offset == sequence_offset { return u64(@record.sequence) }
+  if offset == sequence_offset { return u64(@sequence) }
   field = position - fields_offset / word_size
-  if @record.freed != no_block { return link_word(field_at(@record.freed.first, field)) }
-  if @pushed_to == field { link_word(@record.link_at) } else { 0 }
+  if @change.freed != no_block { return link_word(field_at(@change.freed.first, field)) }
+  if @pushed_to == field { link_word(@change.link.at) } else { 0 }
 }
 
-fn Pool.commit(edit self, record: Record) {
-  proved require record.has_durable_block(@region)
-  proved require @pending is none, @can_commit(record), @is_set_aside(record.allocated)
+fn Pool.commit(edit self, plan: Plan) {
+  proved require plan.change.has_durable_block(@region)
+  proved require @pending is none, @can_commit(plan), @is_set_aside(plan.change.allocated)
 
   claim if succeeds and (old self).is_recoverable() {
-    @is_recoverable() and @last_record() == record
+    @is_recoverable()
+      and @last_record() == Record { sequence: plan.sequence, content: :change(plan.change) }
   }
 
   claim succeeds or not @region.has_power
   claim @region.fences <= old @region.fences + 1
-  claim record.spares_blocks(@layout, old @region.bytes, @region.bytes)
+  claim plan.change.spares_blocks(@layout, old @region.bytes, @region.bytes)
   claim if @region.has_power {
     every line in 0..@layout.line_count {
       @is_published(line)
-          == (((old self).is_published(line) or record.allocated.has(line))
-            and not record.freed.has(line))
-        and @space.has(line) == ((old self).space.has(line) or record.freed.has(line))
+          == (((old self).is_published(line) or plan.change.allocated.has(line))
+            and not plan.change.freed.has(line))
+        and @space.has(line) == ((old self).space.has(line) or plan.change.freed.has(line))
     }
   }
 
-  redo.commit(edit @region, @layout, record)
+  redo.commit(edit @region, @layout, plan.sequence, plan.change)
   proof if @region.has_power {
     bitmap.remarking(
       (old self).bits(),
       bitmap.bitmap_in(@region.bytes, @layout),
       @layout,
-      record.allocated,
-      record.freed,
+      plan.change.allocated,
+      plan.change.freed,
     )
   }
 
-  proof if record.freed != no_block {
-    bitmap.a_block_is_used((old self).bits(), @layout, record.freed)
+  proof if plan.change.freed != no_block {
+    bitmap.a_block_is_used((old self).bits(), @layout, plan.change.freed)
   }
 
   proof if (old self).is_recoverable() {
     layout.same_layout(old @region.bytes, @region.bytes, @layout)
   }
 
-  @last_sequence = record.sequence
-  if record.allocated != no_block { @block_count += 1 }
-  if record.freed != no_block {
+  @last_sequence = plan.sequence
+  if plan.change.allocated != no_block { @block_count += 1 }
+  if plan.change.freed != no_block {
     @block_count -= 1
-    @space.release(record.freed)
+    @space.release(plan.change.freed)
   }
 }
 

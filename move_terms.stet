@@ -28,29 +28,29 @@ spec fn Pool.target_at(self, at: Int) -> Int {
   if at <= @region.bytes.size - word_size { Int(@region.word(at)) } else { 0 }
 }
 
-// Whether the record makes just that move, and doesn't put the block under itself. A plain move's
-// third link has no target, so its destination has to be empty.
+// Whether the change makes just that move, and doesn't put the block under itself. A plain move's
+// `along` has no target, so its destination has to be empty.
 spec fn Pool.is_move_for(
   self,
-  record: Record,
+  change: Change,
   source: Link,
   destination: Link,
   along: Str?,
 ) -> Bool {
   @locate(source) returns source_at
     and @locate(destination) returns destination_at
-    and record.allocated == no_block
-    and record.freed == no_block
-    and record.link_at == destination_at
-    and record.target == @target_at(source_at)
-    and record.target != 0
-    and record.second.at == source_at
-    and record.second.target == (if along is none { 0 } else { @target_at(record.third.at) })
-    and record.third.at == @along_at(source_at, along)
-    and record.third.target == @target_at(destination_at)
-    and (along is none) == (record.third == no_relink)
+    and change.allocated == no_block
+    and change.freed == no_block
+    and change.link.at == destination_at
+    and change.link.target == @target_at(source_at)
+    and change.link.target != 0
+    and change.source.at == source_at
+    and change.source.target == (if along is none { 0 } else { @target_at(change.along.at) })
+    and change.along.at == @along_at(source_at, along)
+    and change.along.target == @target_at(destination_at)
+    and (along is none) == (change.along == no_relink)
     and if destination is :field(owner, _) {
-      @never_reaches(record.target, owner.first, record.third.at)
+      @never_reaches(change.link.target, owner.first, change.along.at)
     }
 }
 

@@ -38,8 +38,8 @@ pub fn Pool.move(edit self, source: Link, destination: Link, along: Str? = none)
   // Otherwise if it returns, its record is durable, even if the power has since been cut.
   claim if succeeds and not stays and (old self).is_recoverable() and old @pending is none {
     @is_recoverable()
-      and @last_record() is some(record)
-      and (old self).is_move_for(record, source, destination, along)
+      and @last_change() is some(change)
+      and (old self).is_move_for(change, source, destination, along)
   }
 
   // Of the bytes that blocks can have, it only changes those of its links.
@@ -53,18 +53,18 @@ pub fn Pool.move(edit self, source: Link, destination: Link, along: Str? = none)
     }
   }
 
-  record = @plan_move(source, destination, along) else return
-  proof adding(self, record)
-  if @pending is none { @commit(record) } else { @add_to_batch(record) }
+  plan = @plan_move(source, destination, along) else return
+  proof adding(self, plan)
+  if @pending is none { @commit(plan) } else { @add_to_batch(plan.change) }
 }
 
 // Makes every check, and changes nothing. Returns none if the block is already there.
-fn Pool.plan_move(self, source: Link, destination: Link, along: Str?) -> Record? {
+fn Pool.plan_move(self, source: Link, destination: Link, along: Str?) -> Plan? {
   claim never fails Refusal(:out_of_space)
   claim if fails Refusal(:into_itself) { @goes_with_block(source, destination, along) }
   claim if succeeds { (result is none) == @is_in_place(source, destination, along) }
-  claim if succeeds and result is some(record) {
-    @can_commit(record) and @is_move_for(record, source, destination, along)
+  claim if succeeds and result is some(plan) {
+    @can_commit(plan) and @is_move_for(plan.change, source, destination, along)
   }
 
   source_at = @locate(source)
@@ -91,13 +91,9 @@ fn Pool.plan_move(self, source: Link, destination: Link, along: Str?) -> Record?
 
   // The block already owns itself, or overlaps another. Recovery would refuse such a record.
   if at_field.at == source_at or at_field.at == destination_at { fail Damaged.block }
-  Record {
-    sequence: @sequence_for_change(),
-    link_at: destination_at,
-    target: block.first,
-    second: at_source,
-    third: at_field,
-  }
+  link = Relink { at: destination_at, target: block.first }
+  change = Change { link, source: at_source, along: at_field }
+  Plan { sequence: @sequence_for_change(), change }
 }
 
 // Whether the block at the line `wanted` is the one at `top`, or is reached from it by any links

@@ -1,10 +1,10 @@
 // The changes of a batch that's still open. They live only in ordinary memory, so a crash loses
 // them all. A pool looks here first, and then in its region, to answer as if they had been made.
 import ./free_space { Extent }
-import ./redo { Record, no_block, no_link }
+import ./redo { Change, Relink, no_block, no_link }
 
 pub type Pending {
-  pub readonly changes: List<Record> = [],
+  pub readonly changes: List<Change> = [],
   targets: Map<Int, Size> = Map(),   // What each link that has changed leads to, by its offset.
   blocks: Map<Int, Extent> = Map(),  // By their first lines. One that's been freed is `no_block`.
 }
@@ -19,7 +19,7 @@ pub type Pending {
 
 pub fn Pending.new() -> Pending { Pending {} }
 
-pub fn Pending.add(edit self, change: Record) {
+pub fn Pending.add(edit self, change: Change) {
   proved require change.allocated == no_block or every earlier in @changes {
     earlier.freed.first != change.allocated.first or earlier.freed == no_block
   }
@@ -28,23 +28,27 @@ pub fn Pending.add(edit self, change: Record) {
   claim @changes == old @changes + [change]
   claim every at: Int {
     @target_of(at)
-      == if at != no_link and at == change.third.at {
-        change.third.target
-      } else if at != no_link and at == change.second.at {
-        change.second.target
-      } else if at == change.link_at {
-        change.target
+      == if at != no_link and at == change.along.at {
+        change.along.target
+      } else if at != no_link and at == change.source.at {
+        change.source.target
+      } else if at == change.link.at {
+        change.link.target
       } else {
         (old self).target_of(at)
       }
   }
 
   @changes.push(change)
-  @targets[change.link_at] = change.target
-  if change.second.at != no_link { @targets[change.second.at] = change.second.target }
-  if change.third.at != no_link { @targets[change.third.at] = change.third.target }
+  set_target(edit @targets, change.link)
+  set_target(edit @targets, change.source)
+  set_target(edit @targets, change.along)
   if change.allocated != no_block { @blocks[change.allocated.first] = change.allocated }
   if change.freed != no_block { @blocks[change.freed.first] = no_block }
+}
+
+inline fn set_target(edit targets: Map<Int, Size>, link: Relink) {
+  if link.at != no_link { targets[link.at] = link.target }
 }
 
 // Returns the first line of what a link now leads to, or none if the batch hasn't changed it.

@@ -10,7 +10,7 @@ spec fn Pool.is_reserved(self, line: Int) -> Bool {
 }
 
 // The changes of the batch that's open, if one is.
-spec fn Pool.changes(self) -> [Record] {
+spec fn Pool.changes(self) -> [Change] {
   if @pending is some(pending) { pending.changes } else { [] }
 }
 
@@ -65,14 +65,13 @@ spec fn Pool.is_set_aside(self, extent: Extent) -> Bool {
     }
 }
 
-// Whether the record has the right number, would be accepted by recovery, and frees nothing but a
+// Whether the change has the right number, would be accepted by recovery, and frees nothing but a
 // whole block.
-spec fn Pool.can_commit(self, record: Record) -> Bool {
+spec fn Pool.can_commit(self, plan: Plan) -> Bool {
   @region.has_power
-    and record.sequence == @last_sequence + Int(@pending is none)
-    and record.link_at != redo.no_link
-    and record.fits(@layout)
-    and (record.freed == no_block or @has_block(record.freed))
+    and plan.sequence == @last_sequence + Int(@pending is none)
+    and plan.change.fits(@layout)
+    and (plan.change.freed == no_block or @has_block(plan.change.freed))
 }
 
 // Whether the extent is a whole block, of the bitmap's or the open batch's, that hasn't been freed.
@@ -84,7 +83,7 @@ spec fn Pool.has_block(self, extent: Extent) -> Bool {
 }
 
 // Whether nothing else has the changes' new blocks, and they could all be made, one after another.
-spec fn Pool.can_commit_all(self, changes: [Record]) -> Bool {
+spec fn Pool.can_commit_all(self, changes: [Change]) -> Bool {
   (every change in changes { change.fits(@layout) and @is_set_aside(change.allocated) })
     and redo.are_distinct(changes)
     and if @region.has_power { redo.suit_bitmap(changes, 0, @bits()) }
@@ -109,6 +108,10 @@ spec fn Pool.is_newly_opened(self) -> Bool {
 }
 
 internal spec fn Pool.last_record(self) -> Record? { redo.records_in(@region.bytes).last() }
+
+internal spec fn Pool.last_change(self) -> Change? {
+  if @last_record() is some(record) and record.content is :change(change) { change } else { none }
+}
 
 proof fn writing_blocks(was: Pool, now: Pool) {
   spec blocks_line = was.layout.first_block_line
@@ -142,13 +145,15 @@ spec fn Pool.has_abandoned(self, was: Pool) -> Bool {
     }
 }
 
-spec fn Pool.can_add(self, change: Record) -> Bool {
+spec fn Pool.can_add(self, change: Change) -> Bool {
   @can_commit_all(@changes() + [change])
     and every earlier in @changes() { earlier.freed.is_apart(change.allocated) }
 }
 
-proof fn adding(pool: Pool, change: Record) {
-  require pool.can_commit(change), pool.is_set_aside(change.allocated)
+proof fn adding(pool: Pool, plan: Plan) {
+  spec change = plan.change
+
+  require pool.can_commit(plan), pool.is_set_aside(change.allocated)
   require every earlier in pool.changes() { earlier.allocated.is_apart(change.allocated) }
 
   claim pool.can_add(change)

@@ -1,7 +1,7 @@
 // Rules about several calls, each stated on a function that makes them. Nothing imports this file.
 import ./blockpool { Pool, recover }
 import ./layout { Damaged, Layout, NotFormatted, same_layout }
-import ./redo { Record }
+import ./redo { Change }
 import ./region { Crash, Region }
 
 // Once a crashed region has been recovered, another crash and another recovery change no byte, and
@@ -23,19 +23,25 @@ pub fn recover_twice(take region: Region, first: Crash, second: Crash) -> Bool {
 }
 
 // If a commit has returned, then whatever a crash does, the replay finds it last and applies it.
-pub fn commit_and_crash(edit region: Region, layout: Layout, record: Record, crash: Crash) {
-  proved require record.fits(layout), redo.has_log(region, layout, record.sequence - 1)
-  proved require record.has_durable_block(region)
+pub fn commit_and_crash(
+  edit region: Region,
+  layout: Layout,
+  sequence: Size,
+  change: Change,
+  crash: Crash,
+) {
+  proved require change.fits(layout), redo.has_log(region, layout, sequence - 1)
+  proved require change.has_durable_block(region)
 
-  claim if succeeds { redo.are_applied([record], layout, region.bytes) }
+  claim if succeeds { redo.are_applied([change], layout, region.bytes) }
   claim never fails Damaged(_)
 
-  redo.commit(edit region, layout, record)
+  redo.commit(edit region, layout, sequence, change)
   spec committed = region.bytes
   region = region.after_crash(crash)
   proof redo.same_log(committed, region.bytes)
   _ = redo.replay(edit region, layout)
-  proof redo.last_is_applied(redo.records_in(region.bytes), record, layout, region.bytes)
+  proof redo.last_is_applied(redo.records_in(region.bytes), change, layout, region.bytes)
 }
 
 // Whatever a crash does, recovery accepts the pool's records, and makes the last one's change to
@@ -45,19 +51,18 @@ pub fn crash_and_recover(pool: Pool, crash: Crash) -> Region {
   proved require pool.is_recoverable()
 
   claim never fails Damaged(_), not fails NotFormatted(_)
-  claim if succeeds and pool.last_record() is some(record) {
-    (record.link_at == redo.no_link or result.word(record.link_at) == record.target)
-      and redo.are_applied([record], Layout.read(pool.region.bytes), result.bytes)
+  claim if succeeds and pool.last_change() is some(change) {
+    redo.are_applied([change], Layout.read(pool.region.bytes), result.bytes)
   }
 
-  claim if succeeds and pool.last_record() is some(record) {
-    record.second.is_made(result.bytes) and record.third.is_made(result.bytes)
+  claim if succeeds and pool.last_change() is some(change) {
+    change.link.is_made(result.bytes)
+      and change.source.is_made(result.bytes)
+      and change.along.is_made(result.bytes)
   }
 
   spec layout = Layout.read(pool.region.bytes)
-  prove if pool.last_record() is some(record) {
-    record.fits(layout) and record.link_at + 8 <= pool.region.bytes.size
-  }
+  prove if pool.last_change() is some(change) { change.fits(layout) }
 
   var region = pool.region.after_crash(crash)
   proof redo.same_log(pool.region.bytes, region.bytes)
@@ -66,9 +71,9 @@ pub fn crash_and_recover(pool: Pool, crash: Crash) -> Region {
   prove redo.is_sound(region.bytes, layout), not redo.has_open_log(region.bytes)
   recover(edit region)
   prove region.bytes.size == pool.region.bytes.size
-  proof if pool.last_record() is some(record) {
-    redo.last_is_applied(redo.records_in(region.bytes), record, layout, region.bytes)
-    redo.other_links_are_made(record, layout, region.bytes)
+  proof if pool.last_change() is some(change) {
+    redo.last_is_applied(redo.records_in(region.bytes), change, layout, region.bytes)
+    redo.links_are_made(change, layout, region.bytes)
   }
 
   region

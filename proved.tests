@@ -15,7 +15,8 @@ test "a pool with a note gets through each function of proved.stet" {
   commit_and_crash(
     edit region,
     layout,
-    Record { sequence: 2, link_at: layout.roots_at, target: 0 },
+    2,
+    Change { link: redo.Relink { at: layout.roots_at, target: 0 } },
     crash,
   )
   expect Pool.open(region).follow(:root("notes")) is none

@@ -20,67 +20,68 @@ import ./region { PowerLost, Region, line_size, word_size }
 
 const log_end = (first_record_line + 2) * line_size
 
-// Makes the change. If this returns, it will survive any crash. The record has to have the next
+// Makes the change. If this returns, it will survive any crash. Its record has to have the next
 // number in the sequence, and a block that it allocates has to be durable already.
-pub fn commit(edit region: Region, layout: Layout, record: Record) fails PowerLost {
-  proved require record.has_durable_block(region)
+pub fn commit(edit region: Region, layout: Layout, sequence: Size, change: Change) fails PowerLost {
+  proved require change.has_durable_block(region)
+
+  spec record = Record { sequence, content: :change(change) }
 
   // Nothing is applied until the record is durable, along with all that was flushed before it.
   claim before apply(saved, _, _) {
-    Region.persist_line(line: line_for(record.sequence)) returned _
-      and saved.is_durable(line_for(record.sequence))
-      and record_in(saved.bytes, line_for(record.sequence)) == record
+    Region.persist_line(line: line_for(sequence)) returned _
+      and saved.is_durable(line_for(sequence))
+      and record_in(saved.bytes, line_for(sequence)) == record
       and saved.has_fenced(old region)
   }
 
-  claim if succeeds and record.fits(layout) {
-    region.is_durable(line_for(record.sequence))
-      and record_in(region.bytes, line_for(record.sequence)) == record
+  claim if succeeds and change.fits(layout) {
+    region.is_durable(line_for(sequence)) and record_in(region.bytes, line_for(sequence)) == record
   }
 
-  claim if succeeds and record.fits(layout) and has_log(old region, layout, record.sequence - 1) {
-    has_log(region, layout, record.sequence)
+  claim if succeeds and change.fits(layout) and has_log(old region, layout, sequence - 1) {
+    has_log(region, layout, sequence)
       and records_in(region.bytes) == records_in(old region.bytes).last_items(1) + [record]
   }
 
-  claim if region.has_power and record.fits(layout) {
-    record.has_marked(layout, old region.bytes, region.bytes)
+  claim if region.has_power and change.fits(layout) {
+    change.has_marked(layout, old region.bytes, region.bytes)
   }
 
-  claim if record.fits(layout) { record.spares_blocks(layout, old region.bytes, region.bytes) }
+  claim if change.fits(layout) { change.spares_blocks(layout, old region.bytes, region.bytes) }
   claim if region.has_power { succeeds and old region.has_power }
   claim if succeeds { region.stays_flushed(old region) }
-  claim if succeeds and record.fits(layout) {
+  claim if succeeds and change.fits(layout) {
     has_same_header(old region.bytes, region.bytes, layout)
       and every line in 0..layout.roots_at / line_size { region.is_as_safe(old region, line) }
   }
 
   claim region.flushes
-    <= old region.flushes + 2 + 2 * record.blocks_changed() + record.other_links()
+    <= old region.flushes + 2 + 2 * change.blocks_changed() + change.other_links()
   claim region.fences <= old region.fences + 1
 
-  region.persist_line(line_for(record.sequence), encode(record))
+  region.persist_line(line_for(sequence), Record { sequence, content: :change(change) }.encode())
   spec saved = region.bytes
-  apply(edit region, layout, record)
-  proof if record.fits(layout) {
+  apply(edit region, layout, change)
+  proof if change.fits(layout) {
     if region.has_power {
-      applying_marks(record, layout, old region.bytes, saved, region.bytes)
+      applying_marks(change, layout, old region.bytes, saved, region.bytes)
     }
 
-    same_words(saved, region.bytes, line_for(record.sequence))
+    same_words(saved, region.bytes, line_for(sequence))
     if log_end <= region.bytes.size {
-      same_words(old region.bytes, region.bytes, other_line(line_for(record.sequence)))
+      same_words(old region.bytes, region.bytes, other_line(line_for(sequence)))
     }
   }
 }
 
-// Writes a marker, and waits for it and for all that was flushed before it. A marker's target is
-// the first line of a batch's log, or 0.
-pub fn commit_marker(edit region: Region, layout: Layout, sequence: Size, log_line: Size = 0)
+// Writes a marker, and waits for it and for all that was flushed before it. It leads to the
+// batch's log that starts at `log_line`, if there is one.
+pub fn commit_marker(edit region: Region, layout: Layout, sequence: Size, log_line: Size = no_line)
     fails PowerLost {
-  proved require log_line == 0 or layout.has_block_lines(log_line, 1)
+  proved require log_line == no_line or layout.has_block_lines(log_line, 1)
 
-  spec marker = Record { sequence, link_at: no_link, target: log_line }
+  spec marker = Record { sequence, content: :marker(Marker { log_line }) }
 
   claim succeeds == region.has_power
   claim region.only_wrote(
@@ -105,7 +106,7 @@ pub fn commit_marker(edit region: Region, layout: Layout, sequence: Size, log_li
 
   region.persist_line(
     line_for(sequence),
-    encode(Record { sequence, link_at: no_link, target: log_line }),
+    Record { sequence, content: :marker(Marker { log_line }) }.encode(),
   )
   prove record_in(region.bytes, line_for(sequence)) == marker
   proof if log_end <= region.bytes.size {
@@ -127,7 +128,8 @@ pub fn replay(edit region: Region, layout: Layout) -> Size fails Damaged | Power
   // Beyond the records' own lines, it changes just the bits that they name.
   claim if succeeds {
     every bit in 8 * log_end..8 * region.bytes.size {
-      bit_of(region.bytes, bit) == replayed(found, layout, bit, bit_of(old region.bytes, bit))
+      bit_of(region.bytes, bit)
+        == replayed(changes_in(found), layout, bit, bit_of(old region.bytes, bit))
     }
   }
 
@@ -139,7 +141,8 @@ pub fn replay(edit region: Region, layout: Layout) -> Size fails Damaged | Power
   claim if succeeds and is_recovered(old region.bytes, layout) { region.bytes == old region.bytes }
 
   records = whole_records(region.bytes, layout)
-  apply_all(edit region, layout, records)
+  changes = records.filter_map(record => record.change())
+  apply_all(edit region, layout, changes)
   spec applied = region.bytes
   proof same_log(old region.bytes, applied)
   void_if_torn(edit region, first_record_line)
@@ -147,7 +150,7 @@ pub fn replay(edit region: Region, layout: Layout) -> Size fails Damaged | Power
   region.fence()
   prove has_same_records(region.bytes, old region.bytes)
   prove records_in(region.bytes) == records
-  proof stay_applied(records, layout, applied, region.bytes)
+  proof stay_applied(changes, layout, applied, region.bytes)
   records.last()?.sequence else 0
 }
 
@@ -156,7 +159,7 @@ fn whole_records(image: [u8], layout: Layout) -> List<Record> fails Damaged {
 
   claim succeeds == is_sound(image, layout)
   claim if succeeds {
-    result == records_in(image) and every record in result { record.fits(layout) }
+    result == records_in(image) and every record in result { record.content.fits(layout) }
   }
 
   match (
@@ -177,46 +180,46 @@ fn read_record(image: [u8], layout: Layout, line: Int) -> Record? fails Damaged 
 
   words = line_words(image, line)
   if not is_whole(words) { return none }
-  record = decode(words) else fail Damaged.record
-  if line_for(record.sequence) != line or not record.fits(layout) { fail Damaged.record }
+  record = Record.decode(words) else fail Damaged.record
+  if line_for(record.sequence) != line or not record.content.fits(layout) { fail Damaged.record }
   record
 }
 
-fn apply_all(edit region: Region, layout: Layout, records: [Record]) {
-  proved require every record in records { record.fits(layout) }
+fn apply_all(edit region: Region, layout: Layout, changes: [Change]) {
+  proved require every change in changes { change.fits(layout) }
 
   claim region.only_wrote(old region, layout.roots_at, region.bytes.size)
   claim region.stays_flushed(old region)
-  claim if region.has_power { is_replay(records, layout, old region.bytes, region.bytes) }
-  claim if region.has_power { are_applied(records, layout, region.bytes) }
-  claim if region.has_power and are_applied(records, layout, old region.bytes) {
+  claim if region.has_power { is_replay(changes, layout, old region.bytes, region.bytes) }
+  claim if region.has_power { are_applied(changes, layout, region.bytes) }
+  claim if region.has_power and are_applied(changes, layout, old region.bytes) {
     region.bytes == old region.bytes
   }
 
-  claim region.flushes <= old region.flushes + 5 * records.size
+  claim region.flushes <= old region.flushes + 5 * changes.size
   claim every at in layout.first_block_line * line_size..region.bytes.size {
-    region.bytes[at] == (old region.bytes)[at] or is_in_links(records, at)
+    region.bytes[at] == (old region.bytes)[at] or is_in_links(changes, at)
   }
 
-  claim if region.has_power and can_apply(records, layout, old region.bytes) {
+  claim if region.has_power and can_apply(changes, layout, old region.bytes) {
     have_marked(
-      records,
-      records.size,
+      changes,
+      changes.size,
       layout,
       bitmap.bitmap_in(old region.bytes, layout),
       bitmap.bitmap_in(region.bytes, layout),
     )
   }
 
-  for done, record in records {
+  for done, change in changes {
     invariant if region.has_power {
-      is_replay(records[..done], layout, old region.bytes, region.bytes)
+      is_replay(changes[..done], layout, old region.bytes, region.bytes)
     }
 
-    invariant if region.has_power and can_apply(records, layout, old region.bytes) {
-      suit_bitmap(records, done, bitmap.bitmap_in(region.bytes, layout))
+    invariant if region.has_power and can_apply(changes, layout, old region.bytes) {
+      suit_bitmap(changes, done, bitmap.bitmap_in(region.bytes, layout))
         and have_marked(
-          records,
+          changes,
           done,
           layout,
           bitmap.bitmap_in(old region.bytes, layout),
@@ -225,12 +228,12 @@ fn apply_all(edit region: Region, layout: Layout, records: [Record]) {
     }
 
     spec was = region.bytes
-    apply(edit region, layout, record)
-    proof if region.has_power and can_apply(records, layout, old region.bytes) {
-      applying_marks(record, layout, was, was, region.bytes)
-      freed_lines_are_not_reused(records, layout, bitmap.bitmap_in(old region.bytes, layout), done)
+    apply(edit region, layout, change)
+    proof if region.has_power and can_apply(changes, layout, old region.bytes) {
+      applying_marks(change, layout, was, was, region.bytes)
+      freed_lines_are_not_reused(changes, layout, bitmap.bitmap_in(old region.bytes, layout), done)
       marking_next(
-        records,
+        changes,
         done,
         layout,
         bitmap.bitmap_in(old region.bytes, layout),
@@ -241,7 +244,7 @@ fn apply_all(edit region: Region, layout: Layout, records: [Record]) {
   }
 
   proof if region.has_power {
-    replaying_settles(records, layout, old region.bytes, region.bytes)
+    replaying_settles(changes, layout, old region.bytes, region.bytes)
   }
 }
 
@@ -265,34 +268,30 @@ fn void_if_torn(edit region: Region, line: Int) {
   proof same_words(region.bytes, old region.bytes, other_line(line))
 }
 
-fn apply(edit region: Region, layout: Layout, record: Record) {
-  claim if record.fits(layout) {
+fn apply(edit region: Region, layout: Layout, change: Change) {
+  claim if change.fits(layout) {
     region.only_wrote(old region, layout.roots_at, region.bytes.size)
   }
 
-  claim if record.fits(layout) { record.spares_blocks(layout, old region.bytes, region.bytes) }
+  claim if change.fits(layout) { change.spares_blocks(layout, old region.bytes, region.bytes) }
   claim region.flushes
-    <= old region.flushes + 1 + 2 * record.blocks_changed() + record.other_links()
+    <= old region.flushes + 1 + 2 * change.blocks_changed() + change.other_links()
   claim if region.has_power {
     every bit in 0..8 * region.bytes.size {
-      bit_of(region.bytes, bit) == record.applied(layout, bit, bit_of(old region.bytes, bit))
+      bit_of(region.bytes, bit) == change.applied(layout, bit, bit_of(old region.bytes, bit))
     }
   }
 
   claim region.stays_flushed(old region)
 
-  if record.link_at == no_link { return }
-  region.write_word(record.link_at, u64(record.target))
-  proof bits_of_word(region.bytes, record.link_at)
-  if record.second.at != no_link { write_link(edit region, record.second) }
-  if record.third.at != no_link { write_link(edit region, record.third) }
-  if record.allocated != no_block { bitmap.mark(edit region, layout, record.allocated, true) }
-  if record.freed != no_block { bitmap.mark(edit region, layout, record.freed, false) }
+  write_link(edit region, change.link)
+  write_link(edit region, change.source)
+  write_link(edit region, change.along)
+  if change.allocated != no_block { bitmap.mark(edit region, layout, change.allocated, true) }
+  if change.freed != no_block { bitmap.mark(edit region, layout, change.freed, false) }
 }
 
-fn write_link(edit region: Region, link: Relink) {
-  proved require link.at != no_link
-
+inline fn write_link(edit region: Region, link: Relink) {
   claim if region.has_power {
     every bit in 0..8 * region.bytes.size {
       bit_of(region.bytes, bit) == link.applied(bit, bit_of(old region.bytes, bit))
@@ -302,6 +301,7 @@ fn write_link(edit region: Region, link: Relink) {
   claim region.only_wrote(old region, link.at, link.at + word_size)
   claim region.stays_flushed(old region)
 
+  if link.at == no_link { return }
   region.write_word(link.at, u64(link.target))
   proof bits_of_word(region.bytes, link.at)
 }

@@ -3,7 +3,7 @@ part of redo
 
 // The record that recovery would find in one of the two lines.
 pub spec fn record_in(image: [u8], line: Int) -> Record? {
-  if has_whole_line(image, line) { decode(line_words(image, line)) } else { none }
+  if has_whole_line(image, line) { Record.decode(line_words(image, line)) } else { none }
 }
 
 // The records that it would find in both, oldest first.
@@ -13,6 +13,12 @@ pub spec fn records_in(image: [u8]) -> [Record] {
     (some(only), none) | (none, some(only)) => [only]
     (some(a), some(b)) => if a.sequence < b.sequence { [a, b] } else { [b, a] }
   }
+}
+
+pub spec fn changes_in(records: [Record]) -> [Change] {
+  last = records.last() else return []
+  earlier = changes_in(records[..records.size - 1])
+  if last.content is :change(change) { earlier + [change] } else { earlier }
 }
 
 // Whether each whole record makes sense, and they're numbered one after the other.
@@ -37,7 +43,7 @@ pub spec fn has_log(region: Region, layout: Layout, sequence: Int) -> Bool {
 
 spec fn is_sound_line(image: [u8], layout: Layout, line: Int) -> Bool {
   record = record_in(image, line) else return not has_whole_line(image, line)
-  line_for(record.sequence) == line and record.fits(layout)
+  line_for(record.sequence) == line and record.content.fits(layout)
 }
 
 spec fn has_whole_line(image: [u8], line: Int) -> Bool {
@@ -49,42 +55,40 @@ pub spec fn is_recovered(image: [u8], layout: Layout) -> Bool {
   is_sound(image, layout)
     and not is_torn(line_words(image, first_record_line))
     and not is_torn(line_words(image, first_record_line + 1))
-    and are_applied(records_in(image), layout, image)
+    and are_applied(changes_in(records_in(image)), layout, image)
 }
 
-pub spec fn are_applied(records: [Record], layout: Layout, image: [u8]) -> Bool {
-  is_replay(records, layout, image, image)
+pub spec fn are_applied(changes: [Change], layout: Layout, image: [u8]) -> Bool {
+  is_replay(changes, layout, image, image)
 }
 
-// Whether applying the records in order turns one image into the other.
-spec fn is_replay(records: [Record], layout: Layout, was: [u8], now: [u8]) -> Bool {
+// Whether applying the changes in order turns one image into the other.
+spec fn is_replay(changes: [Change], layout: Layout, was: [u8], now: [u8]) -> Bool {
   every bit in 0..8 * now.size {
-    bit_of(now, bit) == replayed(records, layout, bit, bit_of(was, bit))
+    bit_of(now, bit) == replayed(changes, layout, bit, bit_of(was, bit))
   }
 }
 
-spec fn replayed(records: [Record], layout: Layout, bit: Int, was_set: Bool) -> Bool {
-  last = records.last() else return was_set
-  last.applied(layout, bit, replayed(records[..records.size - 1], layout, bit, was_set))
+spec fn replayed(changes: [Change], layout: Layout, bit: Int, was_set: Bool) -> Bool {
+  last = changes.last() else return was_set
+  last.applied(layout, bit, replayed(changes[..changes.size - 1], layout, bit, was_set))
 }
 
-pub spec fn Record.blocks_changed(self) -> Int {
+pub spec fn Change.blocks_changed(self) -> Int {
   Int(@allocated != no_block) + Int(@freed != no_block)
 }
 
-pub spec fn Record.other_links(self) -> Int { Int(@second != no_relink) + Int(@third != no_relink) }
+pub spec fn Change.other_links(self) -> Int { Int(@source != no_relink) + Int(@along != no_relink) }
 
-pub spec fn Record.has_durable_block(self, region: Region) -> Bool {
+pub spec fn Change.has_durable_block(self, region: Region) -> Bool {
   every line in @allocated.first..@allocated.end() { region.is_durable(line) }
 }
 
-// What a bit of the region is once the record has been applied.
-spec fn Record.applied(self, layout: Layout, bit: Int, was_set: Bool) -> Bool {
-  if @link_at == no_link { return was_set }
+// What a bit of the region is once the change has been applied.
+spec fn Change.applied(self, layout: Layout, bit: Int, was_set: Bool) -> Bool {
   if @freed != no_block and bitmap.is_mark(layout, @freed, bit) { return false }
   if @allocated != no_block and bitmap.is_mark(layout, @allocated, bit) { return true }
-  first = Relink { at: @link_at, target: @target }
-  @third.applied(bit, @second.applied(bit, first.applied(bit, was_set)))
+  @along.applied(bit, @source.applied(bit, @link.applied(bit, was_set)))
 }
 
 spec fn Relink.applied(self, bit: Int, was_set: Bool) -> Bool {
@@ -95,9 +99,9 @@ spec fn Relink.applied(self, bit: Int, was_set: Bool) -> Bool {
   }
 }
 
-// Whether the byte at that offset is in one of the record's links.
-pub spec fn Record.writes(self, at: Int) -> Bool {
-  0 <= at - @link_at < word_size or @second.writes(at) or @third.writes(at)
+// Whether the byte at that offset is in one of the change's links.
+pub spec fn Change.writes(self, at: Int) -> Bool {
+  @link.writes(at) or @source.writes(at) or @along.writes(at)
 }
 
 spec fn Relink.writes(self, at: Int) -> Bool { @at != no_link and 0 <= at - @at < word_size }
@@ -106,8 +110,8 @@ pub spec fn Relink.is_made(self, image: [u8]) -> Bool {
   @at == no_link or (@at + word_size <= image.size and image.load_le64(@at) == @target)
 }
 
-// Whether the bitmap has changed just as the record says.
-pub spec fn Record.has_marked(self, layout: Layout, was: [u8], now: [u8]) -> Bool {
+// Whether the bitmap has changed just as the change says.
+pub spec fn Change.has_marked(self, layout: Layout, was: [u8], now: [u8]) -> Bool {
   bitmap.is_remarked(
     bitmap.bitmap_in(was, layout),
     bitmap.bitmap_in(now, layout),
@@ -116,8 +120,8 @@ pub spec fn Record.has_marked(self, layout: Layout, was: [u8], now: [u8]) -> Boo
   )
 }
 
-// Whether nothing has changed in the area for blocks, except perhaps the record's links.
-pub spec fn Record.spares_blocks(self, layout: Layout, was: [u8], now: [u8]) -> Bool {
+// Whether nothing has changed in the area for blocks, except perhaps the change's links.
+pub spec fn Change.spares_blocks(self, layout: Layout, was: [u8], now: [u8]) -> Bool {
   now.size == was.size and every at in layout.first_block_line * line_size..now.size {
     @writes(at) or now[at] == was[at]
   }
@@ -131,24 +135,24 @@ spec fn has_same_records(a: [u8], b: [u8]) -> Bool {
   }
 }
 
-proof fn replaying_settles(records: [Record], layout: Layout, was: [u8], now: [u8]) {
-  require was.size == now.size, is_replay(records, layout, was, now)
+proof fn replaying_settles(changes: [Change], layout: Layout, was: [u8], now: [u8]) {
+  require was.size == now.size, is_replay(changes, layout, was, now)
 
-  claim are_applied(records, layout, now)
-  claim if are_applied(records, layout, was) { now == was } by { same_bits(now, was) }
+  claim are_applied(changes, layout, now)
+  claim if are_applied(changes, layout, was) { now == was } by { same_bits(now, was) }
 
   prove every bit in 0..8 * now.size {
-    bit_of(now, bit) == replayed(records, layout, bit, bit_of(now, bit))
+    bit_of(now, bit) == replayed(changes, layout, bit, bit_of(now, bit))
   } by {
-    replaying_twice(records, layout, bit, bit_of(was, bit))
+    replaying_twice(changes, layout, bit, bit_of(was, bit))
   }
 }
 
 // Each bit is either left alone, or given a value that doesn't depend on what it was.
-proof fn replaying_twice(records: [Record], layout: Layout, bit: Int, was_set: Bool) {
-  spec once = replayed(records, layout, bit, was_set)
+proof fn replaying_twice(changes: [Change], layout: Layout, bit: Int, was_set: Bool) {
+  spec once = replayed(changes, layout, bit, was_set)
 
-  claim replayed(records, layout, bit, once) == once
+  claim replayed(changes, layout, bit, once) == once
 }
 
 pub proof fn same_log(a: [u8], b: [u8]) {
@@ -165,43 +169,34 @@ pub proof fn same_log(a: [u8], b: [u8]) {
   same_words(a, b, first_record_line + 1)
 }
 
-proof fn stay_applied(records: [Record], layout: Layout, was: [u8], now: [u8]) {
-  require every record in records { record.fits(layout) }
-  require are_applied(records, layout, was), memory.is_same_outside(now, was, 0, log_end)
+proof fn stay_applied(changes: [Change], layout: Layout, was: [u8], now: [u8]) {
+  require every change in changes { change.fits(layout) }
+  require are_applied(changes, layout, was), memory.is_same_outside(now, was, 0, log_end)
 
-  claim are_applied(records, layout, now)
+  claim are_applied(changes, layout, now)
 
   prove every bit in 0..8 * log_end {
-    replayed(records, layout, bit, bit_of(now, bit)) == bit_of(now, bit)
+    replayed(changes, layout, bit, bit_of(now, bit)) == bit_of(now, bit)
   }
 }
 
-pub proof fn last_is_applied(records: [Record], last: Record, layout: Layout, image: [u8]) {
-  require records.last() == last, are_applied(records, layout, image)
+pub proof fn last_is_applied(records: [Record], last: Change, layout: Layout, image: [u8]) {
+  require records.last()?.content == Content.change(last),
+    are_applied(changes_in(records), layout, image)
 
   claim are_applied([last], layout, image)
-  claim if last.fits(layout)
-      and last.link_at != no_link
-      and last.link_at + word_size <= image.size {
-    image.load_le64(last.link_at) == last.target
-  } by {
-    bits_of_word(image, last.link_at)
-    prove every bit in 0..64 {
-      has_bit(image.load_le64(last.link_at), bit) == has_bit(u64(last.target), bit)
-    } by {
-      prove bit_of(image, 8 * last.link_at + bit) == has_bit(u64(last.target), bit)
-    }
-  }
 }
 
-pub proof fn other_links_are_made(record: Record, layout: Layout, image: [u8]) {
-  require record.fits(layout), are_applied([record], layout, image)
+pub proof fn links_are_made(change: Change, layout: Layout, image: [u8]) {
+  require change.fits(layout), are_applied([change], layout, image)
   require layout.line_count * line_size <= image.size
 
-  claim record.second.is_made(image), record.third.is_made(image)
+  claim change.link.is_made(image), change.source.is_made(image), change.along.is_made(image)
 
-  link_is_made(record.second, image)  // It fits, so the third link doesn't write over this one.
-  link_is_made(record.third, image)   // This one is written last.
+  // The change fits, so none of its links is written over another.
+  link_is_made(change.link, image)
+  link_is_made(change.source, image)
+  link_is_made(change.along, image)
 }
 
 proof fn link_is_made(link: Relink, image: [u8]) {
@@ -215,11 +210,11 @@ proof fn link_is_made(link: Relink, image: [u8]) {
   if link.at != no_link { bits_of_word(image, link.at) }
 }
 
-proof fn applying_marks(record: Record, layout: Layout, was: [u8], saved: [u8], now: [u8]) {
-  require record.fits(layout), memory.is_same_outside(saved, was, 0, log_end), now.size == was.size
+proof fn applying_marks(change: Change, layout: Layout, was: [u8], saved: [u8], now: [u8]) {
+  require change.fits(layout), memory.is_same_outside(saved, was, 0, log_end), now.size == was.size
   require every bit in 0..8 * now.size {
-    bit_of(now, bit) == record.applied(layout, bit, bit_of(saved, bit))
+    bit_of(now, bit) == change.applied(layout, bit, bit_of(saved, bit))
   }
 
-  claim record.has_marked(layout, was, now)
+  claim change.has_marked(layout, was, now)
 }
