@@ -7,8 +7,8 @@ part bitmap_terms
 
 import ./free_space { Extent, FreeSpace }
 import ./layout { Damaged, Layout, lines_per_bitmap_line }
-import ./memory { bit_of, bits_of_word, has_bit }
-import ./region { Region, bits_per_line, line_size, word_size }
+import ./memory { bit_of, bits_of_word, bits_per_line, has_bit, line_size, word_size }
+import ./region { Region }
 
 fn start_bit(extent: Extent) -> Int { 2 * extent.first }
 fn end_bit(extent: Extent) -> Int { 2 * extent.end() - 1 }

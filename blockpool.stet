@@ -11,10 +11,10 @@ part batches, move_terms, moves, pool_terms
 import ./bitmap
 import ./free_space { Extent, FreeSpace }
 import ./layout { Layout }
-import ./memory
+import ./memory { line_size, word_size }
 import ./pending { Pending }
 import ./redo { Change, Record, Relink, no_block, no_relink }
-import ./region { line_size, word_size }
+import ./region
 
 pub type Region = region.Region
 pub type Crash = region.Crash

@@ -1,6 +1,5 @@
 // Copies of parts of a region, in the order that they were made, packed into one buffer.
-
-pub const line_size = 64
+import ./memory { line_size }
 
 // `size` bytes that belong at the region's offset `at`, and are kept at the buffer's offset `from`.
 pub data Part { at: Size, size: Size, from: Size }

@@ -6,7 +6,8 @@
 import cursor
 import xxh
 
-import ./region { PowerLost, Region, line_size, word_size }
+import ./memory { line_size, word_size }
+import ./region { PowerLost, Region }
 
 const signature: u64 = 0x3130_4c4f_4f50_4b42  // "BKPOOL01"
 const checksum_at = 8
@@ -17,7 +18,7 @@ const schema_at = 3 * line_size
 pub const first_record_line = 1
 
 // The bitmap has two bits for each of the region's lines.
-pub const lines_per_bitmap_line = line_size * 8 / 2
+pub const lines_per_bitmap_line = memory.bits_per_line / 2
 
 // The names of a pool's links. The pool has one link for each root, and every block has one for
 // each field.

@@ -1,7 +1,8 @@
-// A region's bytes, seen as words and as bits.
-import ./copies { line_size }
+// A region's bytes, seen as lines, as words and as bits.
 
+pub const line_size = 64
 pub const word_size = 8
+pub const bits_per_line = line_size * 8
 
 pub fn line_bytes(words: [u64; 8]) -> [u8; line_size] {
   claim every i in 0..8 { result.load_le64(i * word_size) == words[i] }

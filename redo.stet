@@ -14,9 +14,11 @@ part batch_log, batch_terms, records, redo_terms
 import ./bitmap
 import ./free_space { Extent, are_different }
 import ./layout { Damaged, Layout, first_record_line, has_same_header }
-import ./memory { bit_of, bits_of_word, line_bytes, line_words, same_bits, same_words }
+import ./memory {
+  bit_of, bits_of_word, line_bytes, line_size, line_words, same_bits, same_words, word_size,
+}
 import ./record_hash { hash_seven_words }
-import ./region { PowerLost, Region, line_size, word_size }
+import ./region { PowerLost, Region }
 
 const log_end = (first_record_line + 2) * line_size
 

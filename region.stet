@@ -8,12 +8,11 @@ part region_terms, shortcuts
 import random
 
 import ./copies { Copies, Part, cover, cover_changes, is_copied, lines_of, parts_in }
-import ./memory { has_bits_written, is_same_outside, line_bytes, storing_a_bit, with_bit }
+import ./memory {
+  bits_per_line, has_bits_written, is_same_outside, line_bytes, line_size, storing_a_bit, with_bit,
+  word_size,
+}
 import ./undo_log { UndoLog }
-
-pub const line_size = copies.line_size
-pub const word_size = memory.word_size
-pub const bits_per_line = line_size * 8
 
 // Stet leaves a list of zeros that's longer than this in small pages of memory.
 const small_pages_above = 64 << 20

@@ -3,7 +3,8 @@
 //
 // A line is copied as it becomes dirty. Making it clean only clears its bit, and its copy stays in
 // the log until that's compacted. So only the newest copy of a dirty line counts.
-import ./copies { Copies, Part, cover, cover_changes, is_copied, line_size, lines_of }
+import ./copies { Copies, Part, cover, cover_changes, is_copied, lines_of }
+import ./memory { line_size }
 
 // Most copies are soon stale, so new ones are compacted while they're still in the processor's
 // cache, before they pass this many bytes.
