@@ -16,14 +16,14 @@ pub fn Region.lines_at_risk(self) -> List<Int> {
   var lines = List<Int>()
   @undo.each_original((at, original) => lines.append(@lines_unlike(at, original)))
 
-  for overwrite in @overwrites {
+  for overwrite in @unfenced.overwrites {
     lines.append(@lines_unlike(overwrite.line * line_size, overwrite.before))
   }
 
-  for flush in @unfenced.parts {
+  for flush in @unfenced.copied.parts {
     invariant every line in lines { not @is_durable(line) }
 
-    lines.append(@lines_unlike(flush.at, @unfenced.bytes_of(flush)))
+    lines.append(@lines_unlike(flush.at, @unfenced.copied.bytes_of(flush)))
   }
 
   lines.sort()
@@ -67,8 +67,8 @@ pub fn Region.after_crash(take self, crash: Crash) -> Region {
       var rng = random.new(seed)
       (overwritten, latest) = @roll_back()
       write_back(edit @bytes, overwritten, overwritten.parts, _ => rng.below(4) == 0)
-      write_back(edit @bytes, @unfenced, @unfenced.parts, _ => rng.below(4) == 0)
-      for Flush { first, end } in @uncopied {
+      write_back(edit @bytes, @unfenced.copied, @unfenced.copied.parts, _ => rng.below(4) == 0)
+      for Flush { first, end } in @unfenced.uncopied {
         write_back(edit @bytes, @undo.copies, parts_in(latest, first, end), _ => rng.below(4) == 0)
       }
 
@@ -91,7 +91,7 @@ fn Region.roll_back(edit self) -> (Copies, List<Part>) {
     if result.0.covers(line) or cover(result.1, line) { not (old self).is_durable(line) }
   }
 
-  for Overwrite { line, .. } in @overwrites {
+  for Overwrite { line, .. } in @unfenced.overwrites {
     invariant every dirty: Int {
       if @undo.has(dirty) { not (old self).is_durable(dirty) }
     }
@@ -102,7 +102,7 @@ fn Region.roll_back(edit self) -> (Copies, List<Part>) {
   latest = @undo.swap_with(edit @bytes)
 
   var newest_first = List<(Size, List<u8>)>(), flushed = Copies.new()
-  for Overwrite { line, before } in reverse @overwrites {
+  for Overwrite { line, before } in reverse @unfenced.overwrites {
     invariant every (at, bytes) in newest_first {
       at % line_size == 0 and bytes.size == line_size and not (old self).is_durable(at / line_size)
     }

@@ -30,6 +30,13 @@ type Overwrite { line: Size, before: [u8; line_size] }
 type Flush { first: Size, end: Size }
   claim @first < @end
 
+// The flushes since the last fence. They came in the order of these fields.
+type Unfenced {
+  overwrites: List<Overwrite> = [],
+  copied: Copies = Copies.new(),  // A store has followed these, so their lines are kept as flushed.
+  uncopied: List<Flush> = [],     // These came after the latest store, so they need no copy yet.
+}
+
 pub type Region {
   // What a program sees when it reads, including the stores that a crash could still lose.
   pub readonly bytes: List<u8>,
@@ -39,12 +46,8 @@ pub type Region {
 
   // What's durable is `bytes`, with the undo log rolled back, and then the overwrites.
   undo: UndoLog,
+  unfenced: Unfenced = Unfenced {},
 
-  // The flushes since the last fence. The overwrites came first, and then those that have copies of
-  // their lines as they were flushed. The rest came after the latest store, so they need none yet.
-  overwrites: List<Overwrite> = [],
-  unfenced: Copies = Copies.new(),
-  uncopied: List<Flush> = [],
   steps_left: Size? = none,
   pub readonly has_power: Bool = true,
 
@@ -58,8 +61,8 @@ pub type Region {
   // The blank bytes are zeros, and would be after any crash.
   claim every at in @blank_from..@bytes.size { @bytes[at] == 0 }
   claim every at in @blank_from..@bytes.size { @is_durable(at / line_size) }
-  claim are_flushes(@unfenced)
-  claim every flush in @uncopied { (flush.end - 1) * line_size < @bytes.size }
+  claim are_flushes(@unfenced.copied)
+  claim every flush in @unfenced.uncopied { (flush.end - 1) * line_size < @bytes.size }
 
 // Makes a region of `size` bytes, all zero.
 pub fn Region.new(size: Size) -> Region {
@@ -94,12 +97,7 @@ pub fn Region.store_word(edit self, at: Int, value: u64) {
 
   claim @only_wrote(old self, at, at + word_size)
 
-  if not @take_step() { return }
-  if not @uncopied.is_empty() { @copy_flushes() }
-  spec copied = self
-  @prepare_to_store(at, at + word_size)
-  @bytes.store_le64(at, value)
-  proof others_stay_flushed(copied, self, at, at + word_size)
+  @store_by(at, at + word_size, (edit image) => image.store_le64(at, value))
 }
 
 pub fn Region.store(edit self, at: Int, bytes: [u8]) {
@@ -111,31 +109,31 @@ pub fn Region.store(edit self, at: Int, bytes: [u8]) {
 
   claim @only_wrote(old self, at, at + bytes.size)
 
-  if not @take_step() or bytes.is_empty() { return }
-  if not @uncopied.is_empty() { @copy_flushes() }
+  @store_by(at, at + bytes.size, (edit image) => image[at..at + bytes.size].copy_from(bytes))
+}
+
+// Takes a store's step, and keeps what a crash will need. Then `write` is given the region's bytes,
+// to change those from `at` up to `end`.
+inline fn Region.store_by(edit self, at: Size, end: Size, write: fn(edit [u8])) {
+  if not @take_step() or at == end { return }
+  if not @unfenced.uncopied.is_empty() { @copy_flushes() }
   spec copied = self
-  @prepare_to_store(at, at + bytes.size)
-  @bytes[at..at + bytes.size].copy_from(bytes)
-  proof others_stay_flushed(copied, self, at, at + bytes.size)
+  (first, last) = (at / line_size, (end - 1) / line_size)
+  @use_lines_before(last + 1)
+  if first != last or not @undo.is_dirty(first) { @make_dirty(first, last + 1) }
+  write(edit @bytes)
+  proof others_stay_flushed(copied, self, at, end)
 }
 
 // A fence usually follows a flush before any store does, so a large note's is never copied.
 fn Region.copy_flushes(edit self) {
-  claim @uncopied.is_empty(), every line: Int { @is_as_safe(old self, line) }
+  claim @unfenced.uncopied.is_empty(), every line: Int { @is_as_safe(old self, line) }
 
-  for Flush { first, end } in @uncopied {
-    @unfenced.add(first * line_size, lines_of(@bytes, first, end))
+  for Flush { first, end } in @unfenced.uncopied {
+    @unfenced.copied.add(first * line_size, lines_of(@bytes, first, end))
   }
 
-  @uncopied.clear()
-}
-
-inline fn Region.prepare_to_store(edit self, at: Size, end: Size) {
-  proved require at < end
-
-  (first, last) = (at / line_size, (end - 1) / line_size)
-  @use_lines_before(last + 1)
-  if first != last or not @undo.is_dirty(first) { @make_dirty(first, last + 1) }
+  @unfenced.uncopied.clear()
 }
 
 fn Region.make_dirty(edit self, first: Size, end: Size) {
@@ -167,7 +165,7 @@ pub fn Region.flush(edit self, first: Int, count: Int = 1) {
 
   if not @take_step() { return }
   @use_lines_before(first + count)
-  @uncopied.push(Flush { first, end: first + count })
+  @unfenced.uncopied.push(Flush { first, end: first + count })
   @flushes += count
 }
 
@@ -179,7 +177,7 @@ internal fn Region.flush_all(edit self) {
   }
 
   @copy_flushes()
-  lines = @undo.dirty_lines() + @unfenced.lines()
+  lines = @undo.dirty_lines() + @unfenced.copied.lines()
   for done, next in lines {
     invariant if @has_power {
       every line: Int { @is_flushed(line) or lines[done..].has(line) }
@@ -198,20 +196,25 @@ pub fn Region.fence(edit self) fails PowerLost {
   claim succeeds == @has_power
 
   if not @take_step() { fail PowerLost {} }
-  for done, flush in @unfenced.parts {
+  for done, flush in @unfenced.copied.parts {
     invariant every line: Int {
-      if ends_clean(@bytes, @unfenced, done, line, not (old self).undo.has(line)) {
+      if ends_clean(@bytes, @unfenced.copied, done, line, not (old self).undo.has(line)) {
         not @undo.has(line)
       }
     }
 
-    @undo.make_durable(@bytes, flush.first_line(), flush.end_line(), @unfenced.bytes_of(flush))
+    @undo.make_durable(
+      @bytes,
+      flush.first_line(),
+      flush.end_line(),
+      @unfenced.copied.bytes_of(flush),
+    )
   }
 
-  for flush in @uncopied { @undo.make_clean(flush.first, flush.end) }
-  @uncopied.clear()
-  @unfenced.clear()
-  @overwrites.clear()
+  for flush in @unfenced.uncopied { @undo.make_clean(flush.first, flush.end) }
+  @unfenced.uncopied.clear()
+  @unfenced.copied.clear()
+  @unfenced.overwrites.clear()
   @fences += 1
 }
 

@@ -5,9 +5,9 @@ part of region
 // Whether the region remembers no other contents for the line than those that a program sees.
 pub spec fn Region.is_durable(self, line: Int) -> Bool {
   not @undo.has(line)
-    and not @unfenced.covers(line)
-    and not have_line(@uncopied, line)
-    and every overwrite in @overwrites { overwrite.line != line }
+    and not @unfenced.copied.covers(line)
+    and not have_line(@unfenced.uncopied, line)
+    and every overwrite in @unfenced.overwrites { overwrite.line != line }
 }
 
 // Whether the image has what the region has in each of its durable lines.
@@ -19,8 +19,8 @@ pub spec fn Region.survives_in(self, image: [u8]) -> Bool {
 
 // Whether the line has been flushed since it was last written, so that it needs at most a fence.
 pub spec fn Region.is_flushed(self, line: Int) -> Bool {
-  have_line(@uncopied, line)
-    or ends_clean(@bytes, @unfenced, @unfenced.parts.size, line, not @undo.has(line))
+  have_line(@unfenced.uncopied, line)
+    or ends_clean(@bytes, @unfenced.copied, @unfenced.copied.parts.size, line, not @undo.has(line))
 }
 
 spec fn have_line(flushes: [Flush], line: Int) -> Bool {
@@ -94,19 +94,19 @@ internal spec fn Region.is_next_opening(self, was: Region) -> Bool {
 
 // Only a line's own bytes and flushes decide whether it ends clean.
 proof fn still_ends_clean(was: Region, now: Region, count: Int, line: Int) {
-  require 0 <= count <= now.unfenced.parts.size
+  require 0 <= count <= now.unfenced.copied.parts.size
   require leaves_alone(was, now, line)
   require ends_clean(
     was.bytes,
-    was.unfenced,
-    min(count, was.unfenced.parts.size),
+    was.unfenced.copied,
+    min(count, was.unfenced.copied.parts.size),
     line,
     not was.undo.has(line),
   )
 
-  claim ends_clean(now.bytes, now.unfenced, count, line, not now.undo.has(line))
+  claim ends_clean(now.bytes, now.unfenced.copied, count, line, not now.undo.has(line))
 
-  if count > 0 and not now.unfenced.parts[count - 1].covers(line) {
+  if count > 0 and not now.unfenced.copied.parts[count - 1].covers(line) {
     still_ends_clean(was, now, count - 1, line)
   }
 }
@@ -115,20 +115,20 @@ spec fn leaves_alone(was: Region, now: Region, line: Int) -> Bool {
   now.bytes.size == was.bytes.size
     and (every at in 0..now.bytes.size { at / line_size != line or now.bytes[at] == was.bytes[at] })
     and (was.undo.has(line) or not now.undo.has(line))
-    and was.unfenced.parts.is_prefix_of(now.unfenced.parts)
-    and was.unfenced.buffer.is_prefix_of(now.unfenced.buffer)
-    and every i in was.unfenced.parts.size..now.unfenced.parts.size {
-      not now.unfenced.parts[i].covers(line)
+    and was.unfenced.copied.parts.is_prefix_of(now.unfenced.copied.parts)
+    and was.unfenced.copied.buffer.is_prefix_of(now.unfenced.copied.buffer)
+    and every i in was.unfenced.copied.parts.size..now.unfenced.copied.parts.size {
+      not now.unfenced.copied.parts[i].covers(line)
     }
 }
 
 proof fn others_stay_flushed(was: Region, now: Region, from: Int, to: Int) {
-  require was.uncopied.is_empty()
+  require was.unfenced.uncopied.is_empty()
   require every line: Int { is_touched(line, from, to) or leaves_alone(was, now, line) }
 
   claim every line: Int {
     if was.is_flushed(line) and not is_touched(line, from, to) { now.is_flushed(line) }
   } by {
-    still_ends_clean(was, now, now.unfenced.parts.size, line)
+    still_ends_clean(was, now, now.unfenced.copied.parts.size, line)
   }
 }

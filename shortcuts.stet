@@ -146,7 +146,10 @@ fn Region.word_with_bit(self, bit: Size, is_set: Bool) -> u64 {
 // Takes all of the steps or none. There's no shortcut after a plain flush, which has to be fenced
 // line by line, and has to stay after all the overwrites.
 inline fn Region.take_shortcut(edit self, steps: Size) -> Bool {
-  if not @has_power or not @unfenced.parts.is_empty() or not @uncopied.is_empty() { return false }
+  if not @has_power or not @unfenced.copied.parts.is_empty() or not @unfenced.uncopied.is_empty() {
+    return false
+  }
+
   left = @steps_left else return true
   if left >= steps { @steps_left = left - steps }
   left >= steps
@@ -155,13 +158,17 @@ inline fn Region.take_shortcut(edit self, steps: Size) -> Bool {
 // Does what a flush of these lines and a fence would.
 inline fn Region.finish_persisting(edit self, first: Size, count: Size) {
   @undo.make_clean(first, first + count)
-  @overwrites.clear()
+  @unfenced.overwrites.clear()
   @flushes += count
   @fences += 1
 }
 
 inline fn Region.start_overwrite(edit self, line: Size) {
   @use_lines_before(line + 1)
-  @overwrites.push(Overwrite { line, before: copy @bytes[line * line_size..][..line_size] })
+  @unfenced.overwrites.push(Overwrite {
+    line,
+    before: copy @bytes[line * line_size..][..line_size],
+  })
+
   @flushes += 1
 }
