@@ -55,11 +55,18 @@ pub inline fn Copies.add(edit self, at: Size, bytes: [u8]) {
 
 pub fn Copies.bytes_of(self, part: Part) -> [u8] { @buffer[part.from..part.from + part.size] }
 
-// Exchanges a part's bytes with those at its place in the image.
-pub fn Copies.swap_with(edit self, part: Part, edit image: [u8]) {
-  edit kept = @buffer[part.from..][..part.size]
-  edit place = image[part.at..][..part.size]
-  for i in 0..part.size { swap(edit kept[i], edit place[i]) }
+// Exchanges these pieces of the copies with the bytes at their places in the image. Returns copies
+// of what the image had there, in the same memory.
+pub fn Copies.swap_into(take self, edit image: [u8], take pieces: List<Part>) -> Copies {
+  claim result.parts == old pieces, cover_changes(result.parts, old image, image)
+
+  for piece in pieces {
+    edit kept = @buffer[piece.from..][..piece.size]
+    edit place = image[piece.at..][..piece.size]
+    for i in 0..piece.size { swap(edit kept[i], edit place[i]) }
+  }
+
+  Copies { parts: pieces, buffer: take @buffer }
 }
 
 // Returns the number of each line that has a copy, once for each copy.

@@ -59,20 +59,20 @@ pub fn Region.after_crash(take self, crash: Crash) -> Region {
     :keep_all => {}
     :lose_all => _ = @roll_back()
     :keep_lines(lines) => {
-      (_, latest) = @roll_back()
-      write_back(edit @bytes, @undo.copies, latest, at => lines.has(at / line_size))
+      RolledBack { latest, .. } = @roll_back()
+      write_back(edit @bytes, latest, latest.parts, at => lines.has(at / line_size))
     }
     :tear(seed) => {
       // A word may be left as it was at any of its flushes, as well as at its latest store.
       var rng = random.new(seed)
-      (overwritten, latest) = @roll_back()
+      RolledBack { overwritten, latest } = @roll_back()
       write_back(edit @bytes, overwritten, overwritten.parts, _ => rng.below(4) == 0)
       write_back(edit @bytes, @unfenced.copied, @unfenced.copied.parts, _ => rng.below(4) == 0)
       for Flush { first, end } in @unfenced.uncopied {
-        write_back(edit @bytes, @undo.copies, parts_in(latest, first, end), _ => rng.below(4) == 0)
+        write_back(edit @bytes, latest, parts_in(latest.parts, first, end), _ => rng.below(4) == 0)
       }
 
-      write_back(edit @bytes, @undo.copies, latest, _ => rng.below(2) == 0)
+      write_back(edit @bytes, latest, latest.parts, _ => rng.below(2) == 0)
     }
   }
 
@@ -83,12 +83,19 @@ pub fn Region.after_crash(take self, crash: Crash) -> Region {
   }
 }
 
-// Leaves only what's durable in `bytes`, and what was there in the undo log's copies. Returns the
-// overwrites' lines as they were flushed, and those copies' parts in the region's order.
-fn Region.roll_back(edit self) -> (Copies, List<Part>) {
+// What a region had that wasn't durable, any of which a crash may keep.
+type RolledBack {
+  overwritten: Copies,  // The overwrites' lines as they were flushed, oldest first.
+  latest: Copies,       // The lines as a program last saw them, in the region's order.
+}
+
+// Leaves only what's durable in `bytes`, and returns the rest.
+fn Region.roll_back(edit self) -> RolledBack {
   claim (old self).survives_in(@bytes)
   claim every line: Int {
-    if result.0.covers(line) or cover(result.1, line) { not (old self).is_durable(line) }
+    if result.overwritten.covers(line) or result.latest.covers(line) {
+      not (old self).is_durable(line)
+    }
   }
 
   for Overwrite { line, .. } in @unfenced.overwrites {
@@ -99,9 +106,9 @@ fn Region.roll_back(edit self) -> (Copies, List<Part>) {
     @undo.make_dirty(@bytes, line, line + 1)
   }
 
-  latest = @undo.swap_with(edit @bytes)
+  latest = @undo.roll_back(edit @bytes)
 
-  var newest_first = List<(Size, List<u8>)>(), flushed = Copies.new()
+  var newest_first = List<(Size, List<u8>)>(), overwritten = Copies.new()
   for Overwrite { line, before } in reverse @unfenced.overwrites {
     invariant every (at, bytes) in newest_first {
       at % line_size == 0 and bytes.size == line_size and not (old self).is_durable(at / line_size)
@@ -112,8 +119,8 @@ fn Region.roll_back(edit self) -> (Copies, List<Part>) {
     place.copy_from(before)
   }
 
-  for (at, bytes) in reverse newest_first { flushed.add(at, bytes) }
-  (flushed, latest)
+  for (at, bytes) in reverse newest_first { overwritten.add(at, bytes) }
+  RolledBack { overwritten, latest }
 }
 
 // Copies each word of those parts that differs into the image, if `survives` says so for its

@@ -9,7 +9,7 @@ part crashes, huge_pages, region_terms, shortcuts
 
 import random
 
-import ./copies { Copies, Part, cover, cover_changes, is_copied, lines_of, parts_in }
+import ./copies { Copies, Part, cover_changes, is_copied, lines_of, parts_in }
 import ./memory {
   bits_per_line, has_bits_written, is_same_outside, line_bytes, line_size, storing_a_bit, with_bit,
   word_size,

@@ -3,7 +3,7 @@
 //
 // A line is copied as it becomes dirty. Making it clean only clears its bit, and its copy stays in
 // the log until that's compacted. So only the newest copy of a dirty line counts.
-import ./copies { Copies, Part, cover, cover_changes, is_copied, lines_of }
+import ./copies { Copies, Part, cover_changes, is_copied, lines_of }
 import ./memory { line_size }
 
 // Most copies are soon stale, so new ones are compacted while they're still in the processor's
@@ -13,7 +13,7 @@ const batch_size = 32 << 10
 pub type UndoLog {
   dirty: List<u64>,  // A bit for each line.
   dirty_count: Int = 0,
-  pub readonly copies: Copies = Copies.new(),
+  copies: Copies = Copies.new(),
 
   // How many parts and bytes the last compaction left.
   kept_parts: Size = 0,
@@ -134,18 +134,18 @@ pub fn UndoLog.each_original(self, visit: fn(Size, [u8])) {
   for part in @live_parts() { visit(part.at, @copies.bytes_of(part)) }
 }
 
-// Exchanges each dirty line with its copy, so that a crash has both without making a third. Returns
-// the copies' parts, in the region's order.
-pub fn UndoLog.swap_with(edit self, edit image: [u8]) -> List<Part> {
-  claim cover_changes(result, old image, image)
+// Puts back what each dirty line held, and leaves the log empty. Returns what those lines had
+// instead, in the region's order. That reuses the log's memory, so a crash makes no third copy.
+pub fn UndoLog.roll_back(edit self, edit image: [u8]) -> Copies {
+  claim cover_changes(result.parts, old image, image)
   claim every line: Int {
-    if cover(result, line) { @has(line) }
+    if result.covers(line) or @has(line) { (old self).has(line) }
   }
 
-  var parts = @live_parts()
-  parts.sort_by_int(part => part.at)
-  for part in parts { @copies.swap_with(part, edit image) }
-  parts
+  var live = newest_copies(@copies.parts, edit @dirty)
+  live.sort_by_int(part => part.at)
+  (@dirty_count, @kept_parts, @kept_bytes) = (0, 0, 0)
+  replace(edit @copies, Copies.new()).swap_into(edit image, live)
 }
 
 // Drops every stale copy, and gives its memory back.

@@ -23,3 +23,16 @@ test "a long store's copy doesn't go on top of one that was kept, and has since 
   log.make_dirty(image, 0, lines)
   expect log.copies.buffer.size == image.size
 }
+
+test "rolling back restores the image, returns the newest bytes and leaves the log empty" {
+  var image = List.filled(3 * line_size, u8(1)), log = UndoLog.new(image.size)
+  for line in [2, 0] {
+    log.make_dirty(image, line, line + 1)
+    image[line * line_size] = u8(10 + line)
+  }
+
+  latest = log.roll_back(edit image)
+  expect image.all(byte => byte == 1)
+  expect latest.parts.map(part => (part.at, latest.bytes_of(part)[0])) == [(0, 10), (128, 12)]
+  expect log.dirty_lines().is_empty() and log.dirty_bytes() == 0 and log.copies.buffer.is_empty()
+}
