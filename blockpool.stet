@@ -6,7 +6,7 @@
 
 pub module
 
-part batches, move_terms, moves, pool_terms
+part batches, move_terms, moves, opening, pool_terms, reservations
 
 import ./bitmap
 import ./free_space { Extent, FreeSpace }
@@ -83,9 +83,6 @@ pub Refusal is Shown {
   }
 }
 
-// What the pool knows of an open reservation. In a spare slot `first` is 0, as no block's is.
-type Draft { first: Size, size: Size, filled: Size = 0 }
-
 // A publication, a free or a move that has passed its checks.
 type Plan {
   sequence: Size,  // The number of its record, or of its batch.
@@ -130,67 +127,6 @@ pub type Pool {
     if (old self).is_recoverable() and @region.has_power { @is_recoverable() }
   }
 
-// Makes the region an empty pool, whatever it held before.
-pub fn format(edit region: Region, schema: Schema) fails FormatError | PowerLost {
-  layout.format(edit region, schema)
-}
-
-// Finishes what a crash interrupted. `Pool.open` does this too, so it's only needed in order to
-// watch a recovery, or to cut the power during one.
-pub fn recover(edit region: Region) fails NotFormatted | Damaged | PowerLost {
-  _ = redo.recover(edit region, Layout.read(region.bytes))
-}
-
-// Recovers a formatted region, and rebuilds its free lists from the bitmap. Any stores that the
-// caller hasn't made durable are made so now, since publications will depend on them.
-pub fn Pool.open(take region: Region) -> Pool fails NotFormatted | Damaged | PowerLost {
-  claim if succeeds {
-    result.is_newly_opened() and result.region.is_next_opening(old region)
-  }
-
-  take_over(edit region)
-}
-
-// Crashes the pool's region and opens it again, in place, so that the region is never copied.
-// Cancel any reservations and abandon any batch first. If the opening fails, the pool keeps the
-// crashed region, as far as it was recovered, with the power off.
-pub fn reopen(edit pool: Pool, crash: Crash) fails NotFormatted | Damaged | PowerLost {
-  claim succeeds == pool.region.has_power
-  claim pool.region.is_next_opening(old pool.region)
-  claim if succeeds { pool.is_newly_opened() }
-
-  var region = replace(edit pool.region, Region.new(0)).after_crash(crash)
-  pool = take_over(edit region) catch e {
-    region.cut_power()  // The old free lists don't match it, so no call may use them.
-    pool.region = take region
-    fail e
-  }
-}
-
-// Opens a pool, and moves the region into it. If this fails, the caller still has the region.
-fn take_over(edit region: Region) -> Pool fails NotFormatted | Damaged | PowerLost {
-  claim if succeeds { result.is_newly_opened() }
-  claim if succeeds {
-    result.region.is_next_opening(old region)
-  } else {
-    region.is_next_opening(old region)
-  }
-
-  region.count_opening()
-  found = Layout.read(region.bytes)
-  region.flush_all()  // Recovery ends with a fence.
-  last_sequence = redo.recover(edit region, found)
-  proof layout.same_layout((old region).bytes, region.bytes, found)
-  (space, block_count) = bitmap.scan(bitmap.bitmap_of(region.bytes, found), found)
-  Pool {
-    region: replace(edit region, Region.new(0)),
-    layout: found,
-    space,
-    last_sequence,
-    block_count,
-  }
-}
-
 pub fn Pool.schema(self) -> read Schema { @layout.schema }
 
 // The bytes that are neither in a block nor reserved. They may be in several runs.
@@ -200,75 +136,6 @@ pub fn Pool.free_bytes(self) -> Int { @space.lines * line_size }
 // that fails with PowerLost may or may not have made its change, but it never makes part of it.
 // One that gets through its last fence succeeds, and is durable, even if the cut comes during it.
 pub fn Pool.cut_power_after(edit self, steps: Size) { @region.cut_power_after(steps) }
-
-// Sets aside a block for `size` bytes of data. This writes nothing to the region.
-pub fn Pool.reserve(edit self, size: Size) -> Reservation fails Refusal | PowerLost {
-  claim identical(@region, old @region)
-  claim if succeeds { @unfilled(result) == size }
-
-  @check_power()
-  extent = @space.allocate(@lines_for(size)) else fail Refusal.out_of_space
-
-  // If two extents overlap, they share the later of their first lines.
-  prove every draft in @drafts {
-    draft.first == 0 or draft.end(@layout) <= extent.first or extent.end() <= draft.first
-  } by {
-    shared = max(draft.first, extent.first)
-    prove not ((old self).space.has(shared) and (old self).is_reserved(shared))
-  }
-
-  prove (old self).space.has(extent.first), (old self).space.has(extent.end() - 1)
-  @region.prefetch_to_write(extent.first)
-  @prefetch_block(u64(extent.first), 1)
-  slot = @spare_slots.pop() else {
-    @drafts.push(Draft { first: 0, size: 0 })
-    @drafts.size - 1
-  }
-
-  @drafts[slot] = Draft { first: extent.first, size }
-  Reservation { first: extent.first, slot, opening: @region.openings }
-}
-
-// How many more bytes the reservation needs before it can be published.
-pub fn Pool.unfilled(self, reservation: Reservation) -> Int {
-  draft = @draft_for(reservation)
-  draft.size - draft.filled
-}
-
-// Writes the next bytes of a reservation's data.
-pub fn Pool.fill(edit self, reservation: Reservation, bytes: [u8]) {
-  require bytes.size <= @unfilled(reservation)
-
-  spec start =
-    reservation.first * line_size + old @data_offset() + (old @drafts)[reservation.slot].filled
-
-  claim if @region.has_power { @region.bytes[start..start + bytes.size] == bytes }
-  claim @unfilled(reservation) == (old self).unfilled(reservation) - bytes.size
-  claim @last_record() == (old self).last_record()
-
-  // It changes no byte outside the reservation, and so no other note.
-  claim every at in 0..@region.bytes.size {
-    @region.bytes[at] == (old @region).bytes[at] or @holds(reservation, at / line_size)
-  }
-
-  data_at = reservation.first * line_size + @data_offset()
-  edit draft = @drafts[reservation.slot]
-  @region.store(data_at + draft.filled, bytes)
-  draft.filled += bytes.size
-  prove @bits() == (old self).bits()
-  proof writing_blocks(old self, self)
-}
-
-// Returns a reservation to free space.
-pub fn Pool.cancel(edit self, take reservation: Reservation) {
-  claim identical(@region, old @region)
-  claim every line: Int {
-    @space.has(line) == ((old self).space.has(line) or (old self).holds(old reservation, line))
-  }
-
-  draft = @close(take reservation)
-  @space.release(@extent_of(draft.first, draft.size))
-}
 
 // Allocates a filled reservation and makes the link lead to it, in one step. If this returns, the
 // block survives every later crash, though in a batch that waits for the commit. If it's refused,
@@ -590,37 +457,6 @@ fn Pool.commit(edit self, plan: Plan) {
     @block_count -= 1
     @space.release(plan.change.freed)
   }
-}
-
-fn Pool.close(edit self, take reservation: Reservation) -> Draft {
-  claim @is_set_aside(@extent_of(result.first, result.size))
-  claim every change in @changes() {
-    change.allocated.is_apart(@extent_of(result.first, result.size))
-  }
-
-  draft = @draft_for(reservation)
-  Reservation { slot, .. } = take reservation
-  prove every change in @changes() {
-    change.allocated.is_apart(@extent_of(draft.first, draft.size))
-  } by {
-    shared = max(change.allocated.first, draft.first)
-    prove not (change.allocated.has(shared) and @is_reserved(shared))
-  }
-
-  @drafts[slot].first = 0
-  @spare_slots.push(slot)
-  draft
-}
-
-// A reopened pool is likely to pick the same slot and lines again, so those aren't enough to go by.
-fn Pool.draft_for(self, reservation: Reservation) -> Draft {
-  if reservation.opening == @region.openings
-      and @drafts.get(reservation.slot) is some(draft)
-      and draft.first == reservation.first {
-    return draft
-  }
-
-  panic("the reservation is from another pool")
 }
 
 // Returns the offset of a link's word in the region.
