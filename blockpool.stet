@@ -6,7 +6,7 @@
 
 pub module
 
-part batches, move_terms, moves, opening, pool_terms, reservations
+part batches, blocks, links, move_terms, moves, opening, pool_terms, reservations
 
 import ./bitmap
 import ./free_space { Extent, FreeSpace }
@@ -23,17 +23,6 @@ pub type Schema = layout.Schema
 pub type FormatError = layout.FormatError
 pub type NotFormatted = layout.NotFormatted
 pub type Damaged = layout.Damaged
-
-// A block begins with the size of its data and the number of the change or the batch that
-// published it. Then comes a word for each link field, and then the data.
-const size_offset = 0
-const sequence_offset = word_size
-const fields_offset = 2 * word_size
-
-// `follow` starts loading this many lines of a block before it knows the block's size, and then
-// what the fields in its first line lead to.
-const lines_ahead = 6
-const fields_ahead = (line_size - fields_offset) / word_size
 
 // Refers to a published block. It stays good across crashes, and once the block is freed it's
 // refused, even if another block has taken its place. Use it only with the pool that it came from.
@@ -274,28 +263,6 @@ pub fn Pool.free(edit self, link: Link, keeping: Str? = none) fails Refusal | Da
   if @pending is none { @commit(plan) } else { @add_to_batch(plan.change) }
 }
 
-// Returns the block that a link leads to, or none if it's empty.
-pub fn Pool.follow(self, link: Link) -> Block? fails Refusal | Damaged | PowerLost {
-  link_at = @locate(link)
-
-  // The caller is likely to read the block, and then to follow or free what it owns.
-  @prefetch_block(@region.word(link_at), lines_ahead)
-  block = try @target_of(link_at)
-  for field in 0..min(@layout.schema.fields.size, fields_ahead) {
-    @prefetch_block(@region.word(field_at(block.first, field)), 1)
-  }
-
-  block
-}
-
-// Returns a block's data, straight from the region.
-pub fn Pool.read(self, block: Block) -> [u8] fails Refusal | PowerLost {
-  @check_power()
-  @check_is_live(block)
-  at = block.first * line_size + @data_offset()
-  @region.bytes[at..at + block.size]
-}
-
 // Makes every check, and changes nothing.
 fn Pool.plan_publication(self, draft: Draft, link: Link, placement: Placement) -> Plan {
   proved require @layout.has_block_lines(draft.first, @lines_for(draft.size))
@@ -401,16 +368,6 @@ fn Pool.save_block(edit self, draft: Draft, plan: Plan) {
   proof writing_blocks(old self, self)
 }
 
-// Returns one of the words before a new block's data. `link_word` reads a link that it inherits.
-inline fn Plan.header_word(self, draft: Draft, position: Int, link_word: fn(Int) -> u64) -> u64 {
-  offset = position * word_size
-  if offset == size_offset { return u64(draft.size) }
-  if offset == sequence_offset { return u64(@sequence) }
-  field = position - fields_offset / word_size
-  if @change.freed != no_block { return link_word(field_at(@change.freed.first, field)) }
-  if @pushed_to == field { link_word(@change.link.at) } else { 0 }
-}
-
 fn Pool.commit(edit self, plan: Plan) {
   proved require plan.change.has_durable_block(@region)
   proved require @pending is none, @can_commit(plan), @is_set_aside(plan.change.allocated)
@@ -459,92 +416,7 @@ fn Pool.commit(edit self, plan: Plan) {
   }
 }
 
-// Returns the offset of a link's word in the region.
-inline fn Pool.locate(self, link: Link) -> Int {
-  claim if succeeds { @region.has_power and redo.is_link(@layout, result) }
-
-  @check_power()
-  match link {
-    :root(name) => @layout.roots_at + position_of(@layout.schema.roots, name) * word_size
-    :field(owner, name) => {
-      @check_is_live(owner)
-      field_at(owner.first, position_of(@layout.schema.fields, name))
-    }
-  }
-}
-
-inline fn position_of(names: [Text], name: Str) -> Int {
-  names.find_where(known => known == name) else fail Refusal.unknown_name(name)
-}
-
-fn field_at(first_line: Int, field: Int) -> Int {
-  first_line * line_size + fields_offset + field * word_size
-}
-
-// Starts loading the first lines of what a link leads to, and its bit. The link may be damaged.
-inline fn Pool.prefetch_block(self, target: u64, lines: Size) {
-  if target == 0 or target >= u64(@layout.line_count) { return }
-  first = Size(target)
-  for line in 0..lines { @region.bytes.prefetch((first + line) * line_size) }
-  @region.bytes.prefetch(@layout.bitmap_line * line_size + first / 4)
-}
-
-// Without `inline` here and below, looking in a batch costs every caller some calls.
-inline fn Pool.target_of(self, link_at: Int) -> Block? {
-  target = @link_word(link_at)
-  if target == 0 { return none }
-  @block_at(Size.of(target) else fail Damaged.block) else fail Damaged.block
-}
-
-// Returns the block that starts at a line, if there is one and its header is plausible.
-inline fn Pool.block_at(self, first: Size) -> Block? {
-  if not @layout.has_block_lines(first, 1) or not @starts_block(first) { return none }
-  size = try Size.of(@region.word(first * line_size + size_offset))
-  if not @layout.has_block_lines(first, @lines_for(size)) { return none }
-  Block { first, sequence: @region.word(first * line_size + sequence_offset), size }
-}
-
-// These three answer as if the open batch's changes had been made.
-inline fn Pool.link_word(self, link_at: Int) -> u64 {
-  if @pending is some(pending) and pending.target_of(link_at) is some(target) { return u64(target) }
-  @region.word(link_at)
-}
-
-inline fn Pool.starts_block(self, line: Size) -> Bool {
-  if @pending is some(pending) and pending.block_at(line) is some(block) {
-    return block != no_block
-  }
-
-  bitmap.starts_block(@region.bytes, @layout, line)
-}
-
-inline fn Pool.is_block(self, extent: Extent) -> Bool {
-  if @pending is some(pending) and pending.block_at(extent.first) is some(block) {
-    return block == extent
-  }
-
-  bitmap.is_block(@bitmap(), extent)
-}
-
-inline fn Pool.check_is_live(self, block: Block) {
-  if @block_at(block.first) != block { fail Refusal.freed_block }
-}
-
 // Once the power is off, a change may be only half applied, so nothing more can be read either.
 fn Pool.check_power(self) {
   if not @region.has_power { fail PowerLost {} }
-}
-
-fn Pool.bitmap(self) -> [u8] { bitmap.bitmap_of(@region.bytes, @layout) }
-
-fn Pool.data_offset(self) -> Int { fields_offset + @layout.schema.fields.size * word_size }
-
-fn Pool.extent_of(self, first: Int, size: Size) -> Extent {
-  Extent { first, lines: @lines_for(size) }
-}
-
-fn Pool.lines_for(self, size: Size) -> Size {
-  claim (result - 1) * line_size < @data_offset() + size <= result * line_size
-
-  (@data_offset() + size).ceil_div(line_size)
 }
