@@ -1,10 +1,6 @@
 // Batches, which make several changes as one crash-safe step.
 part of blockpool
 
-// A pool's open batch. It has to be committed or abandoned, in the pool that it came from, and not
-// in a later opening of the same region. A crash abandons it.
-pub unique type Batch { opening: Int } must finish
-
 // Begins a batch, to which every change belongs until it ends. Calls are checked and answered as if
 // its changes had been made, but the space that it frees can't be reserved yet.
 pub fn Pool.begin_batch(edit self) -> Batch fails Refusal | Damaged | PowerLost {
@@ -161,27 +157,6 @@ fn Pool.publish_in_batch(edit self, draft: Draft, plan: Plan) {
   proof adding(self, plan)
   @write_header(draft, plan)
   @add_to_batch(plan.change)
-}
-
-fn Pool.write_header(edit self, draft: Draft, plan: Plan) {
-  proved require draft.first >= @layout.first_block_line
-
-  spec at = draft.first * line_size
-
-  claim @bits() == (old self).bits()
-  claim @region.only_wrote(old @region, at, at + @data_offset())
-  claim @region.flushes == old @region.flushes and @region.fences == old @region.fences
-  claim if (old self).is_recoverable() { @is_recoverable() }
-
-  for position in 0..@data_offset() / word_size {
-    invariant @region.only_wrote(old @region, at, at + @data_offset())
-    invariant @bits() == (old self).bits()
-
-    word = plan.header_word(draft, position, link_at => @link_word(link_at))
-    @region.store_word(draft.first * line_size + position * word_size, word)
-  }
-
-  proof writing_blocks(old self, self)
 }
 
 fn Pool.add_to_batch(edit self, change: Change) {
