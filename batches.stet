@@ -137,15 +137,16 @@ fn Pool.take_back(edit self, changes: [Change]) {
   }
 }
 
-// Completes a new block, and adds its change. It's flushed when the batch is committed.
-fn Pool.publish_in_batch(edit self, draft: Draft, plan: Plan) {
-  proved require draft.first >= @layout.first_block_line
+// Adds the change to the open batch. For a publication, it first completes the new block.
+inline fn Pool.add_to_batch(edit self, plan: Plan, new_block: Draft?) {
+  proved require if new_block is some(draft) { draft.first >= @layout.first_block_line }
   proved require @can_commit(plan), @is_set_aside(plan.change.allocated)
   proved require every earlier in @changes() { earlier.allocated.is_apart(plan.change.allocated) }
 
-  spec at = draft.first * line_size
+  spec at = (new_block?.first else 0) * line_size
 
   claim @bits() == (old self).bits()
+  claim if new_block is none { identical(@region, old @region) }
   claim memory.is_same_outside(@region.bytes, old @region.bytes, at, at + @data_offset())
   claim @region.flushes == old @region.flushes and @region.fences == old @region.fences
   claim if (old self).is_recoverable() { @is_recoverable() }
@@ -155,11 +156,11 @@ fn Pool.publish_in_batch(edit self, draft: Draft, plan: Plan) {
   }
 
   proof adding(self, plan)
-  @write_header(draft, plan)
-  @add_to_batch(plan.change)
+  if new_block is some(draft) { @write_header(draft, plan) }
+  @add_pending(plan.change)
 }
 
-fn Pool.add_to_batch(edit self, change: Change) {
+fn Pool.add_pending(edit self, change: Change) {
   proved require @can_add(change)
 
   claim @pending is not none, @changes() == (old self).changes() + [change]

@@ -17,6 +17,13 @@ fn Pool.sequence_for_change(self) -> Size {
 // No pool lasts long enough to use up the numbers, so only a damaged record can have the last one.
 fn Pool.next_sequence(self) -> Size { Size.of(@last_sequence + 1) else fail Damaged.record }
 
+// Makes the change durable, or adds it to the batch if one is open.
+inline fn Pool.carry_out(edit self, plan: Plan, new_block: Draft? = none) {
+  if @pending is not none { return @add_to_batch(plan, new_block) }
+  if new_block is some(draft) { @save_block(draft, plan) }
+  @commit(plan)
+}
+
 fn Pool.commit(edit self, plan: Plan) {
   proved require plan.change.has_durable_block(@region)
   proved require @pending is none, @can_commit(plan), @is_set_aside(plan.change.allocated)

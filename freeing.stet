@@ -40,9 +40,7 @@ pub fn Pool.free(edit self, link: Link, keeping: Str? = none) fails Refusal | Da
     }
   }
 
-  plan = @plan_free(link, keeping)
-  proof adding(self, plan)
-  if @pending is none { @commit(plan) } else { @add_to_batch(plan.change) }
+  @carry_out(@plan_free(link, keeping))
 }
 
 fn Pool.plan_free(self, link: Link, keeping: Str?) -> Plan {

@@ -54,8 +54,7 @@ pub fn Pool.move(edit self, source: Link, destination: Link, along: Str? = none)
   }
 
   plan = @plan_move(source, destination, along) else return
-  proof adding(self, plan)
-  if @pending is none { @commit(plan) } else { @add_to_batch(plan.change) }
+  @carry_out(plan)
 }
 
 // Makes every check, and changes nothing. Returns none if the block is already there.

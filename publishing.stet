@@ -84,13 +84,7 @@ pub fn Pool.publish(
     fail e
   }
 
-  if @pending is none {
-    @save_block(draft, plan)
-    @commit(plan)
-  } else {
-    @publish_in_batch(draft, plan)
-  }
-
+  @carry_out(plan, new_block: draft)
   Block { first: draft.first, sequence: u64(plan.sequence), size: draft.size }
 }
 
@@ -155,6 +149,7 @@ fn Pool.save_block(edit self, draft: Draft, plan: Plan) {
   proof writing_blocks(old self, self)
 }
 
+// Completes a new block in a batch. It's flushed when the batch is committed.
 fn Pool.write_header(edit self, draft: Draft, plan: Plan) {
   proved require draft.first >= @layout.first_block_line
 
