@@ -23,14 +23,14 @@ pub fn commit_batch(
   // The blocks and the log are durable before the batch happens, and nothing is applied until then.
   claim before commit_marker(_, _, _, _) { save_batch returned _ }
   claim before finish_batch(saved, _, _, _) {
-    if has_log(old region, layout, sequence - 1) {
-      has_log(saved, layout, sequence) and open_log(records_in(saved.bytes)) == lines[0]
+    if has_durable_records(old region, layout, sequence - 1) {
+      has_durable_records(saved, layout, sequence) and open_log(records_in(saved.bytes)) == lines[0]
     }
   }
 
   claim succeeds == region.has_power
-  claim if succeeds and has_log(old region, layout, sequence - 1) {
-    has_closed_log(region, layout, sequence + 1)
+  claim if succeeds and has_durable_records(old region, layout, sequence - 1) {
+    needs_only_replay(region, layout, sequence + 1)
   }
 
   claim if succeeds { keeps_header(old region, region, layout) }
@@ -53,7 +53,10 @@ pub fn commit_batch(
   claim region.fences <= old region.fences + 4
 
   save_batch(edit region, layout, changes, lines)
-  proof if has_log(old region, layout, sequence - 1) { same_log(old region.bytes, region.bytes) }
+  proof if has_durable_records(old region, layout, sequence - 1) {
+    same_record_lines(old region.bytes, region.bytes)
+  }
+
   commit_marker(edit region, layout, sequence, lines[0])
   prove bitmap.bitmap_in(region.bytes, layout) == bitmap.bitmap_in(old region.bytes, layout)
   finish_batch(edit region, layout, sequence + 1, changes)
@@ -260,7 +263,7 @@ fn finish_batch(edit region: Region, layout: Layout, closing: Size, changes: [Ch
   apply_all(edit region, layout, changes)
   region.fence()
   spec applied = region.bytes
-  proof if log_end <= applied.size { same_log(old region.bytes, applied) }
+  proof if records_end <= applied.size { same_record_lines(old region.bytes, applied) }
   commit_marker(edit region, layout, closing)
   prove bitmap.bitmap_in(region.bytes, layout) == bitmap.bitmap_in(applied, layout)
   proof if is_sound_up_to(old region.bytes, layout, closing - 1)

@@ -64,8 +64,8 @@ pub spec fn has_open_log(image: [u8]) -> Bool {
 }
 
 // Whether all that recovery reads first is durable and sound, and leaves it no batch to finish.
-pub spec fn has_closed_log(region: Region, layout: Layout, sequence: Int) -> Bool {
-  has_log(region, layout, sequence) and not has_open_log(region.bytes)
+pub spec fn needs_only_replay(region: Region, layout: Layout, sequence: Int) -> Bool {
+  has_durable_records(region, layout, sequence) and not has_open_log(region.bytes)
 }
 
 pub spec fn is_in_links(changes: [Change], at: Int) -> Bool {

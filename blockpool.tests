@@ -250,7 +250,7 @@ test "reservations that come and go keep their own sizes, and reuse their slots"
   expect pool.drafts.size == 3 and pool.free_bytes() == new_pool().free_bytes()
 }
 
-test "notes from before and after a crash survive a large region's move to huge pages" {
+test "notes from before and after a crash survive a large region's switch to huge pages" {
   set_time_limit(120s)
   var pool = new_pool(65 << 20)
   long = "x".repeat(1 << 20)

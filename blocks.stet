@@ -55,7 +55,7 @@ inline fn Pool.block_at(self, first: Size) -> Block? {
 
 // These two answer as if the open batch's changes had been made.
 inline fn Pool.starts_block(self, line: Size) -> Bool {
-  if @pending is some(pending) and pending.block_at(line) is some(block) {
+  if @pending is some(pending) and pending.changed_block(line) is some(block) {
     return block != no_block
   }
 
@@ -63,7 +63,7 @@ inline fn Pool.starts_block(self, line: Size) -> Bool {
 }
 
 inline fn Pool.is_block(self, extent: Extent) -> Bool {
-  if @pending is some(pending) and pending.block_at(extent.first) is some(block) {
+  if @pending is some(pending) and pending.changed_block(extent.first) is some(block) {
     return block == extent
   }
 

@@ -21,10 +21,10 @@ fn Pool.next_sequence(self) -> Size { Size.of(@last_sequence + 1) else fail Dama
 inline fn Pool.carry_out(edit self, plan: Plan, new_block: Draft? = none) {
   if @pending is not none { return @add_to_batch(plan, new_block) }
   if new_block is some(draft) { @save_block(draft, plan) }
-  @commit(plan)
+  @commit_change(plan)
 }
 
-fn Pool.commit(edit self, plan: Plan) {
+fn Pool.commit_change(edit self, plan: Plan) {
   proved require plan.change.has_durable_block(@region)
   proved require @pending is none, @can_commit(plan), @is_set_aside(plan.change.allocated)
 
@@ -45,7 +45,7 @@ fn Pool.commit(edit self, plan: Plan) {
     }
   }
 
-  redo.commit(edit @region, @layout, plan.sequence, plan.change)
+  redo.commit_change(edit @region, @layout, plan.sequence, plan.change)
   proof if @region.has_power {
     bitmap.remarking(
       (old self).bits(),

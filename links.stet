@@ -55,6 +55,9 @@ inline fn Pool.target_of(self, link_at: Int) -> Block? {
 
 // It answers as if the open batch's changes had been made.
 inline fn Pool.link_word(self, link_at: Int) -> u64 {
-  if @pending is some(pending) and pending.target_of(link_at) is some(target) { return u64(target) }
+  if @pending is some(pending) and pending.changed_target(link_at) is some(target) {
+    return u64(target)
+  }
+
   @region.word(link_at)
 }

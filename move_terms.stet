@@ -24,7 +24,7 @@ spec fn offset_of_field(first: Int, field: Int) -> Int {
 
 spec fn Pool.target_at(self, at: Int) -> Int {
   if at < 0 or at > Int.max_value() { return 0 }
-  if @pending is some(pending) and pending.target_of(at) is some(target) { return target }
+  if @pending is some(pending) and pending.changed_target(at) is some(target) { return target }
   if at <= @region.bytes.size - word_size { Int(@region.word(at)) } else { 0 }
 }
 

@@ -19,7 +19,7 @@ pub fn Pool.open(take region: Region) -> Pool fails NotFormatted | Damaged | Pow
     result.is_newly_opened() and result.region.is_next_opening(old region)
   }
 
-  take_over(edit region)
+  open_pool(edit region)
 }
 
 // Crashes the pool's region and opens it again, in place, so that the region is never copied.
@@ -31,15 +31,15 @@ pub fn reopen(edit pool: Pool, crash: Crash) fails NotFormatted | Damaged | Powe
   claim if succeeds { pool.is_newly_opened() }
 
   var region = replace(edit pool.region, Region.new(0)).after_crash(crash)
-  pool = take_over(edit region) catch e {
+  pool = open_pool(edit region) catch e {
     region.cut_power()  // The old free lists don't match it, so no call may use them.
     pool.region = take region
     fail e
   }
 }
 
-// Opens a pool, and moves the region into it. If this fails, the caller still has the region.
-fn take_over(edit region: Region) -> Pool fails NotFormatted | Damaged | PowerLost {
+// Opens a pool, which takes the region. If this fails, the caller still has the region.
+fn open_pool(edit region: Region) -> Pool fails NotFormatted | Damaged | PowerLost {
   claim if succeeds { result.is_newly_opened() }
   claim if succeeds {
     result.region.is_next_opening(old region)

@@ -27,7 +27,7 @@ pub fn Pending.add(edit self, change: Change) {
   // Lookups show the change from now on, and nothing else about them changes.
   claim @changes == old @changes + [change]
   claim every at: Int {
-    @target_of(at)
+    @changed_target(at)
       == if at != no_link and at == change.along.at {
         change.along.target
       } else if at != no_link and at == change.source.at {
@@ -35,7 +35,7 @@ pub fn Pending.add(edit self, change: Change) {
       } else if at == change.link.at {
         change.link.target
       } else {
-        (old self).target_of(at)
+        (old self).changed_target(at)
       }
   }
 
@@ -52,7 +52,7 @@ inline fn set_target(edit targets: Map<Int, Size>, link: Relink) {
 }
 
 // Returns the first line of what a link now leads to, or none if the batch hasn't changed it.
-pub fn Pending.target_of(self, link_at: Int) -> Size? { @targets.get(link_at) }
+pub fn Pending.changed_target(self, link_at: Int) -> Size? { @targets.get(link_at) }
 
 // Returns the block that now starts at a line, or none if the batch hasn't changed that.
-pub fn Pending.block_at(self, first: Int) -> Extent? { @blocks.get(first) }
+pub fn Pending.changed_block(self, first: Int) -> Extent? { @blocks.get(first) }

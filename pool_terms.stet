@@ -92,7 +92,7 @@ spec fn Pool.can_commit_all(self, changes: [Change]) -> Bool {
 // Whether all that recovery reads is durable and sound: the header, the schema and the records.
 internal spec fn Pool.is_recoverable(self) -> Bool {
   layout.describes(@region.bytes, @layout)
-    and redo.has_closed_log(@region, @layout, @last_sequence)
+    and redo.needs_only_replay(@region, @layout, @last_sequence)
     and every line in 0..@layout.roots_at / line_size { @region.is_durable(line) }
 }
 
@@ -132,7 +132,7 @@ proof fn writing_blocks(was: Pool, now: Pool) {
     layout.same_layout(was.region.bytes, now.region.bytes, was.layout)
   }
 
-  redo.same_log(was.region.bytes, now.region.bytes)
+  redo.same_record_lines(was.region.bytes, now.region.bytes)
 }
 
 // Whether the batch is gone, with nothing written, and just the lines that it published set free.

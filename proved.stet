@@ -30,16 +30,16 @@ pub fn commit_and_crash(
   change: Change,
   crash: Crash,
 ) {
-  proved require change.fits(layout), redo.has_log(region, layout, sequence - 1)
+  proved require change.fits(layout), redo.has_durable_records(region, layout, sequence - 1)
   proved require change.has_durable_block(region)
 
   claim if succeeds { redo.are_applied([change], layout, region.bytes) }
   claim never fails Damaged(_)
 
-  redo.commit(edit region, layout, sequence, change)
+  redo.commit_change(edit region, layout, sequence, change)
   spec committed = region.bytes
   region = region.after_crash(crash)
-  proof redo.same_log(committed, region.bytes)
+  proof redo.same_record_lines(committed, region.bytes)
   _ = redo.replay(edit region, layout)
   proof redo.last_is_applied(redo.records_in(region.bytes), change, layout, region.bytes)
 }
@@ -65,7 +65,7 @@ pub fn crash_and_recover(pool: Pool, crash: Crash) -> Region {
   prove if pool.last_change() is some(change) { change.fits(layout) }
 
   var region = pool.region.after_crash(crash)
-  proof redo.same_log(pool.region.bytes, region.bytes)
+  proof redo.same_record_lines(pool.region.bytes, region.bytes)
   proof same_layout(pool.region.bytes, region.bytes, layout)
   prove redo.records_in(region.bytes) == redo.records_in(pool.region.bytes)
   prove redo.is_sound(region.bytes, layout), not redo.has_open_log(region.bytes)

@@ -76,9 +76,9 @@ pub fn Pool.publish(
   }
 
   claim @region.fences <= old @region.fences + 2
-  claim before redo.commit(_, _, _, _) { Pool.save_block returned _ }
+  claim before redo.commit_change(_, _, _, _) { Pool.save_block returned _ }
 
-  draft = @close(take reservation)
+  draft = @close_reservation(take reservation)
   plan = @plan_publication(draft, link, placement) catch e {
     @space.release(@extent_of(draft.first, draft.size))
     fail e

@@ -20,11 +20,12 @@ import ./memory {
 import ./record_hash { hash_seven_words }
 import ./region { PowerLost, Region }
 
-const log_end = (first_record_line + 2) * line_size
+const records_end = (first_record_line + 2) * line_size
 
 // Makes the change. If this returns, it will survive any crash. Its record has to have the next
 // number in the sequence, and a block that it allocates has to be durable already.
-pub fn commit(edit region: Region, layout: Layout, sequence: Size, change: Change) fails PowerLost {
+pub fn commit_change(edit region: Region, layout: Layout, sequence: Size, change: Change)
+    fails PowerLost {
   proved require change.has_durable_block(region)
 
   spec record = Record { sequence, content: :change(change) }
@@ -41,8 +42,10 @@ pub fn commit(edit region: Region, layout: Layout, sequence: Size, change: Chang
     region.is_durable(line_for(sequence)) and record_in(region.bytes, line_for(sequence)) == record
   }
 
-  claim if succeeds and change.fits(layout) and has_log(old region, layout, sequence - 1) {
-    has_log(region, layout, sequence)
+  claim if succeeds
+      and change.fits(layout)
+      and has_durable_records(old region, layout, sequence - 1) {
+    has_durable_records(region, layout, sequence)
       and records_in(region.bytes) == records_in(old region.bytes).last_items(1) + [record]
   }
 
@@ -71,7 +74,7 @@ pub fn commit(edit region: Region, layout: Layout, sequence: Size, change: Chang
     }
 
     same_words(saved, region.bytes, line_for(sequence))
-    if log_end <= region.bytes.size {
+    if records_end <= region.bytes.size {
       same_words(old region.bytes, region.bytes, other_line(line_for(sequence)))
     }
   }
@@ -111,7 +114,7 @@ pub fn commit_marker(edit region: Region, layout: Layout, sequence: Size, log_li
     Record { sequence, content: :marker(Marker { log_line }) }.encode(),
   )
   prove record_in(region.bytes, line_for(sequence)) == marker
-  proof if log_end <= region.bytes.size {
+  proof if records_end <= region.bytes.size {
     same_words(old region.bytes, region.bytes, other_line(line_for(sequence)))
   }
 }
@@ -129,7 +132,7 @@ pub fn replay(edit region: Region, layout: Layout) -> Size fails Damaged | Power
 
   // Beyond the records' own lines, it changes just the bits that they name.
   claim if succeeds {
-    every bit in 8 * log_end..8 * region.bytes.size {
+    every bit in 8 * records_end..8 * region.bytes.size {
       bit_of(region.bytes, bit)
         == replayed(changes_in(found), layout, bit, bit_of(old region.bytes, bit))
     }
@@ -146,7 +149,7 @@ pub fn replay(edit region: Region, layout: Layout) -> Size fails Damaged | Power
   changes = records.filter_map(record => record.change())
   apply_all(edit region, layout, changes)
   spec applied = region.bytes
-  proof same_log(old region.bytes, applied)
+  proof same_record_lines(old region.bytes, applied)
   void_if_torn(edit region, first_record_line)
   void_if_torn(edit region, first_record_line + 1)
   region.fence()
@@ -157,7 +160,7 @@ pub fn replay(edit region: Region, layout: Layout) -> Size fails Damaged | Power
 }
 
 fn whole_records(image: [u8], layout: Layout) -> List<Record> fails Damaged {
-  require log_end <= image.size
+  require records_end <= image.size
 
   claim succeeds == is_sound(image, layout)
   claim if succeeds {
@@ -253,7 +256,7 @@ fn apply_all(edit region: Region, layout: Layout, changes: [Change]) {
 // The next record will go where the torn one is, with the same number. If a crash tore that one
 // too, its words could complete the first, whose block may have been overwritten by then.
 fn void_if_torn(edit region: Region, line: Int) {
-  require log_end <= region.bytes.size, first_record_line <= line <= first_record_line + 1
+  require records_end <= region.bytes.size, first_record_line <= line <= first_record_line + 1
 
   claim region.only_wrote(old region, line * line_size, (line + 1) * line_size)
   claim region.stays_flushed(old region)

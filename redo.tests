@@ -78,7 +78,7 @@ test "a record reads back" (number: Size, link_at: Size, target: Size, sizes: [S
 
 test "a commit is replayed if its link and bits were lost" {
   var (region, layout) = empty_pool()
-  commit(edit region, layout, 1, publication(layout, block))
+  commit_change(edit region, layout, 1, publication(layout, block))
   region = region.after_crash(:lose_all)
   expect state(region, layout) == (false, false)
   expect replay(edit region, layout) == 1
@@ -87,10 +87,10 @@ test "a commit is replayed if its link and bits were lost" {
 
 test "two records are replayed in order, even if only the newer one's line survived" {
   var (region, layout) = empty_pool()
-  commit(edit region, layout, 1, publication(layout, block))
+  commit_change(edit region, layout, 1, publication(layout, block))
   region.cut_power_after(1)
   freeing = Change { link: Relink { at: layout.roots_at, target: 0 }, freed: block }
-  expect commit(edit region, layout, 2, freeing) fails PowerLost {}
+  expect commit_change(edit region, layout, 2, freeing) fails PowerLost {}
 
   region = region.after_crash(:keep_lines(Set.of([line_for(2)])))
   expect replay(edit region, layout) == 2 and state(region, layout) == (false, false)
@@ -98,14 +98,14 @@ test "two records are replayed in order, even if only the newer one's line survi
 
 test "a marker uses up a number, and changes nothing else" {
   var (region, layout) = empty_pool()
-  commit(edit region, layout, 1, publication(layout, block))
+  commit_change(edit region, layout, 1, publication(layout, block))
   before = copy region.bytes
   commit_marker(edit region, layout, 2)
 
   region = region.after_crash(:lose_all)
   expect replay(edit region, layout) == 2 and state(region, layout) == (true, true)
   expect region.bytes[..line_size] == before[..line_size]
-  expect region.bytes[log_end..] == before[log_end..]
+  expect region.bytes[records_end..] == before[records_end..]
 }
 
 test "a second torn record can't complete the first" {
@@ -174,7 +174,7 @@ test "a move's record reads back" (number: Size, link: Relink, source: Relink, a
 test "a move is replayed if its links were lost" {
   var (region, layout) = empty_pool()
   links = [layout.roots_at, 720, 656]
-  commit(edit region, layout, 1, Change {
+  commit_change(edit region, layout, 1, Change {
     link: Relink { at: layout.roots_at, target: 10 },
     source: Relink { at: 720, target: 12 },
     along: Relink { at: 656, target: 11 },

@@ -23,7 +23,7 @@ pub spec fn changes_in(records: [Record]) -> [Change] {
 
 // Whether each whole record makes sense, and they're numbered one after the other.
 pub spec fn is_sound(image: [u8], layout: Layout) -> Bool {
-  log_end <= image.size
+  records_end <= image.size
     and is_sound_line(image, layout, first_record_line)
     and is_sound_line(image, layout, first_record_line + 1)
     and if records_in(image) is [older, newer] { older.sequence + 1 == newer.sequence }
@@ -35,7 +35,7 @@ pub spec fn is_sound_up_to(image: [u8], layout: Layout, sequence: Int) -> Bool {
 }
 
 // Whether they're durable too.
-pub spec fn has_log(region: Region, layout: Layout, sequence: Int) -> Bool {
+pub spec fn has_durable_records(region: Region, layout: Layout, sequence: Int) -> Bool {
   is_sound_up_to(region.bytes, layout, sequence)
     and region.is_durable(first_record_line)
     and region.is_durable(first_record_line + 1)
@@ -155,10 +155,10 @@ proof fn replaying_twice(changes: [Change], layout: Layout, bit: Int, was_set: B
   claim replayed(changes, layout, bit, once) == once
 }
 
-pub proof fn same_log(a: [u8], b: [u8]) {
-  require log_end <= a.size,
+pub proof fn same_record_lines(a: [u8], b: [u8]) {
+  require records_end <= a.size,
     a.size == b.size,
-    every at in first_record_line * line_size..log_end { a[at] == b[at] }
+    every at in first_record_line * line_size..records_end { a[at] == b[at] }
 
   claim has_same_records(a, b)
   claim every line in first_record_line..first_record_line + 2 {
@@ -171,11 +171,11 @@ pub proof fn same_log(a: [u8], b: [u8]) {
 
 proof fn stay_applied(changes: [Change], layout: Layout, was: [u8], now: [u8]) {
   require every change in changes { change.fits(layout) }
-  require are_applied(changes, layout, was), memory.is_same_outside(now, was, 0, log_end)
+  require are_applied(changes, layout, was), memory.is_same_outside(now, was, 0, records_end)
 
   claim are_applied(changes, layout, now)
 
-  prove every bit in 0..8 * log_end {
+  prove every bit in 0..8 * records_end {
     replayed(changes, layout, bit, bit_of(now, bit)) == bit_of(now, bit)
   }
 }
@@ -211,7 +211,9 @@ proof fn link_is_made(link: Relink, image: [u8]) {
 }
 
 proof fn applying_marks(change: Change, layout: Layout, was: [u8], saved: [u8], now: [u8]) {
-  require change.fits(layout), memory.is_same_outside(saved, was, 0, log_end), now.size == was.size
+  require change.fits(layout),
+    memory.is_same_outside(saved, was, 0, records_end),
+    now.size == was.size
   require every bit in 0..8 * now.size {
     bit_of(now, bit) == change.applied(layout, bit, bit_of(saved, bit))
   }

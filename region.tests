@@ -140,7 +140,7 @@ fn loses_power(action: fn() fails PowerLost) -> Bool {
 fn compare_with_plain(seed: Int, size: Size, steps_per_check: Size) {
   var rng = random.new(seed), region = Region.new(size), plain = PlainRegion.new(size)
   for _ in 0..8 {
-    region.has_small_pages = true  // It will move, as a large one would.
+    region.has_small_pages = true  // It will switch, as a large one would.
     if rng.chance(0.2) {
       steps = rng.below(2 * steps_per_check)
       region.cut_power_after(steps)
@@ -202,14 +202,14 @@ test "a crash only changes lines that were listed as at risk" (seed: u32, size: 
   }
 }
 
-test "a large region keeps each kind of write when it moves to huge pages" {
+test "a large region keeps each kind of write when it switches to huge pages" {
   set_time_limit(120s)
   var region = Region.new(small_pages_above + line_size)
   far = region.bytes.size / line_size / 16
   region.flush(0, far)
   region.fence()
 
-  // Nothing is written beyond this word, so the move only keeps it if this write says to.
+  // Nothing is written beyond this word, so the switch only keeps it if this write says to.
   at = (far + 1) * line_size - word_size
   match each(0..6) {
     0 => region.store_word(at, 1)
@@ -225,7 +225,7 @@ test "a large region keeps each kind of write when it moves to huge pages" {
   expect region.word(at) == 1 and region.word(0) == 2
 }
 
-test "the move waits until a large write is no longer at risk, and keeps what still is" {
+test "huge pages wait until a large write is durable, and keep what's still at risk" {
   set_time_limit(120s)
   var region = Region.new(70 << 20)
   lines = (69 << 20) / line_size

@@ -69,11 +69,11 @@ pub fn Pool.cancel(edit self, take reservation: Reservation) {
     @space.has(line) == ((old self).space.has(line) or (old self).holds(old reservation, line))
   }
 
-  draft = @close(take reservation)
+  draft = @close_reservation(take reservation)
   @space.release(@extent_of(draft.first, draft.size))
 }
 
-fn Pool.close(edit self, take reservation: Reservation) -> Draft {
+fn Pool.close_reservation(edit self, take reservation: Reservation) -> Draft {
   claim @is_set_aside(@extent_of(result.first, result.size))
   claim every change in @changes() {
     change.allocated.is_apart(@extent_of(result.first, result.size))

@@ -8,7 +8,7 @@ import ./memory { line_size }
 
 // Most copies are soon stale, so new ones are compacted while they're still in the processor's
 // cache, before they pass this many bytes.
-const batch_size = 32 << 10
+const compaction_size = 32 << 10
 
 pub type UndoLog {
   dirty: List<u64>,  // A bit for each line.
@@ -68,7 +68,7 @@ pub inline fn UndoLog.make_dirty(edit self, image: [u8], first: Size, end: Size)
     if @has(line) { (old self).has(line) or first <= line < end }
   }
 
-  if @copies.buffer.size - @kept_bytes + (end - first) * line_size > batch_size { @compact() }
+  if @copies.buffer.size - @kept_bytes + (end - first) * line_size > compaction_size { @compact() }
   spec var done: Int = first / 64
   each_word(first, end, (word, mask) => {
     invariant every line in first..min(end, 64 * done) { @has(line) }

@@ -5,7 +5,7 @@ test "stale copies are dropped, and a line that stays dirty keeps its first cont
     image.fill(u8(round))
     log.make_clean(0, 70)
     log.make_clean(71, 128)
-    expect log.copies.buffer.size <= batch_size + 2 * image.size
+    expect log.copies.buffer.size <= compaction_size + 2 * image.size
   }
 
   var originals = List<(Int, List<u8>)>()
@@ -14,7 +14,7 @@ test "stale copies are dropped, and a line that stays dirty keeps its first cont
 }
 
 test "a long store's copy doesn't go on top of one that was kept, and has since gone stale" {
-  image = List.filled(4 * batch_size, u8(1))
+  image = List.filled(4 * compaction_size, u8(1))
   lines = image.size / line_size
   var log = UndoLog.new(image.size)
   log.make_dirty(image, 1, lines)
