@@ -97,7 +97,7 @@ pub fn Region.store_word(edit self, at: Int, value: u64) {
 
   claim @only_wrote(old self, at, at + word_size)
 
-  @store_by(at, at + word_size, (edit image) => image.store_le64(at, value))
+  @store_by(at, at + word_size, (edit place) => place.store_le64(0, value))
 }
 
 pub fn Region.store(edit self, at: Int, bytes: [u8]) {
@@ -109,19 +109,21 @@ pub fn Region.store(edit self, at: Int, bytes: [u8]) {
 
   claim @only_wrote(old self, at, at + bytes.size)
 
-  @store_by(at, at + bytes.size, (edit image) => image[at..at + bytes.size].copy_from(bytes))
+  @store_by(at, at + bytes.size, (edit place) => place.copy_from(bytes))
 }
 
-// Takes a store's step, and keeps what a crash will need. Then `write` is given the region's bytes,
-// to change those from `at` up to `end`.
+// Takes a store's step, and keeps what a crash will need. Then `write` is given the bytes from `at`
+// up to `end`.
 inline fn Region.store_by(edit self, at: Size, end: Size, write: fn(edit [u8])) {
+  proved require at <= end <= @bytes.size
+
   if not @take_step() or at == end { return }
   if not @unfenced.uncopied.is_empty() { @copy_flushes() }
   spec copied = self
   (first, last) = (at / line_size, (end - 1) / line_size)
   @use_lines_before(last + 1)
   if first != last or not @undo.is_dirty(first) { @make_dirty(first, last + 1) }
-  write(edit @bytes)
+  write(edit @bytes[at..end])
   proof others_stay_flushed(copied, self, at, end)
 }
 
@@ -129,8 +131,14 @@ inline fn Region.store_by(edit self, at: Size, end: Size, write: fn(edit [u8])) 
 fn Region.copy_flushes(edit self) {
   claim @unfenced.uncopied.is_empty(), every line: Int { @is_as_safe(old self, line) }
 
-  for Flush { first, end } in @unfenced.uncopied {
-    @unfenced.copied.add(first * line_size, lines_of(@bytes, first, end))
+  for done, flush in @unfenced.uncopied {
+    invariant every line: Int {
+      if have_line(@unfenced.uncopied[..done], line) or (old self).is_clean_after_copies(line) {
+        @is_clean_after_copies(line)
+      }
+    }
+
+    @unfenced.copied.add(flush.first * line_size, lines_of(@bytes, flush.first, flush.end))
   }
 
   @unfenced.uncopied.clear()

@@ -19,8 +19,11 @@ pub spec fn Region.survives_in(self, image: [u8]) -> Bool {
 
 // Whether the line has been flushed since it was last written, so that it needs at most a fence.
 pub spec fn Region.is_flushed(self, line: Int) -> Bool {
-  have_line(@unfenced.uncopied, line)
-    or ends_clean(@bytes, @unfenced.copied, @unfenced.copied.parts.size, line, not @undo.has(line))
+  have_line(@unfenced.uncopied, line) or @is_clean_after_copies(line)
+}
+
+spec fn Region.is_clean_after_copies(self, line: Int) -> Bool {
+  ends_clean(@bytes, @unfenced.copied, @unfenced.copied.parts.size, line, not @undo.has(line))
 }
 
 spec fn have_line(flushes: [Flush], line: Int) -> Bool {
