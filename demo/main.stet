@@ -31,10 +31,10 @@ fn print_notebook(pool: Pool, title: Str) {
 }
 
 // Corrects the newest note, with the power failing after some steps, and then restarts.
-fn correct_during_outage(take pool: Pool, steps: Size) -> Pool {
+fn correct_during_outage(edit pool: Pool, steps: Size) {
   pool.cut_power_after(steps)
   _ = write(edit pool, notes, :replacing, "Sample B melts at 47 C") catch PowerLost(_) {}
-  Pool.open(pool.region.after_crash(:lose_all))
+  blockpool.reopen(edit pool, :lose_all)
 }
 
 // Writes a note and its remarks as one step.
@@ -54,10 +54,10 @@ fn write_entry(edit pool: Pool, text: Str, remarks: [Str]) {
 }
 
 // Writes an entry, with the power failing after some steps, and then restarts.
-fn write_entry_during_outage(take pool: Pool, steps: Size) -> Pool {
+fn write_entry_during_outage(edit pool: Pool, steps: Size) {
   pool.cut_power_after(steps)
   write_entry(edit pool, "Sample C glows", ["Only when wet", "Green"]) catch PowerLost(_) {}
-  Pool.open(pool.region.after_crash(:lose_all))
+  blockpool.reopen(edit pool, :lose_all)
 }
 
 fn main() {
@@ -73,15 +73,15 @@ fn main() {
   _ = write(edit pool, :field(second, "remarks"), :before("next"), "Check the thermometer")
   print_notebook(pool, "The notebook")
 
-  pool = correct_during_outage(pool, 9)
+  correct_during_outage(edit pool, 9)
   print_notebook(pool, "After a crash just before a correction's record was durable")
 
-  pool = correct_during_outage(pool, 10)
+  correct_during_outage(edit pool, 10)
   print_notebook(pool, "After a crash one step later")
 
-  pool = write_entry_during_outage(pool, 30)
+  write_entry_during_outage(edit pool, 30)
   print_notebook(pool, "After a crash just before a batch of three notes was durable")
 
-  pool = write_entry_during_outage(pool, 31)
+  write_entry_during_outage(edit pool, 31)
   print_notebook(pool, "After a crash one step later")
 }

@@ -2,17 +2,12 @@
 // took. Build it to get times that mean something.
 import random
 
-import blockpool { Link, Placement, Pool, Region, Schema }
+import blockpool { Pool, Schema }
+
+import ./helpers { new_pool, note_at, notes, write }
 
 const note_count = 1_000_000
 const region_size = 256 << 20
-const notes = Link.root("notes")
-
-fn write(edit pool: Pool, link: Link, placement: Placement, bytes: [u8]) {
-  reservation = pool.reserve(bytes.size)
-  pool.fill(reservation, bytes)
-  _ = pool.publish(take reservation, link, placement)
-}
 
 // Runs one operation for each note, and prints what it cost on average.
 fn measure<E>(edit pool: Pool, name: Str, operation: fn(edit Pool, Int) fails E) fails E {
@@ -24,43 +19,42 @@ fn measure<E>(edit pool: Pool, name: Str, operation: fn(edit Pool, Int) fails E)
   Console.print("{name}: {nanoseconds} ns and {each_flushes.to_fixed(2)} flushes each")
 }
 
-fn restarted(take pool: Pool) -> Pool {
-  crashed = pool.region.after_crash(:lose_all)
+fn restart(edit pool: Pool) {
   start = Clock.monotonic()
-  reopened = Pool.open(crashed)
-  Console.print("open with {reopened.block_count} blocks: {Clock.monotonic() - start}")
-  reopened
+  blockpool.reopen(edit pool, :lose_all)
+  Console.print("reopen with {pool.block_count} blocks: {Clock.monotonic() - start}")
 }
 
 fn main() {
-  var region = Region.new(region_size)
-  blockpool.format(edit region, Schema { roots: ["notes"], fields: ["next"] })
-  var pool = Pool.open(region), rng = random.new(1), text = rng.bytes(200), link = copy notes
+  var pool = new_pool(region_size, Schema { roots: ["notes"], fields: ["next"] })
+  var rng = random.new(1)
+  var text = rng.bytes(200)
+  var link = copy notes
   capacity = pool.free_bytes()
 
   measure(edit pool, "publish", (edit measured, number) => {
     text.store_le64(0, u64(number))
-    write(edit measured, notes, :before("next"), text[..rng.between(8, 200)])
+    _ = write(edit measured, notes, text[..rng.between(8, 200)], :before("next"))
   })
 
   // New sizes leave holes all over the region, for the next opening to find.
   measure(edit pool, "replace", (edit measured, _) => {
-    text[..8].copy_from(measured.read(measured.follow(link) else panic("a note is missing"))[..8])
-    write(edit measured, link, :replacing, text[..rng.between(8, 200)])
-    link = :field(measured.follow(link) else panic("a note is missing"), "next")
+    text[..8].copy_from(measured.read(note_at(measured, link))[..8])
+    _ = write(edit measured, link, text[..rng.between(8, 200)], :replacing)
+    link = :field(note_at(measured, link), "next")
   })
 
-  pool = restarted(pool)
+  restart(edit pool)
   measure(edit pool, "free", (edit measured, number) => {
-    note = measured.follow(notes) else panic("a note is missing")
+    note = note_at(measured, notes)
     if measured.read(note).le_i64(0) != note_count - 1 - number { panic("a note is wrong") }
     measured.free(notes, keeping: "next")
   })
 
   // This fits only if every line has come back, and they've all merged.
   whole = List.filled(capacity - 24, u8(7))
-  write(edit pool, notes, :into_empty, whole)
-  pool = restarted(pool)
-  block = pool.follow(notes) else panic("the largest block is missing")
+  _ = write(edit pool, notes, whole, :into_empty)
+  restart(edit pool)
+  block = note_at(pool, notes)
   if pool.read(block) != whole { panic("the largest block is wrong") }
 }

@@ -1,8 +1,8 @@
 // Publishes many notes in one batch, and frees them in another after a crash. It checks what each
 // costs, and prints how long it took. To scale that up, pass a factor.
-import blockpool { Damaged, Link, Pool, PowerLost, Refusal, Region, Schema }
+import blockpool { Damaged, Pool, PowerLost, Refusal }
 
-const notes = Link.root("notes")
+import ./helpers { new_pool, note_at, notes, time_limit, write }
 
 // Makes a batch of `count` changes, each with `own_lines` lines of new blocks.
 fn measure(
@@ -27,35 +27,31 @@ fn measure(
   (flushes, fences) = (pool.region.flushes - flushes_before, pool.region.fences - fences_before)
   Console.print("{name}: {time}, {flushes} flushes and {fences} fences")
   if fences > 6 or flushes > (own_lines + 8) * count + 8 { panic("a batch did too much work") }
-  if time > 10us * count { panic("a batch took too long") }
+  if time > time_limit(count) { panic("a batch took too long") }
 }
 
 fn main() {
   scale = Env.args().first()?.to_int() else 1
   count = 200_000 * scale
-  var region = Region.new((64 << 20) * scale)
-  blockpool.format(edit region, Schema { roots: ["notes", "index"], fields: ["next", "remarks"] })
-  var pool = Pool.open(region)
+  var pool = new_pool((64 << 20) * scale)
   capacity = pool.free_bytes()
   if scale == 1 and capacity != 66_846_400 { panic("the pool has the wrong capacity") }
 
   measure(edit pool, "publish", count, 1, (edit inside) => {
-    reservation = inside.reserve(1)
-    inside.fill(reservation, "N")
-    _ = inside.publish(take reservation, notes, :before("next"))
+    _ = write(edit inside, notes, "N", :before("next"))
   })
 
   if pool.free_bytes() != capacity - 64 * count { panic("the batch kept what it borrowed") }
-  pool = Pool.open(pool.region.after_crash(:lose_all))
+  blockpool.reopen(edit pool, :lose_all)
   if pool.free_bytes() != capacity - 64 * count { panic("the batch was lost") }
 
   measure(edit pool, "free", count, 0, (edit inside) => {
-    note = inside.follow(notes) else panic("a note is missing")
+    note = note_at(inside, notes)
     if inside.read(note) != "N".bytes { panic("a note is wrong") }
     inside.free(notes, keeping: "next")
   })
 
   if pool.free_bytes() != capacity { panic("some space didn't come back") }
-  pool = Pool.open(pool.region.after_crash(:lose_all))
+  blockpool.reopen(edit pool, :lose_all)
   if pool.free_bytes() != capacity or pool.follow(notes) is not none { panic("a note is left") }
 }

@@ -1,15 +1,8 @@
 // Reverses a long list by moving each note, and then moves the whole list. It checks what each move
 // costs, and prints how long they took. To scale that up, pass a factor.
-import blockpool { Block, Link, Pool, Refusal, Region, Schema }
+import blockpool { Block, Link, Pool, Refusal }
 
-const notes = Link.root("notes")
-const archive = Link.root("archive")
-
-fn write(edit pool: Pool, link: Link) -> Block {
-  reservation = pool.reserve(1)
-  pool.fill(reservation, "N")
-  pool.publish(take reservation, link, :before("next"))
-}
+import ./helpers { archive, new_pool, notes, time_limit, write }
 
 fn checked_move(edit pool: Pool, source: Link, destination: Link, along: Str? = none) {
   (flushes, fences, free_bytes) = (pool.region.flushes, pool.region.fences, pool.free_bytes())
@@ -34,10 +27,11 @@ fn check_list(pool: Pool, head: Link, wanted: [Block]) {
 fn main() {
   scale = Env.args().first()?.to_int() else 1
   count = 200_000 * scale
-  var region = Region.new((64 << 20) * scale)
-  blockpool.format(edit region, Schema { roots: ["notes", "archive"], fields: ["next", "remarks"] })
-  var pool = Pool.open(region), oldest_first = List<Block>()
-  for _ in 0..count { oldest_first.push(write(edit pool, notes)) }
+  var pool = new_pool((64 << 20) * scale), oldest_first = List<Block>()
+  for _ in 0..count {
+    oldest_first.push(write(edit pool, notes, "N", :before("next")))
+  }
+
   if scale == 1 and pool.free_bytes() != 54_046_400 { panic("the pool has the wrong free space") }
 
   var start = Clock.monotonic()
@@ -45,14 +39,15 @@ fn main() {
   checked_move(edit pool, archive, notes)
   time = Clock.monotonic() - start
   Console.print("reverse the list, and move it to a root: {time}")
-  if time > 10us * count { panic("the moves took too long") }
+  if time > time_limit(count) { panic("the moves took too long") }
 
   // These two have to read every link in the list.
-  shelf = Link.field(write(edit pool, archive), "remarks")
+  shelf = Link.field(write(edit pool, archive, "N", :before("next")), "remarks")
   start = Clock.monotonic()
   checked_move(edit pool, notes, shelf)
   Console.print("move it to a field: {Clock.monotonic() - start}")
   pool.move(shelf, :field(oldest_first[count - 1], "next")) catch Refusal(:into_itself) {}
 
-  check_list(Pool.open(pool.region.after_crash(:lose_all)), shelf, oldest_first)
+  blockpool.reopen(edit pool, :lose_all)
+  check_list(pool, shelf, oldest_first)
 }

@@ -2,13 +2,12 @@
 // plus the note's, and 150 MiB more. The peak never falls, so the limits come in rising order. To
 // see one way's own peak, pass its name.
 import random
-import unix { Process }
 
-import blockpool { Link, Pool, PowerLost, Region, Reservation, Schema }
+import blockpool { Link, Pool, PowerLost, Reservation }
+
+import ./helpers { archive, new_pool, note_at, notes, peak_memory }
 
 const mib = 1 << 20
-const notes = Link.root("notes")
-const archive = Link.root("archive")
 
 // A note's data, which is one piece over and over.
 type Note { size: Size, piece: List<u8> }
@@ -33,20 +32,14 @@ fn Note.write(self, edit pool: Pool, link: Link) {
 }
 
 fn Note.check(self, pool: Pool, link: Link) {
-  bytes = pool.read(pool.follow(link) else panic("a note is missing"))
+  bytes = pool.read(note_at(pool, link))
   if bytes.size != @size or not bytes.chunks(@piece.size).all(part => @piece.starts_with(part)) {
     panic("a note is wrong")
   }
 }
 
-fn new_pool(size: Size) -> Pool {
-  var region = Region.new(size)
-  blockpool.format(edit region, Schema { roots: ["notes", "archive"], fields: ["next", "remarks"] })
-  Pool.open(region)
-}
-
 fn check_peak(name: Str, region_size: Size, note_size: Size) {
-  :ok(_, _, peak) = Process.resource_usage() else panic("the peak of memory isn't known")
+  peak = peak_memory()
   Console.print("{note_size / mib} MiB in {region_size / mib}, {name}: {peak / mib} MiB so far")
   if peak > region_size + note_size + 150 * mib { panic("a note took too much memory") }
 }
@@ -76,7 +69,7 @@ fn write_large(edit pool: Pool, size: Size, way: Way) -> Note {
       note.write(edit pool, notes)
     }
     :around_other_note => {
-      // The other note is enough to make the move to huge pages due.
+      // The other note is enough to make the switch to huge pages due.
       reservation = note.fill(edit pool)
       {
         Note.new(pool.region.bytes.size / 30).write(edit pool, archive)

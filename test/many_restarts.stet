@@ -1,29 +1,21 @@
 // Crashes and reopens a large pool many times, in a helper whose caller catches a failure. A copy
 // of the region would show in the time and in the peak of memory.
-import unix { Process }
+import blockpool { Block, Pool }
 
-import blockpool { Block, Pool, Region, Schema }
+import ./helpers { new_pool, notes, peak_memory, write }
 
 type Notebook { pool: Pool, notes: List<Block> = [], failures: Int = 0 }
-
-fn Notebook.write(edit self, text: Str) {
-  reservation = @pool.reserve(text.size)
-  @pool.fill(reservation, text)
-  @notes.push(@pool.publish(take reservation, :root("notes"), :before("next")))
-}
 
 fn Notebook.restart(edit self) { blockpool.reopen(edit @pool, :lose_all) }
 
 fn main() {
   start = Clock.monotonic()
-  var region = Region.new(1 << 30)
-  blockpool.format(edit region, Schema { roots: ["notes", "archive"], fields: ["next", "remarks"] })
-  var notebook = Notebook { pool: Pool.open(region) }
+  var notebook = Notebook { pool: new_pool(1 << 30) }
   for round in 0..500 {
-    notebook.write(if round == 0 { "A" } else { "N" })
+    text = if round == 0 { "A" } else { "N" }
+    notebook.notes.push(write(edit notebook.pool, notes, text, :before("next")))
     notebook.restart() catch _ { notebook.failures += 1 }
-    :ok(_, _, peak) = Process.resource_usage() else panic("the peak of memory isn't known")
-    if peak >= 100 << 20 { panic("reopening took too much memory") }
+    if peak_memory() >= 100 << 20 { panic("reopening took too much memory") }
   }
 
   time = Clock.monotonic() - start

@@ -6,7 +6,9 @@
 // another number of notes.
 import random { Rng }
 
-import blockpool { Block, Link, Placement, Pool, PowerLost, Region, Reservation, Schema }
+import blockpool { Block, Link, Placement, Pool, PowerLost, Reservation, Schema }
+
+import ./helpers { new_pool }
 
 const roots: List<Text> = ["experiments", "ideas", "reading", "meetings"]
 const fields: List<Text> = ["next", "remarks", "figure"]
@@ -201,9 +203,8 @@ fn log_time(part: LogLine, edit start: MonotonicTime) {
 
 fn main() {
   count = Env.args().first()?.to_int() else 1_000_000
-  var region = Region.new(max((1 << 30) * count / 1_000_000, 1 << 20))
-  blockpool.format(edit region, Schema { roots, fields })
-  var pool = Pool.open(region), rng = random.new(1)
+  var pool = new_pool(max((1 << 30) * count / 1_000_000, 1 << 20), Schema { roots, fields })
+  var rng = random.new(1)
   prose = rng.bytes(largest_note + 256)
   var notebook = Notebook { rng, prose, first_piece: List.filled(piece_size, u8(0)) }
 
@@ -211,7 +212,7 @@ fn main() {
     notebook.work_until_outage(edit pool, if round == 0 { count } else { 0 }, count)
     Console.print("{pool.region.flushes} flushes and {pool.region.fences} fences")
     var start = Clock.monotonic()
-    pool = Pool.open(pool.region.after_crash(if round == 2 { :tear(round) } else { :lose_all }))
+    blockpool.reopen(edit pool, if round == 2 { :tear(round) } else { :lose_all })
     log_time("reopen", edit start)
     notebook.read_back(pool)
     log_time("read back", edit start)
