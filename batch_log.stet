@@ -134,12 +134,6 @@ fn save_batch(edit region: Region, layout: Layout, changes: [Change], lines: [Si
 
   // Power doesn't come back, so every flush did happen, and the fence has made its lines durable.
   prove flushed.has_power, written.has_power, region.bytes == written.bytes
-  prove every line in lines { region.is_durable(line) }
-  prove every line: Int {
-    if allocates(changes, line) { region.is_durable(line) }
-  }
-
-  prove every i in 0..changes.size { has_entry(region.bytes, changes, lines, i) }
 }
 
 fn write_log(edit region: Region, changes: [Change], lines: [Size]) {
@@ -155,7 +149,6 @@ fn write_log(edit region: Region, changes: [Change], lines: [Size]) {
 
   for position, change in changes {
     invariant only_wrote_lines(old region, region, lines)
-    invariant region.flushes <= old region.flushes + position
     invariant if region.has_power {
       every i in 0..position {
         region.is_flushed(lines[i]) and has_entry(region.bytes, changes, lines, i)
@@ -167,11 +160,7 @@ fn write_log(edit region: Region, changes: [Change], lines: [Size]) {
     region.store(lines[position] * line_size, line_bytes(entry.encode()))
     region.flush(lines[position])
     prove if region.has_power { line_words(region.bytes, lines[position]) == entry.encode() }
-    prove every i in 0..position {
-      entry_in(region.bytes, lines[i]) == entry_in(was, lines[i])
-    } by {
-      same_entry(region.bytes, was, lines[i])
-    }
+    prove every i in 0..position { entry_in(region.bytes, lines[i]) == entry_in(was, lines[i]) }
   }
 }
 

@@ -207,11 +207,3 @@ proof fn markers_are_applied(records: [Record], layout: Layout, image: [u8]) {
     markers_are_applied(records[..records.size - 1], layout, image)
   }
 }
-
-proof fn same_entry(a: [u8], b: [u8], line: Size) {
-  require a.size == b.size, every at in 0..a.size { at / line_size != line or a[at] == b[at] }
-
-  claim entry_in(a, line) == entry_in(b, line)
-
-  if line < a.size / line_size { same_words(a, b, line) }
-}

@@ -147,6 +147,7 @@ pub fn replay(edit region: Region, layout: Layout) -> Size fails Damaged | Power
 
   records = whole_records(region.bytes, layout)
   changes = records.filter_map(record => record.change())
+  prove changes == changes_in(found)  // Without this, the proof needs the longer search.
   apply_all(edit region, layout, changes)
   spec applied = region.bytes
   proof same_record_lines(old region.bytes, applied)

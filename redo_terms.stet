@@ -196,7 +196,7 @@ pub proof fn links_are_made(change: Change, layout: Layout, image: [u8]) {
   // The change fits, so none of its links is written over another.
   link_is_made(change.link, image)
   link_is_made(change.source, image)
-  link_is_made(change.along, image)
+  link_is_made(change.along, image)  // This one is written last.
 }
 
 proof fn link_is_made(link: Relink, image: [u8]) {
